@@ -1,0 +1,80 @@
+// Who is calling, and which rows they may change. A statement takes each table from one of these
+// functions. Everyone who is signed in may read the books, but writing a table takes a caller who
+// has the role for it.
+
+import error
+import json { Json }
+import keys
+import sql { Row }
+import server/auth
+import server/http { SignedIn, Staff }
+import server/tables
+import server/verbs { NoDatabase }
+
+// ## Callers
+
+// The library knows a role by its number, and takes the last for its Staff. The roles aren't ranks:
+// an accountant can't do a manager's job, and an admin can do neither.
+pub type Role = manager | accountant | admin
+pub Role is Json
+pub Role is Row
+
+// The first migration adds this account.
+const admin_id = 1
+
+data TokenOwner is Row { id: Int, role: Role }
+
+// The admin's token is a setting. Every other is stored, as its hash.
+pub fn sign_in(request: http.SignInRequest, admin_token: keys.Key) -> auth.SignIn<Text> {
+  proof = auth.verify_key("ADMIN_TOKEN", request.bearer(), admin_token) catch e {
+    return auth.key_unavailable(e)
+  }
+
+  if proof is not none {
+    return auth.by_proof_lookup(proof, _ => :found("{admin_id}", Int(Role.admin)))
+  }
+
+  auth.by_hash(request.bearer(), hash => {
+    owner = Accounts.whole().find_by_token<TokenOwner>("token_hash", hash) else return :unknown
+    :found("{owner.id}", Int(owner.role))
+  })
+}
+
+pub type Reader = SignedIn<Text>
+
+pub check Accountant { pub readonly id: Int }
+
+pub Accountant is verbs.Caller<Text> {
+  checks = ["accountant"]
+  fn admit(take by: SignedIn<Text>, _given: (), edit _tx: NoDatabase) -> Accountant {
+    Accountant { id: account_in_role(by, :accountant) }
+  }
+}
+
+fn account_in_role(caller: SignedIn<Text>, role: Role) -> Int {
+  if caller.role != Int(role) { fail error.forbidden("this takes the role of {role}") }
+  caller.id.to_int() else panic("sign_in gives an account's number as its id")
+}
+
+// ## Tables
+
+pub type Writable<T> = sql.Writable<T, sql.Everyone>
+
+pub type Accounts {}
+
+Accounts is tables.Shared {
+  name = "account"
+  fixed = ["role"]
+}
+
+pub fn accounts_for(_: Staff<Text>) -> Writable<Accounts> { Accounts.rows() }
+
+pub type Clients {}
+
+Clients is tables.Shared {
+  name = "client"
+  fixed = ["currency"]
+}
+
+pub fn clients() -> sql.Rows<Clients> { Clients.rows().read_only() }
+pub fn clients_for(_: Accountant) -> Writable<Clients> { Clients.rows() }

@@ -1,0 +1,15 @@
+// What the routes share.
+import server/db
+import server/http
+
+pub type Name = Text
+  where not it.is_blank() and it.char_count() <= 200, "must be 1 to 200 characters"
+
+pub type Sentence = Text
+  where not it.is_blank() and it.char_count() <= 500, "must be 1 to 500 characters"
+
+// The id of the row that a change saved. It's all that is kept under an idempotency key, and the
+// reply is made from it, so a repeat works however large the document is.
+pub type Saved = http.Noted<db.NoNote, Int>
+
+pub fn saved(id: Int) -> Saved { http.Noted { note: (), reply: id } }

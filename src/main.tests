@@ -1,0 +1,33 @@
+// These tests run the real server beside an empty database, on a simulated network and clock.
+import keys { FakeKeys }
+import server/scenarios { anonymous }
+import ./firm { admin, admin_token, hire, with_server }
+
+with scenarios
+
+// The test database accepts any client, so its password is empty.
+with Keys, KeyChecks =
+  FakeKeys.with_keys([("DATABASE_URL", "".bytes), ("ADMIN_TOKEN", admin_token.bytes)])
+
+const acme: Str = `{"name":"Acme GmbH","address":"Berlin","currency":"EUR"}`
+
+test "only an admin hands out tokens, and a new token ends the last one" {
+  with_server(() => {
+    (id, ola) = hire("ola", "accountant")
+    expect ola.post("/clients", acme).status() == 201
+    expect ola.post("/accounts/{id}/token", "").status() == 403
+    expect admin().post("/accounts/{id}/token", "").status() == 201
+    expect ola.post("/clients", acme).status() == 401
+  })
+}
+
+test "only an accountant adds a client" {
+  with_server(() => {
+    ((_, ola), (_, piotr)) = (hire("ola", "accountant"), hire("piotr", "manager"))
+    expect ola.post("/clients", acme).text_at("currency") == "EUR"
+    expect ola.post("/clients", acme.replace("EUR", "XXX")).status() == 400
+    expect piotr.post("/clients", acme).status() == 403
+    expect admin().post("/clients", acme).status() == 403
+    expect anonymous().post("/clients", acme).status() == 401
+  })
+}
