@@ -67,6 +67,7 @@ Accounts is tables.Shared {
   fixed = ["role"]
 }
 
+pub fn accounts() -> sql.Rows<Accounts> { Accounts.rows().read_only() }
 pub fn accounts_for(_: Staff<Text>) -> Writable<Accounts> { Accounts.rows() }
 
 pub type Clients {}
@@ -78,3 +79,13 @@ Clients is tables.Shared {
 
 pub fn clients() -> sql.Rows<Clients> { Clients.rows().read_only() }
 pub fn clients_for(_: Accountant) -> Writable<Clients> { Clients.rows() }
+
+pub type Projects {}
+
+Projects is tables.Shared {
+  name = "project"
+  fixed = ["client_id"]
+}
+
+pub fn projects() -> sql.Rows<Projects> { Projects.rows().read_only() }
+pub fn projects_for(_: Accountant) -> Writable<Projects> { Projects.rows() }

@@ -2,18 +2,20 @@
 import json { Json }
 import sql { Row }
 import server/auth
-import server/db { Tx }
+import server/db { Page, Tx }
 import server/http { Created, Staff }
 import server/row
 import server/verbs { Verbs }
-import ./access { Role }
-import ./api { Name }
+import ./access { Reader, Role }
+import ./api { Name, Paging }
 
 pub fn add_routes(edit router: http.Router<Text>) {
   router.change("POST /accounts", add_account)
+  router.read("GET /accounts", list_accounts)
 
   // A token is never stored, so a retry can't be sent the same one. It gets a new one.
   router.change("POST /accounts/:id/token", replace_token, key: :ignored)
+  router.change("DELETE /accounts/:id/token", revoke_token)
 }
 
 data NewAccount is Json { name: Name, role: Role }
@@ -26,6 +28,12 @@ fn add_account(admin: Staff<Text>, edit tx: Tx, new: NewAccount) -> Created<Adde
     """)))
 }
 
+data Account is Json, Row { id: Int, name: Text, role: Role }
+
+fn list_accounts(_: Reader, paging: Paging) -> Page<Account> {
+  db.page<Account>(access.accounts(), "id", paging.page())
+}
+
 // The account's last token stops working. `must_change` fails with 404 if no row matches.
 fn replace_token(admin: Staff<Text>, edit tx: Tx, id: Int) -> http.Response {
   token = auth.new_token()
@@ -33,4 +41,9 @@ fn replace_token(admin: Staff<Text>, edit tx: Tx, id: Int) -> http.Response {
     "update {access.accounts_for(admin)} set token_hash = {token.hash} where id = {id}"
   )
   http.json_with_token(201, "token", token)
+}
+
+// An account is never deleted, since documents say who requested and issued them.
+fn revoke_token(admin: Staff<Text>, edit tx: Tx, id: Int) {
+  tx.must_change("update {access.accounts_for(admin)} set token_hash = null where id = {id}")
 }

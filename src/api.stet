@@ -1,6 +1,8 @@
 // What the routes share.
+import error
 import server/db
 import server/http
+import server/owned
 
 pub type Name = Text
   where not it.is_blank() and it.char_count() <= 200, "must be 1 to 200 characters"
@@ -13,3 +15,11 @@ pub type Sentence = Text
 pub type Saved = http.Noted<db.NoNote, Int>
 
 pub fn saved(id: Int) -> Saved { http.Noted { note: (), reply: id } }
+
+// Reads a list's `after` and `limit` from the query string.
+pub type Paging = owned.Wanted<100>
+
+// For a request that is well formed, but asks for something that can't be done.
+pub fn refusal(code: error.Sentence, reason: error.Sentence) -> error.Error {
+  error.new(422, reason, code)
+}

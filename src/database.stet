@@ -35,5 +35,15 @@ pub Migrations is db.Schema {
           currency text not null)
         """,
     ),
+    db.step(
+      "create_project",
+      """
+        create table project (
+          id bigserial primary key,
+          name text not null,
+          client_id bigint not null references client,
+          manager_id bigint not null references account)
+        """,
+    ),
   ]
 }

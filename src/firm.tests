@@ -1,12 +1,18 @@
 // What the scenes share: a server, and the people who work at the firm.
 import json
+import keys { FakeKeys }
 import server/db { Schema }
 import server/scenarios { Reply, TestClient, as_user }
 import server/test_db
 import ./database
 import ./main
 
-pub const admin_token: Str = "the admin's token for tests"
+const admin_token: Str = "the admin's token for tests"
+
+// The test database accepts any client, so its password is empty.
+pub fn fake_keys() -> FakeKeys {
+  FakeKeys.with_keys([("DATABASE_URL", "".bytes), ("ADMIN_TOKEN", admin_token.bytes)])
+}
 
 pub fn with_server(scene: fn()) { test_db.run(main.main, database.Migrations.steps, scene) }
 
@@ -27,4 +33,30 @@ pub fn hire(name: Str, role: Str) -> (Int, TestClient) {
 pub fn created(reply: Reply) -> Int {
   expect reply.status() == 201
   reply.int_at("id")
+}
+
+// The status and the error's code, as in "409 stale_draft".
+pub fn refusal(reply: Reply) -> Text { "{reply.status()} {reply.text_at("code")}" }
+
+// JSON that's written with single quotes, so that it fits in a string that has interpolations.
+pub fn quoted(text: Str) -> Text { text.replace("'", "\"") }
+
+// An accountant, and a manager who has one project, for a client who pays in euros.
+pub data Firm { accountant: TestClient, manager: TestClient, manager_id: Int, project_id: Int }
+
+pub fn Firm.new() -> Firm {
+  ((_, accountant), (manager_id, manager)) = (hire("ola", "accountant"), hire("piotr", "manager"))
+  var firm = Firm { accountant, manager, manager_id, project_id: 0 }
+  firm.project_id = firm.add_project(firm.add_client("EUR"))
+  firm
+}
+
+pub fn Firm.add_client(self, currency: Str) -> Int {
+  body = quoted("\{'name':'Acme','address':'Main Street 1','currency':'{currency}'}")
+  created(@accountant.post("/clients", body))
+}
+
+pub fn Firm.add_project(self, client_id: Int) -> Int {
+  body = quoted("\{'name':'Portal','client_id':{client_id},'manager_id':{@manager_id}}")
+  created(@accountant.post("/projects", body))
 }

@@ -1,13 +1,8 @@
 // These tests run the real server beside an empty database, on a simulated network and clock.
-import keys { FakeKeys }
 import server/scenarios { anonymous }
-import ./firm { admin, admin_token, hire, with_server }
+import ./firm { admin, fake_keys, hire, with_server }
 
-with scenarios
-
-// The test database accepts any client, so its password is empty.
-with Keys, KeyChecks =
-  FakeKeys.with_keys([("DATABASE_URL", "".bytes), ("ADMIN_TOKEN", admin_token.bytes)])
+with scenarios, Keys, KeyChecks = fake_keys()
 
 const acme: Str = `{"name":"Acme GmbH","address":"Berlin","currency":"EUR"}`
 
@@ -29,5 +24,16 @@ test "only an accountant adds a client" {
     expect piotr.post("/clients", acme).status() == 403
     expect admin().post("/clients", acme).status() == 403
     expect anonymous().post("/clients", acme).status() == 401
+  })
+}
+
+test "someone whose token is revoked is shut out, and stays on the list" {
+  with_server(() => {
+    (id, ola) = hire("ola", "accountant")
+    expect ola.delete("/accounts/{id}/token").status() == 403
+    expect admin().delete("/accounts/{id}/token").status() == 204
+    expect ola.get("/accounts").status() == 401
+    expect admin().get("/accounts").json_at("items.1")
+      == `{"id":2,"name":"ola","role":"accountant"}`
   })
 }
