@@ -2,6 +2,16 @@
 import json { Json }
 import sql { Row }
 
+// Any sum or difference, in a client's currency or in złoty.
+pub type Money = Decimal(2)
+
+// What one line may be worth, in its own currency. With Rate's limit, that keeps a line's amounts
+// within the 15 digits that any JSON reader can hold.
+pub type Amount = Money where 0 <= it <= 10_000_000_000
+
+// The złoty that one unit of a currency is worth.
+pub type Rate = Decimal(8) where 0 < it <= 100
+
 // `smallest_coin` is in hundredths, so it's 100 for a currency that has no cents.
 pub table Currency | smallest_coin: Int {
   aud              | 1
@@ -34,3 +44,5 @@ pub table Currency | smallest_coin: Int {
 
 pub Currency is Json { casing = :upper }
 pub Currency is Row { casing = :upper }
+
+pub fn Currency.can_pay(self, amount: Money) -> Bool { amount.units % @smallest_coin == 0 }
