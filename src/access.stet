@@ -89,3 +89,15 @@ Projects is tables.Shared {
 
 pub fn projects() -> sql.Rows<Projects> { Projects.rows().read_only() }
 pub fn projects_for(_: Accountant) -> Writable<Projects> { Projects.rows() }
+
+pub type Series {}
+Series is tables.Shared { name = "series" }
+
+pub fn series() -> sql.Rows<Series> { Series.rows().read_only() }
+pub fn series_for(_: Accountant) -> Writable<Series> { Series.rows() }
+
+pub type Documents {}
+Documents is tables.Shared { name = "document" }
+
+pub fn documents() -> sql.Rows<Documents> { Documents.rows().read_only() }
+pub fn documents_for(_: Accountant) -> Writable<Documents> { Documents.rows() }

@@ -1,5 +1,6 @@
 // The tables. `stet test` checks every statement in the program against them.
 import server/db
+import server/db_rules
 import server/idempotency_sql
 
 pub type Migrations {}
@@ -45,5 +46,35 @@ pub Migrations is db.Schema {
           manager_id bigint not null references account)
         """,
     ),
+    db.step(
+      "create_document",
+      """
+        create table series (code text primary key, kind text not null, unique (code, kind));
+        insert into series (code, kind) values ('FV', 'invoice'), ('KOR', 'correction');
+
+        create table document (
+          id bigserial primary key,
+          kind text not null,
+          series text not null,
+          year bigint not null check (year = extract(year from issued_on)),
+          sequence bigint not null check (sequence >= 1),
+          previous_sequence bigint generated always as (nullif(sequence - 1, 0)) stored,
+          number text not null
+            generated always as (series || '/' || year::text || '/' || sequence::text) stored,
+          issued_on date not null,
+          issued_by bigint not null references account,
+          client_id bigint not null references client,
+          buyer_name text not null,
+          buyer_address text not null,
+          buyer_tax_id text,
+          currency text not null,
+          foreign key (series, kind) references series (code, kind),
+          constraint no_repeats unique (series, year, sequence),
+          constraint no_gaps foreign key (series, year, previous_sequence)
+            references document (series, year, sequence))
+        """,
+    ),
+    db_rules.on_update("document_is_final", "document", "false"),
+    db_rules.on_delete("document_is_kept", "document", "false"),
   ]
 }

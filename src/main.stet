@@ -13,12 +13,14 @@ import ./access { Role }
 import ./accounts
 import ./clients
 import ./database
+import ./documents
 import ./projects
 
 fn add_routes(edit router: http.Router<Text>) {
   accounts.add_routes(edit router)
   clients.add_routes(edit router)
   projects.add_routes(edit router)
+  documents.add_routes(edit router)
   router.health("/healthz", () => true)
 }
 

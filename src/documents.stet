@@ -1,0 +1,88 @@
+// What invoices and corrections share: a number from a series, a date and a buyer.
+//
+// A series has no counter that could drift from its documents. The next number follows from the
+// last one stored, and each document has a foreign key to the one before it.
+import error
+import json { Json }
+import sql { Row }
+import time { Date }
+import server/db { Page, Tx }
+import server/http
+import server/row
+import server/verbs { Verbs }
+import ./access { Accountant, Reader }
+import ./api { Paging }
+import ./clients { Client }
+import ./money { Currency }
+
+pub fn add_routes(edit router: http.Router<Text>) {
+  router.change("POST /series", add_series)
+  router.read("GET /series", list_series)
+}
+
+pub type Kind = invoice | correction
+pub Kind is Json
+pub Kind is Row
+
+// It has no slash, so two series can't spell the same number.
+pub type SeriesCode = Text
+  where 1 <= it.size <= 20 and it.bytes.all(byte => byte is 'A'..='Z' | '0'..='9' | '-'),
+    "must be 1 to 20 capital letters, digits or hyphens"
+
+data Series is Json, Row { code: SeriesCode, kind: Kind }
+
+fn add_series(accountant: Accountant, edit tx: Tx, new: Series) -> http.Response {
+  _ = tx.execute_one<Text>("""
+    insert into {access.series_for(accountant)} (code, kind) values ({new.code}, {new.kind})
+    on conflict (code) do nothing returning code
+    """)
+    else fail error.conflict("that series exists already", code: "series_exists")
+
+  http.empty(201)
+}
+
+fn list_series(_: Reader, paging: Paging) -> Page<Series> {
+  db.page<Series>(access.series(), "code", paging.page())
+}
+
+// By the database's clock, which all copies of the server share.
+pub fn today(edit tx: Tx) -> Date {
+  row.required(tx.one<Date>("select (now() at time zone 'Europe/Warsaw')::date"))
+}
+
+// Adds the next document of a series, dated today, and returns its id. The client's details are
+// copied, so that it doesn't change when they do.
+pub fn add(edit tx: Tx, accountant: Accountant, kind: Kind, series: Str, client_id: Int) -> Int {
+  if tx.one<Kind>("select kind from {access.series()} where code = {series}") != kind {
+    fail api.refusal("unknown_series", "there is no such {kind} series")
+  }
+
+  client = row.required(tx.find<Client>(access.clients(), client_id))
+  issued_on = today(edit tx)
+  taken = row.required(tx.one<Int>("""
+    select coalesce(max(sequence), 0) from {access.documents()}
+    where series = {series} and year = {issued_on.year}
+    """))
+
+  row.required(tx.execute_one<Int>("""
+    insert into {access.documents_for(accountant)} (
+      kind, series, year, sequence, issued_on, issued_by,
+      client_id, buyer_name, buyer_address, buyer_tax_id, currency)
+    values (
+      {kind}, {series}, {issued_on.year}, {taken + 1}, {issued_on}, {accountant.id},
+      {client.id}, {client.name}, {client.address}, {client.tax_id}, {client.currency})
+    returning id
+    """))
+}
+
+pub data Header is Json, Row {
+  id: Int,
+  number: Text,
+  issued_on: Date,
+  issued_by: Int,
+  client_id: Int,
+  buyer_name: Text,
+  buyer_address: Text,
+  buyer_tax_id: Text?,
+  currency: Currency,
+}
