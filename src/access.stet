@@ -101,3 +101,21 @@ Documents is tables.Shared { name = "document" }
 
 pub fn documents() -> sql.Rows<Documents> { Documents.rows().read_only() }
 pub fn documents_for(_: Accountant) -> Writable<Documents> { Documents.rows() }
+
+pub type Invoices {}
+Invoices is tables.Shared { name = "invoice" }
+
+pub fn invoices() -> sql.Rows<Invoices> { Invoices.rows().read_only() }
+pub fn invoices_for(_: Accountant) -> Writable<Invoices> { Invoices.rows() }
+
+pub type Lines {}
+Lines is tables.Shared { name = "line" }
+
+pub fn lines() -> sql.Rows<Lines> { Lines.rows().read_only() }
+pub fn lines_for(_: Accountant) -> Writable<Lines> { Lines.rows() }
+
+pub type LineStates {}
+LineStates is tables.Shared { name = "line_state" }
+
+pub fn line_states() -> sql.Rows<LineStates> { LineStates.rows().read_only() }
+pub fn line_states_for(_: Accountant) -> Writable<LineStates> { LineStates.rows() }

@@ -1,5 +1,6 @@
 // What the routes share.
 import error
+import time { Date }
 import server/db
 import server/http
 import server/owned
@@ -9,6 +10,8 @@ pub type Name = Text
 
 pub type Sentence = Text
   where not it.is_blank() and it.char_count() <= 500, "must be 1 to 500 characters"
+
+pub type Day = Date where 2000 <= it.year <= 9999, "must be a date from the year 2000 on"
 
 // The id of the row that a change saved. It's all that is kept under an idempotency key, and the
 // reply is made from it, so a repeat works however large the document is.

@@ -76,5 +76,58 @@ pub Migrations is db.Schema {
     ),
     db_rules.on_update("document_is_final", "document", "false"),
     db_rules.on_delete("document_is_kept", "document", "false"),
+    db.step(
+      "create_invoice",
+      """
+        create table invoice (
+          id bigint primary key references document,
+          project_id bigint not null references project,
+          sold_on date not null,
+          exchange_rate numeric(11, 8) not null check (exchange_rate > 0),
+          rate_date date not null);
+        create index invoice_by_project on invoice (project_id, id);
+
+        create table line (
+          id bigserial primary key,
+          invoice_id bigint not null references invoice,
+          position bigint not null,
+          description text not null,
+          unit text not null,
+          unique (invoice_id, position));
+
+        create table line_state (
+          line_id bigint not null references line,
+          version bigint not null check (version >= 1),
+          previous_version bigint generated always as (nullif(version - 1, 0)) stored,
+          document_id bigint not null references document,
+          quantity numeric(10, 3) not null,
+          unit_price numeric(13, 2) not null,
+          discount numeric(13, 2) not null,
+          tax text not null,
+          net numeric(15, 2) not null check (net >= 0),
+          vat numeric(15, 2) not null,
+          net_pln numeric(15, 2) not null,
+          vat_pln numeric(15, 2) not null,
+          unique (document_id, line_id),
+          constraint no_forks primary key (line_id, version),
+          constraint no_missing_link foreign key (line_id, previous_version) references line_state,
+          constraint nothing_left check (net <> 0 or (vat = 0 and net_pln = 0 and vat_pln = 0)))
+        """,
+    ),
+    db_rules.on_insert(
+      "state_keeps_original_rate",
+      "line_state",
+      """
+        new.net_pln = (
+          select round(new.net * invoice.exchange_rate, 2)
+          from line join invoice on invoice.id = line.invoice_id where line.id = new.line_id)
+        """,
+    ),
+    db_rules.on_update("invoice_is_final", "invoice", "false"),
+    db_rules.on_delete("invoice_is_kept", "invoice", "false"),
+    db_rules.on_update("line_is_final", "line", "false"),
+    db_rules.on_delete("line_is_kept", "line", "false"),
+    db_rules.on_update("state_is_final", "line_state", "false"),
+    db_rules.on_delete("state_is_kept", "line_state", "false"),
   ]
 }

@@ -4,7 +4,7 @@ import sql
 import server/db { Db }
 import server/scenarios
 import server/test_db
-import ./firm { Firm, fake_keys, with_server }
+import ./firm { Firm, created, fake_keys, hours, with_server }
 
 with scenarios, Keys, keys.KeyChecks = fake_keys()
 
@@ -36,5 +36,34 @@ test "a number can't be skipped, repeated, changed or taken back" {
     expect add_document(2) == "saved"
     expect outcome("update document set buyer_name = 'Other'").contains("document_is_final")
     expect outcome("delete from document where sequence = 2").contains("document_is_kept")
+  })
+}
+
+fn add_state(version: Int, net: Int, net_pln: Int, vat_pln: Int = 0) -> Text {
+  outcome("""
+    insert into line_state (
+      line_id, version, document_id, quantity, unit_price, discount, tax, net, vat, net_pln, vat_pln)
+    values (1, {version}, 2, 1, {net}, 0, 'vat_0', {net}, 0, {net_pln}, {vat_pln})
+    """)
+}
+
+test "a line's chain can't fork, skip a link, leave its rate or keep a remainder" {
+  with_server(() => {
+    _ = created(Firm().invoice("4", [hours("1", "100")]))
+    expect add_document(1) == "saved"
+    expect add_state(version: 1, net: 50, net_pln: 200).contains("no_forks")
+    expect add_state(version: 3, net: 50, net_pln: 200).contains("no_missing_link")
+    expect add_state(version: 2, net: 50, net_pln: 210).contains("state_keeps_original_rate")
+    expect add_state(version: 2, net: 0, net_pln: 0, vat_pln: 1).contains("nothing_left")
+  })
+}
+
+test "an invoice can't be changed" {
+  with_server(() => {
+    _ = created(Firm().invoice("4", [hours("1", "100")]))
+    expect outcome("update invoice set exchange_rate = 5").contains("invoice_is_final")
+    expect outcome("update line set description = 'Other'").contains("line_is_final")
+    expect outcome("update line_state set vat = 0").contains("state_is_final")
+    expect outcome("delete from line_state").contains("state_is_kept")
   })
 }

@@ -60,3 +60,24 @@ pub fn Firm.add_project(self, client_id: Int) -> Int {
   body = quoted("\{'name':'Portal','client_id':{client_id},'manager_id':{@manager_id}}")
   created(@accountant.post("/projects", body))
 }
+
+pub fn hours(quantity: Str, unit_price: Str, tax: Str = "vat_23") -> Text {
+  quoted("\{'description':'Work','quantity':{quantity},'unit_price':{unit_price},'tax':'{tax}'}")
+}
+
+pub fn invoice_body(project_id: Int, rate: Str, lines: [Text]) -> Text {
+  quoted("""
+    \{'project_id':{project_id},'sold_on':'2027-02-28','exchange_rate':{rate},
+      'rate_date':'2027-02-26','lines':[{lines.join(",")}]}
+    """)
+}
+
+// Issues an invoice for the firm's first project. Lines get their ids in order, from 1.
+pub fn Firm.invoice(self, rate: Str, lines: [Text]) -> Reply {
+  @accountant.post("/invoices", invoice_body(@project_id, rate, lines))
+}
+
+// Net, VAT, net in złoty and VAT in złoty.
+pub fn amounts_at(reply: Reply, path: Str) -> Text {
+  ["net", "vat", "net_pln", "vat_pln"].map(name => reply.json_at("{path}.{name}")).join(" ")
+}

@@ -14,6 +14,7 @@ import ./accounts
 import ./clients
 import ./database
 import ./documents
+import ./invoices
 import ./projects
 
 fn add_routes(edit router: http.Router<Text>) {
@@ -21,6 +22,7 @@ fn add_routes(edit router: http.Router<Text>) {
   clients.add_routes(edit router)
   projects.add_routes(edit router)
   documents.add_routes(edit router)
+  invoices.add_routes(edit router)
   router.health("/healthz", () => true)
 }
 

@@ -1,0 +1,170 @@
+// Invoices. Each is for one project, and fixes the exchange rate of its lines for good.
+import error
+import format { Flat }
+import json { Json }
+import sql { Row }
+import time { Date }
+import server/db { Page, Tx }
+import server/http { Created }
+import server/row
+import server/verbs { Verbs }
+import ./access { Accountant, Reader }
+import ./api { Day, Name, Paging, Sentence }
+import ./chain { State }
+import ./clients { Client }
+import ./documents { Header, SeriesCode }
+import ./figures { Figures, StateView }
+import ./lines { Entry, NewState }
+import ./money { Amount, Currency, Rate }
+import ./pricing { Quantity, Tax, Terms }
+import ./projects { Project }
+
+pub fn add_routes(edit router: http.Router<Text>) {
+  router.change_then("POST /invoices", issue, (_, tx, id) => Created(try find(edit tx, id)))
+  router.read("GET /invoices", list_invoices)
+  router.query("GET /invoices/:id", show_invoice)
+}
+
+// ## Issuing
+
+data NewLine is Json {
+  description: Sentence,
+  unit: Name = "h",
+  quantity: Quantity,
+  unit_price: Amount,
+  discount: Amount = 0,
+  tax: Tax,
+}
+
+type NewLines = List<NewLine> where 1 <= it.size <= 500, "must have 1 to 500 lines"
+
+data NewInvoice is Json {
+  project_id: Int,
+  series: SeriesCode = "FV",
+  sold_on: Day,
+  exchange_rate: Rate,
+  rate_date: Day,
+  lines: NewLines,
+}
+
+data LineRow is Row { invoice_id: Int, position: Int, description: Text, unit: Text }
+
+fn issue(accountant: Accountant, edit tx: Tx, new: NewInvoice) -> api.Saved {
+  project = tx.find<Project>(access.projects(), new.project_id)
+    else fail api.refusal("unknown_project", "there is no project {new.project_id}")
+  client = row.required(tx.find<Client>(access.clients(), project.client_id))
+  if client.currency == :pln and new.exchange_rate != 1 {
+    fail api.refusal("wrong_rate", "an invoice in PLN has a rate of 1")
+  }
+
+  if new.rate_date > documents.today(edit tx) {
+    fail api.refusal("wrong_rate_date", "no rate is known yet for that day")
+  }
+
+  states = first_states(new, client.currency)
+  id = documents.add(edit tx, accountant, :invoice, new.series, client.id)
+  tx.execute("""
+    insert into {access.invoices_for(accountant)} (id, project_id, sold_on, exchange_rate, rate_date)
+    values ({id}, {project.id}, {new.sold_on}, {new.exchange_rate}, {new.rate_date})
+    """)
+
+  _ = tx.insert_all(
+    access.lines_for(accountant),
+    List.filled_by(new.lines.size, at => {
+      line = new.lines[at]
+      LineRow { invoice_id: id, position: at + 1, description: line.description, unit: line.unit }
+    }),
+  )
+
+  line_ids =
+    tx.all<Int>("select id from {access.lines()} where invoice_id = {id} order by position")
+  lines.add_states(edit tx, accountant, List.filled_by(states.size, at => {
+    NewState { line_id: line_ids[at], document_id: id, state: states[at] }
+  }))
+
+  api.saved(id)
+}
+
+fn first_states(new: NewInvoice, currency: Currency) -> List<State> {
+  var states = List<State>()
+  for at, line in new.lines {
+    NewLine { quantity, unit_price, discount, tax, .. } = line
+    terms = Terms { quantity, unit_price, discount, tax }
+    amounts = pricing.price(terms, currency, new.exchange_rate) catch why {
+      fail lines.price_refusal(at + 1, why)
+    }
+
+    states.push(State { version: 1, terms, amounts })
+  }
+
+  states
+}
+
+// ## Showing
+
+data Details is Json, Row { project_id: Int, sold_on: Date, exchange_rate: Rate, rate_date: Date }
+data Summary is Json, Row { header: Flat<Header>, details: Flat<Details> }
+
+fn summaries() -> sql.Rows<Summary> {
+  "select * from {access.documents()} join {access.invoices()} using (id)"
+}
+
+data Filter is http.Query { project_id: Int? = none }
+
+fn list_invoices(_: Reader, filter: Filter, paging: Paging) -> Page<Summary> {
+  var rows = summaries()
+  if filter.project_id is some(id) { rows = rows.where("project_id = {id}") }
+  db.page<Summary>(rows, "id", paging.page())
+}
+
+data LineView is Json {
+  line_id: Int,
+  position: Int,
+  description: Text,
+  unit: Text,
+  state: Flat<StateView>,
+}
+
+fn LineView.of(entry: Entry) -> LineView {
+  Entry { line, position, description, unit, .. } = entry
+  LineView {
+    line_id: line.line_id,
+    position,
+    description,
+    unit,
+    state: Flat(StateView.of(line.state)),
+  }
+}
+
+data TaxTotal is Json { tax: Tax, amounts: Figures }
+
+data Invoice is Json {
+  summary: Flat<Summary>,
+  lines: List<LineView>,
+  taxes: List<TaxTotal>,
+  total: Figures,
+}
+
+// The invoice as it was issued, whatever has been corrected since.
+fn find(edit tx: Tx, id: Int) -> Invoice? {
+  summary = try tx.find<Summary>(summaries(), id)
+  entries = lines.left_by(edit tx, id)
+  states = entries.map(entry => entry.line.state)
+  taxes = Tax.all.filter_map(tax => {
+    taxed = states.filter(state => state.terms.tax == tax)
+    if taxed.is_empty() {
+      none
+    } else {
+      TaxTotal { tax, amounts: Figures.of(figures.total(taxed)) }
+    }
+  })
+
+  Invoice {
+    summary: Flat(summary),
+    lines: entries.map(LineView.of),
+    taxes,
+    total: Figures.of(figures.total(states)),
+  }
+}
+
+fn show_invoice(_: Reader, edit tx: Tx, id: Int) -> Invoice { error.found(find(edit tx, id)) }

@@ -1,0 +1,76 @@
+import keys
+import tasks
+import server/scenarios { day, kill, start, wait }
+import ./firm { Firm, amounts_at, created, fake_keys, hours, invoice_body, refusal, with_server }
+
+with scenarios, Keys, keys.KeyChecks = fake_keys()
+
+test "an invoice shows its lines, taxes and total in both currencies" {
+  with_server(() => {
+    firm = Firm()
+    invoice = firm.invoice("4.3215", [hours("10.5", "95.55"), hours("2", "100", "reverse_charge")])
+    expect invoice.text_at("number") == "FV/2027/1" and invoice.text_at("currency") == "EUR"
+    expect amounts_at(invoice, "lines.0.amounts") == "1003.28 230.75 4335.67 997.20"
+    expect invoice.text_at("taxes.1.tax") == "reverse_charge"
+    expect amounts_at(invoice, "taxes.1.amounts") == "200.00 0.00 864.30 0.00"
+    expect amounts_at(invoice, "total") == "1203.28 230.75 5199.97 997.20"
+    expect invoice.json_at("total.gross") == "1434.03"
+    expect invoice.json_at("total.gross_pln") == "6197.17"
+
+    // It stays as it was issued when the client moves.
+    moved = `{"name":"Acme AG","address":"Bern"}`
+    expect firm.accountant.put("/clients/1/details", moved).status() == 204
+    expect firm.manager.get("/invoices/1").body == invoice.body
+    expect firm.manager.get("/invoices?project_id=1").text_at("items.0.number") == "FV/2027/1"
+    expect firm.manager.get("/invoices?project_id=2").int_at("items.size") == 0
+  })
+}
+
+test "an invoice that's refused takes no number" {
+  with_server(() => {
+    firm = Firm()
+    (ola, body) = (firm.accountant, invoice_body(1, "4.3", [hours("1", "100")]))
+    expect firm.manager.post("/invoices", body).status() == 403
+    expect firm.invoice("4.3", []).status() == 400
+    expect firm.invoice("0", [hours("1", "100")]).status() == 400
+    expect firm.invoice("4.3", [hours("-1", "100")]).status() == 400
+    expect firm.invoice("4.3", [hours("1", "100.001")]).status() == 400
+    expect ola.post("/invoices", body.replace("2027-02-28", "0000-01-01")).status() == 400
+    expect refusal(firm.invoice("4.3", [hours("2", "10000000000")])) == "422 too_large"
+    expect refusal(ola.post("/invoices", body.replace("02-26", "03-02"))) == "422 wrong_rate_date"
+    expect refusal(ola.post("/invoices", in_series(body, "KOR"))) == "422 unknown_series"
+
+    at_home = invoice_body(firm.add_project(firm.add_client("PLN")), "4.3", [hours("1", "100")])
+    expect refusal(ola.post("/invoices", at_home)) == "422 wrong_rate"
+    expect ola.post("/invoices", at_home.replace("4.3", "1")).text_at("number") == "FV/2027/1"
+  })
+}
+
+fn in_series(body: Str, series: Str) -> Text { "\{\"series\":\"{series}\",{body[1..]}" }
+
+// The clock starts on 2027-03-01, just after 09:00 UTC.
+test "each series counts by itself, and starts again at the new year in Warsaw" {
+  with_server(() => {
+    (ola, body) = (Firm().accountant, invoice_body(1, "4.3", [hours("1", "100")]))
+    expect ola.post("/series", `{"code":"EXP","kind":"invoice"}`).status() == 201
+    expect ola.post("/invoices", body).text_at("number") == "FV/2027/1"
+    expect ola.post("/invoices", in_series(body, "EXP")).text_at("number") == "EXP/2027/1"
+
+    kill()
+    wait(day * 305 + 13h + 30m)
+    start([])
+    expect ola.post("/invoices", body).text_at("number") == "FV/2027/2"
+
+    wait(1h)
+    first = ola.post("/invoices", body)
+    expect first.text_at("number") == "FV/2028/1" and first.text_at("issued_on") == "2028-01-01"
+  })
+}
+
+test "invoices that are issued at once get consecutive numbers" {
+  with_server(() => {
+    firm = Firm()
+    numbers = tasks.map_index(5, _ => firm.invoice("4.3", [hours("1", "100")]).text_at("number"))
+    expect numbers.sorted() == List.filled_by(5, at => "FV/2027/{at + 1}")
+  })
+}

@@ -1,0 +1,63 @@
+// Storing and finding the states of lines.
+import error
+import sql { Row }
+import server/db { Tx }
+import ./access { Accountant }
+import ./chain { Line, State }
+import ./pricing { PriceError }
+import ./api
+
+// A line in one of its states, with what a document says about it.
+pub data Entry is Row {
+  line: Line,
+  invoice_id: Int,
+  invoice_number: Text,
+  position: Int,
+  description: Text,
+  unit: Text,
+  document_id: Int,  // The invoice or the correction that gave it this state.
+  document_number: Text,
+}
+
+// Every state of every line.
+pub fn entries() -> sql.Rows<Entry> {
+  """
+    select
+      state.line_id, state.version, state.quantity, state.unit_price, state.discount, state.tax,
+      state.net, state.vat, state.net_pln, state.vat_pln,
+      line.invoice_id, line.position, line.description, line.unit,
+      invoice.exchange_rate, original.currency, original.number as invoice_number,
+      state.document_id, source.number as document_number
+    from {access.line_states()} state
+    join {access.lines()} on line.id = state.line_id
+    join {access.invoices()} on invoice.id = line.invoice_id
+    join {access.documents()} original on original.id = line.invoice_id
+    join {access.documents()} source on source.id = state.document_id
+    """
+}
+
+// The lines as this document left them.
+pub fn left_by(edit tx: Tx, document_id: Int) -> List<Entry> {
+  tx.all<Entry>(
+    "select * from {entries()} entry where document_id = {document_id} order by line_id"
+  )
+}
+
+pub data NewState is Row { line_id: Int, document_id: Int, state: State }
+
+pub fn add_states(edit tx: Tx, accountant: Accountant, states: [NewState]) {
+  _ = tx.insert_all(access.line_states_for(accountant), states)
+}
+
+// `line` is the line's id, or its position on a new invoice.
+pub fn price_refusal(line: Int, why: PriceError) -> error.Error {
+  match why {
+    :too_large => api.refusal("too_large", "line {line} would be worth over 10,000,000,000")
+    :discount_too_large =>
+      api.refusal("discount_too_large", "line {line} would be worth less than its discount")
+    :fraction_of_coin => api.refusal(
+      "fraction_of_coin",
+      "line {line} has a discount in cents, and its currency has none",
+    )
+  }
+}
