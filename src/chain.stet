@@ -1,10 +1,115 @@
 // A line and its chain of states. The invoice gives it the first, and each correction one more.
 import sql { Row }
-import ./money { Currency, Rate }
-import ./pricing { Amounts, Terms }
+import ./money { Amount, Currency, Rate }
+import ./pricing { Amounts, PriceError, Quantity, Tax, Terms, nothing }
 
 // Versions count from 1.
 pub data State is Row { version: Int, terms: Terms, amounts: Amounts }
 
 // A line in one of its states. The currency and the rate are its invoice's.
 pub data Line is Row { line_id: Int, currency: Currency, exchange_rate: Rate, state: State }
+
+// ## Proposing
+
+// New terms for a line, and the version that they were worked out from.
+pub data Proposal is Row { line_id: Int, base_version: Int, terms: Terms }
+
+// What's left out stays as it is.
+pub data Change {
+  quantity: Quantity? = none,
+  unit_price: Amount? = none,
+  discount: Amount? = none,
+  tax: Tax? = none,
+}
+
+pub fn Line.propose(self, change: Change) -> Proposal {
+  claim result.line_id == @line_id and result.base_version == @state.version
+
+  quantity = change.quantity else @state.terms.quantity
+  unit_price = change.unit_price else @state.terms.unit_price
+
+  // An earlier discount goes with the work that it was given on, or the line couldn't be cancelled.
+  kept_discount: Amount = if quantity == 0 or unit_price == 0 { 0 } else { @state.terms.discount }
+  discount = change.discount else kept_discount
+  terms = Terms { quantity, unit_price, discount, tax: change.tax else @state.terms.tax }
+  Proposal { line_id: @line_id, base_version: @state.version, terms }
+}
+
+// ## Correcting
+
+// One link of a line's chain.
+pub data Step { line_id: Int, before: State, after: State }
+
+pub fn Step.is_change(self) -> Bool { @before.terms != @after.terms }
+
+pub fn Step.difference(self) -> Amounts {
+  claim @before.amounts.net + result.net == @after.amounts.net
+  claim @before.amounts.vat + result.vat == @after.amounts.vat
+  claim @before.amounts.net_pln + result.net_pln == @after.amounts.net_pln
+  claim @before.amounts.vat_pln + result.vat_pln == @after.amounts.vat_pln
+
+  @after.amounts.minus(@before.amounts)
+}
+
+pub type Refusal = stale(Int) | unpriced(Int, PriceError)  // Each has the line's id.
+
+spec fn follows(step: Step, line: Line, proposal: Proposal) -> Bool {
+  step.line_id == line.line_id
+    and step.before == line.state
+    and step.before.version == proposal.base_version
+    and step.after.version == step.before.version + 1
+    and step.after.terms == proposal.terms
+}
+
+// Returns a step for each line, from the state that it's in to the proposal at the same position.
+// One stale proposal refuses them all.
+pub fn correct(lines: [Line], proposals: [Proposal]) -> List<Step> {
+  require lines.size == proposals.size
+  require every at in 0..lines.size { lines[at].line_id == proposals[at].line_id }
+
+  claim (fails Refusal.stale(_))
+    == any at in 0..lines.size { lines[at].state.version != proposals[at].base_version }
+  claim if succeeds {
+    result.size == lines.size
+      and every at in 0..lines.size { follows(result[at], lines[at], proposals[at]) }
+  }
+
+  // Each is priced at its own invoice's rate.
+  claim if succeeds {
+    every at in 0..lines.size {
+      result[at].after.amounts
+        == pricing.price(proposals[at].terms, lines[at].currency, lines[at].exchange_rate)
+    }
+  }
+
+  for at, line in lines {
+    if line.state.version != proposals[at].base_version { fail Refusal.stale(line.line_id) }
+  }
+
+  var steps = List<Step>()
+  for at, line in lines { steps.push(line.step_to(proposals[at].terms)) }
+  steps
+}
+
+fn Line.step_to(self, terms: Terms) -> Step {
+  amounts = pricing.price(terms, @currency, @exchange_rate) catch why {
+    fail Refusal.unpriced(@line_id, why)
+  }
+
+  Step {
+    line_id: @line_id,
+    before: @state,
+    after: State { version: @state.version + 1, terms, amounts },
+  }
+}
+
+// Whatever state a line is in, correcting its hours or its price to 0 is accepted, and takes back
+// exactly what stands billed, in both currencies.
+pub fn cancels_exactly(line: Line, change: Change) -> Bool {
+  require (change.quantity == 0 or change.unit_price == 0) and change.discount is none
+
+  claim succeeds and result
+
+  step = line.step_to(line.propose(change).terms)
+  step.after.amounts == nothing and step.difference() == nothing.minus(line.state.amounts)
+}

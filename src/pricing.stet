@@ -29,6 +29,15 @@ pub data Amounts is Row { net: Money, vat: Money, net_pln: Money, vat_pln: Money
 
 pub const nothing = Amounts { net: 0, vat: 0, net_pln: 0, vat_pln: 0 }
 
+pub fn Amounts.minus(self, other: Amounts) -> Amounts {
+  Amounts {
+    net: @net - other.net,
+    vat: @vat - other.vat,
+    net_pln: @net_pln - other.net_pln,
+    vat_pln: @vat_pln - other.vat_pln,
+  }
+}
+
 pub type PriceError = too_large | discount_too_large | fraction_of_coin
 
 // Whether `amount` is the multiple of `step` that's nearest to the fraction, with a tie going up.
