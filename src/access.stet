@@ -7,6 +7,7 @@ import json { Json }
 import keys
 import sql { Row }
 import server/auth
+import server/db { Tx }
 import server/http { SignedIn, Staff }
 import server/tables
 import server/verbs { NoDatabase }
@@ -48,6 +49,15 @@ pub Accountant is verbs.Caller<Text> {
   checks = ["accountant"]
   fn admit(take by: SignedIn<Text>, _given: (), edit _tx: NoDatabase) -> Accountant {
     Accountant { id: account_in_role(by, :accountant) }
+  }
+}
+
+pub check Manager { pub readonly id: Int }
+
+pub Manager is verbs.Caller<Text> {
+  checks = ["manager"]
+  fn admit(take by: SignedIn<Text>, _given: (), edit _tx: NoDatabase) -> Manager {
+    Manager { id: account_in_role(by, :manager) }
   }
 }
 
@@ -119,3 +129,23 @@ LineStates is tables.Shared { name = "line_state" }
 
 pub fn line_states() -> sql.Rows<LineStates> { LineStates.rows().read_only() }
 pub fn line_states_for(_: Accountant) -> Writable<LineStates> { LineStates.rows() }
+
+pub type Drafts {}
+Drafts is tables.Shared { name = "draft" }
+
+pub fn drafts() -> sql.Rows<Drafts> { Drafts.rows().read_only() }
+
+// Fails unless the manager has every one of the projects that the draft would touch.
+pub fn new_drafts_for(edit tx: Tx, manager: Manager, project_ids: [Int]) -> Writable<Drafts> {
+  others = tx.one<Int>("""
+    select id from {projects()} where id = any({project_ids}) and manager_id <> {manager.id} limit 1
+    """)
+  if others is some(id) { fail error.forbidden("project {id} has another manager") }
+  Drafts.rows()
+}
+
+pub type DraftLines {}
+DraftLines is tables.Shared { name = "draft_line" }
+
+pub fn draft_lines() -> sql.Rows<DraftLines> { DraftLines.rows().read_only() }
+pub fn draft_lines_for(_: Manager) -> Writable<DraftLines> { DraftLines.rows() }

@@ -129,5 +129,31 @@ pub Migrations is db.Schema {
     db_rules.on_delete("line_is_kept", "line", "false"),
     db_rules.on_update("state_is_final", "line_state", "false"),
     db_rules.on_delete("state_is_kept", "line_state", "false"),
+    db.step(
+      "create_draft",
+      """
+        create table draft (
+          id bigserial primary key,
+          status text not null default 'pending',
+          client_id bigint not null references client,
+          reason text not null,
+          requested_by bigint not null references account,
+          requested_at timestamptz not null default now());
+        create index draft_by_status on draft (status, id);
+
+        create table draft_line (
+          draft_id bigint not null references draft,
+          line_id bigint not null,
+          base_version bigint not null,
+          quantity numeric(10, 3) not null,
+          unit_price numeric(13, 2) not null,
+          discount numeric(13, 2) not null,
+          tax text not null,
+          primary key (draft_id, line_id),
+          foreign key (line_id, base_version) references line_state)
+        """,
+    ),
+    db_rules.on_update("draft_line_is_final", "draft_line", "false"),
+    db_rules.on_delete("draft_line_is_kept", "draft_line", "false"),
   ]
 }

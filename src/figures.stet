@@ -3,7 +3,7 @@ import format { Flat }
 import json { Json }
 import ./chain { State }
 import ./money { Money }
-import ./pricing { Amounts, Terms }
+import ./pricing { Amounts, Tax, Terms }
 
 pub data Figures is Json {
   net: Money,
@@ -17,6 +17,10 @@ pub data Figures is Json {
 pub fn Figures.of(amounts: Amounts) -> Figures {
   Amounts { net, vat, net_pln, vat_pln } = amounts
   Figures { net, vat, gross: net + vat, net_pln, vat_pln, gross_pln: net_pln + vat_pln }
+}
+
+pub fn taxed_at(states: [State], tax: Tax) -> List<State> {
+  states.filter(state => state.terms.tax == tax)
 }
 
 pub fn total(states: [State]) -> Amounts {

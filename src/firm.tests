@@ -81,3 +81,8 @@ pub fn Firm.invoice(self, rate: Str, lines: [Text]) -> Reply {
 pub fn amounts_at(reply: Reply, path: Str) -> Text {
   ["net", "vat", "net_pln", "vat_pln"].map(name => reply.json_at("{path}.{name}")).join(" ")
 }
+
+// `changes` has single quotes, as in "{'line_id':1,'quantity':8}".
+pub fn Firm.request(self, changes: Str) -> Reply {
+  @manager.post("/drafts", quoted("\{'reason':'Agreed with the client','changes':[{changes}]}"))
+}

@@ -151,7 +151,7 @@ fn find(edit tx: Tx, id: Int) -> Invoice? {
   entries = lines.left_by(edit tx, id)
   states = entries.map(entry => entry.line.state)
   taxes = Tax.all.filter_map(tax => {
-    taxed = states.filter(state => state.terms.tax == tax)
+    taxed = figures.taxed_at(states, tax)
     if taxed.is_empty() {
       none
     } else {

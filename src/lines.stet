@@ -10,6 +10,8 @@ import ./api
 // A line in one of its states, with what a document says about it.
 pub data Entry is Row {
   line: Line,
+  client_id: Int,
+  project_id: Int,
   invoice_id: Int,
   invoice_number: Text,
   position: Int,
@@ -26,7 +28,8 @@ pub fn entries() -> sql.Rows<Entry> {
       state.line_id, state.version, state.quantity, state.unit_price, state.discount, state.tax,
       state.net, state.vat, state.net_pln, state.vat_pln,
       line.invoice_id, line.position, line.description, line.unit,
-      invoice.exchange_rate, original.currency, original.number as invoice_number,
+      invoice.project_id, invoice.exchange_rate,
+      original.client_id, original.currency, original.number as invoice_number,
       state.document_id, source.number as document_number
     from {access.line_states()} state
     join {access.lines()} on line.id = state.line_id
@@ -41,6 +44,26 @@ pub fn left_by(edit tx: Tx, document_id: Int) -> List<Entry> {
   tx.all<Entry>(
     "select * from {entries()} entry where document_id = {document_id} order by line_id"
   )
+}
+
+// The lines as they stand now, in order of their ids.
+pub fn latest(edit tx: Tx, line_ids: [Int]) -> List<Entry> {
+  tx.all<Entry>("""
+    select * from {entries()} entry
+    where line_id = any({line_ids})
+      and version = (select max(version) from {access.line_states()} where line_id = entry.line_id)
+    order by line_id
+    """)
+}
+
+// The lines as they stood when this draft was requested, in order of their ids.
+pub fn basis_of(edit tx: Tx, draft_id: Int) -> List<Entry> {
+  tx.all<Entry>("""
+    select entry.* from {entries()} entry
+    join {access.draft_lines()}
+      on draft_line.line_id = entry.line_id and draft_line.base_version = entry.version
+    where draft_line.draft_id = {draft_id} order by entry.line_id
+    """)
 }
 
 pub data NewState is Row { line_id: Int, document_id: Int, state: State }

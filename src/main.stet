@@ -14,8 +14,10 @@ import ./accounts
 import ./clients
 import ./database
 import ./documents
+import ./drafts
 import ./invoices
 import ./projects
+import ./requests
 
 fn add_routes(edit router: http.Router<Text>) {
   accounts.add_routes(edit router)
@@ -23,6 +25,8 @@ fn add_routes(edit router: http.Router<Text>) {
   projects.add_routes(edit router)
   documents.add_routes(edit router)
   invoices.add_routes(edit router)
+  drafts.add_routes(edit router)
+  requests.add_routes(edit router)
   router.health("/healthz", () => true)
 }
 

@@ -1,0 +1,73 @@
+import keys
+import server/scenarios
+import ./firm {
+  Firm, amounts_at, created, fake_keys, hire, hours, invoice_body, refusal, with_server,
+}
+
+with scenarios, Keys, keys.KeyChecks = fake_keys()
+
+test "a draft shows before, after and the difference, in both currencies" {
+  with_server(() => {
+    firm = Firm()
+    _ = created(firm.invoice("4.3215", [hours("10.5", "95.55"), hours("2", "100")]))
+    draft = firm.request(`{'line_id':2,'tax':'not_subject'},{'line_id':1,'quantity':8}`)
+    expect draft.text_at("status") == "pending" and draft.json_at("is_stale") == "false"
+    expect amounts_at(draft, "lines.0.before.amounts") == "1003.28 230.75 4335.67 997.20"
+    expect amounts_at(draft, "lines.0.after.amounts") == "764.40 175.81 3303.35 759.77"
+    expect amounts_at(draft, "lines.0.difference") == "-238.88 -54.94 -1032.32 -237.43"
+    expect amounts_at(draft, "lines.1.difference") == "0.00 -46.00 0.00 -198.79"
+    expect amounts_at(draft, "total.difference") == "-238.88 -100.94 -1032.32 -436.22"
+
+    expect draft.text_at("taxes.0.tax") == "vat_23"
+      and draft.text_at("taxes.1.tax") == "not_subject"
+    expect amounts_at(draft, "taxes.0.difference") == "-438.88 -100.94 -1896.62 -436.22"
+    expect amounts_at(draft, "taxes.1.difference") == "200.00 0.00 864.30 0.00"
+
+    expect firm.accountant.get("/drafts/1").body == draft.body
+    expect firm.accountant.get("/drafts?status=pending").int_at("items.size") == 1
+    expect firm.accountant.get("/drafts?status=issued").int_at("items.size") == 0
+  })
+}
+
+test "a request that couldn't be issued is refused" {
+  with_server(() => {
+    firm = Firm()
+    _ = created(firm.invoice("4.3", [hours("10", "100")]))
+    elsewhere = invoice_body(firm.add_project(firm.add_client("EUR")), "4.3", [hours("1", "100")])
+    _ = created(firm.accountant.post("/invoices", elsewhere))
+
+    for (changes, expected) in [
+      (`{'line_id':1,'quantity':10}`, "422 no_change"),
+      (`{'line_id':1,'quantity':8},{'line_id':1,'quantity':9}`, "422 repeated_line"),
+      (`{'line_id':1,'quantity':8},{'line_id':0,'quantity':9}`, "422 unknown_line"),
+      (`{'line_id':1,'quantity':8},{'line_id':3,'quantity':9}`, "422 unknown_line"),
+      (`{'line_id':1,'quantity':8},{'line_id':2,'quantity':9}`, "422 several_clients"),
+      (`{'line_id':1,'discount':1000.01}`, "422 discount_too_large"),
+      (`{'line_id':1,'unit_price':10000000000}`, "422 too_large"),
+      (`{'line_id':1,'version':2,'quantity':8}`, "409 stale"),
+    ] {
+      expect refusal(firm.request(changes)) == expected
+    }
+
+    expect firm.request("").status() == 400
+    expect firm.request(`{'line_id':1,'exchange_rate':4.5}`).status() == 400
+    expect firm.accountant.get("/drafts").int_at("items.size") == 0
+  })
+}
+
+test "only the manager of every line's project requests a change" {
+  with_server(() => {
+    firm = Firm()
+    (manager_id, manager) = hire("ewa", "manager")
+    var hers = Firm { ..firm, manager, manager_id }
+    hers.project_id = hers.add_project(client_id: 1)
+    for each in [firm, hers] { _ = created(each.invoice("4.3", [hours("10", "100")])) }
+
+    (first, second) = (`{'line_id':1,'quantity':8}`, `{'line_id':2,'quantity':8}`)
+    expect hers.request(first).status() == 403
+    expect hers.request("{first},{second}").status() == 403
+    expect firm.request("{first},{second}").status() == 403
+    expect Firm { ..firm, manager: firm.accountant }.request(first).status() == 403
+    expect hers.request(second).status() == 201
+  })
+}
