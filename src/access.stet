@@ -131,9 +131,14 @@ pub fn line_states() -> sql.Rows<LineStates> { LineStates.rows().read_only() }
 pub fn line_states_for(_: Accountant) -> Writable<LineStates> { LineStates.rows() }
 
 pub type Drafts {}
-Drafts is tables.Shared { name = "draft" }
+
+Drafts is tables.Shared {
+  name = "draft"
+  fixed = ["client_id", "reason", "requested_by"]
+}
 
 pub fn drafts() -> sql.Rows<Drafts> { Drafts.rows().read_only() }
+pub fn drafts_for(_: Accountant) -> Writable<Drafts> { Drafts.rows() }
 
 // Fails unless the manager has every one of the projects that the draft would touch.
 pub fn new_drafts_for(edit tx: Tx, manager: Manager, project_ids: [Int]) -> Writable<Drafts> {
@@ -149,3 +154,9 @@ DraftLines is tables.Shared { name = "draft_line" }
 
 pub fn draft_lines() -> sql.Rows<DraftLines> { DraftLines.rows().read_only() }
 pub fn draft_lines_for(_: Manager) -> Writable<DraftLines> { DraftLines.rows() }
+
+pub type Corrections {}
+Corrections is tables.Shared { name = "correction" }
+
+pub fn corrections() -> sql.Rows<Corrections> { Corrections.rows().read_only() }
+pub fn corrections_for(_: Accountant) -> Writable<Corrections> { Corrections.rows() }

@@ -155,5 +155,28 @@ pub Migrations is db.Schema {
     ),
     db_rules.on_update("draft_line_is_final", "draft_line", "false"),
     db_rules.on_delete("draft_line_is_kept", "draft_line", "false"),
+    db.step(
+      "create_correction",
+      """
+        create table correction (
+          id bigint primary key references document,
+          draft_id bigint not null references draft,
+          constraint issued_once unique (draft_id))
+        """,
+    ),
+    db_rules.on_insert(
+      "state_follows_its_draft",
+      "line_state",
+      """
+        new.version = 1 or exists (
+          select 1 from correction join draft_line on draft_line.draft_id = correction.draft_id
+          where correction.id = new.document_id
+            and draft_line.line_id = new.line_id
+            and draft_line.base_version = new.version - 1)
+        """,
+    ),
+    db_rules.on_update("closed_draft_is_final", "draft", "old.status = 'pending'"),
+    db_rules.on_update("correction_is_final", "correction", "false"),
+    db_rules.on_delete("correction_is_kept", "correction", "false"),
   ]
 }

@@ -49,12 +49,17 @@ fn add_state(version: Int, net: Int, net_pln: Int, vat_pln: Int = 0) -> Text {
 
 test "a line's chain can't fork, skip a link, leave its rate or keep a remainder" {
   with_server(() => {
-    _ = created(Firm().invoice("4", [hours("1", "100")]))
+    firm = Firm()
+    _ = created(firm.invoice("4", [hours("1", "100")]))
+    _ = created(firm.request(`{'line_id':1,'unit_price':50}`))
     expect add_document(1) == "saved"
+    expect add_state(version: 2, net: 50, net_pln: 200).contains("state_follows_its_draft")
+    expect outcome("insert into correction values (2, 1)") == "saved"
     expect add_state(version: 1, net: 50, net_pln: 200).contains("no_forks")
     expect add_state(version: 3, net: 50, net_pln: 200).contains("no_missing_link")
     expect add_state(version: 2, net: 50, net_pln: 210).contains("state_keeps_original_rate")
     expect add_state(version: 2, net: 0, net_pln: 0, vat_pln: 1).contains("nothing_left")
+    expect add_state(version: 2, net: 50, net_pln: 200) == "saved"
   })
 }
 
@@ -65,5 +70,18 @@ test "an invoice can't be changed" {
     expect outcome("update line set description = 'Other'").contains("line_is_final")
     expect outcome("update line_state set vat = 0").contains("state_is_final")
     expect outcome("delete from line_state").contains("state_is_kept")
+  })
+}
+
+test "a correction and its draft can't be changed, or issued again" {
+  with_server(() => {
+    firm = Firm()
+    _ = created(firm.invoice("4", [hours("1", "100")]))
+    _ = created(firm.correct(`{'line_id':1,'unit_price':50}`))
+    expect outcome("insert into correction values (1, 1)").contains("issued_once")
+    expect outcome("update draft set status = 'pending'").contains("closed_draft_is_final")
+    expect outcome("update draft_line set base_version = 2").contains("draft_line_is_final")
+    expect outcome("update correction set draft_id = 1").contains("correction_is_final")
+    expect outcome("delete from correction").contains("correction_is_kept")
   })
 }

@@ -69,6 +69,16 @@ pub fn stale(line_id: Int) -> error.Error {
   error.conflict("line {line_id} has been corrected since, so request this again", code: "stale")
 }
 
+// Fails unless the draft is still waiting for a decision.
+pub fn pending(edit tx: Tx, id: Int) -> Summary {
+  draft = error.found(tx.find<Summary>(summaries(), id))
+  if draft.status != :pending {
+    fail error.conflict("that draft has been {draft.status}", code: "draft_closed")
+  }
+
+  draft
+}
+
 // In order of their lines.
 pub fn proposals_of(edit tx: Tx, id: Int) -> List<Proposal> {
   tx.all<Proposal>("select * from {access.draft_lines()} where draft_id = {id} order by line_id")
@@ -87,7 +97,7 @@ pub data Summary is Json, Row {
   requested_at: Moment,
 }
 
-pub fn summaries() -> sql.Rows<Summary> {
+fn summaries() -> sql.Rows<Summary> {
   """
     select draft.*, client.currency, draft.status = 'pending' and exists (
       select 1 from {access.draft_lines()}

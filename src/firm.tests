@@ -86,3 +86,7 @@ pub fn amounts_at(reply: Reply, path: Str) -> Text {
 pub fn Firm.request(self, changes: Str) -> Reply {
   @manager.post("/drafts", quoted("\{'reason':'Agreed with the client','changes':[{changes}]}"))
 }
+
+pub fn Firm.issue(self, draft_id: Int) -> Reply { @accountant.post("/drafts/{draft_id}/issue", "") }
+
+pub fn Firm.correct(self, changes: Str) -> Reply { @issue(created(@request(changes))) }

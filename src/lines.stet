@@ -39,7 +39,17 @@ pub fn entries() -> sql.Rows<Entry> {
     """
 }
 
-// The lines as this document left them.
+// The lines that this correction changed, as it found them, in order of their ids.
+pub fn found_by(edit tx: Tx, correction_id: Int) -> List<Entry> {
+  tx.all<Entry>("""
+    select entry.* from {entries()} entry
+    join {access.line_states()} later
+      on later.line_id = entry.line_id and later.previous_version = entry.version
+    where later.document_id = {correction_id} order by entry.line_id
+    """)
+}
+
+// The lines that this document added or changed, as it left them, in order of their ids.
 pub fn left_by(edit tx: Tx, document_id: Int) -> List<Entry> {
   tx.all<Entry>(
     "select * from {entries()} entry where document_id = {document_id} order by line_id"

@@ -12,6 +12,7 @@ import server/http
 import ./access { Role }
 import ./accounts
 import ./clients
+import ./corrections
 import ./database
 import ./documents
 import ./drafts
@@ -27,6 +28,7 @@ fn add_routes(edit router: http.Router<Text>) {
   invoices.add_routes(edit router)
   drafts.add_routes(edit router)
   requests.add_routes(edit router)
+  corrections.add_routes(edit router)
   router.health("/healthz", () => true)
 }
 

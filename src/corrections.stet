@@ -1,0 +1,90 @@
+// Corrections, which an accountant issues from drafts. One may cover several of a client's
+// invoices.
+import error
+import format { Flat }
+import json { Json }
+import sql { Row }
+import server/db { Page, Tx }
+import server/http { Created }
+import server/verbs { Verbs }
+import ./access { Accountant, Reader }
+import ./api { Paging }
+import ./chain { Step }
+import ./comparison { Comparison }
+import ./documents { Header, SeriesCode }
+import ./drafts
+import ./lines { NewState }
+
+pub fn add_routes(edit router: http.Router<Text>) {
+  router.change_then("POST /drafts/:id/issue", issue, (_, tx, id) => Created(try find(edit tx, id)))
+  router.read("GET /corrections", list_corrections)
+  router.query("GET /corrections/:id", show_correction)
+}
+
+// ## Issuing
+
+data Numbering is http.Query { series: SeriesCode = "KOR" }
+
+fn issue(accountant: Accountant, edit tx: Tx, id: Int, numbering: Numbering) -> api.Saved {
+  draft = drafts.pending(edit tx, id)
+  proposals = drafts.proposals_of(edit tx, id)
+  latest = lines.latest(edit tx, proposals.map(proposal => proposal.line_id))
+  changes = drafts.steps(latest, proposals).filter(step => step.is_change())
+
+  document_id = documents.add(edit tx, accountant, :correction, numbering.series, draft.client_id)
+  tx.execute(
+    "insert into {access.corrections_for(accountant)} (id, draft_id) values ({document_id}, {id})"
+  )
+  lines.add_states(edit tx, accountant, changes.map(step => {
+    NewState { line_id: step.line_id, document_id, state: step.after }
+  }))
+
+  tx.must_change("update {access.drafts_for(accountant)} set status = 'issued' where id = {id}")
+  api.saved(document_id)
+}
+
+// ## Showing
+
+data Summary is Json, Row { header: Flat<Header>, draft_id: Int, reason: Text, requested_by: Int }
+
+fn summaries() -> sql.Rows<Summary> {
+  """
+    select document.*, correction.draft_id, draft.reason, draft.requested_by
+    from {access.corrections()}
+    join {access.documents()} on document.id = correction.id
+    join {access.drafts()} on draft.id = correction.draft_id
+    """
+}
+
+data Filter is http.Query { invoice_id: Int? = none, draft_id: Int? = none }
+
+fn list_corrections(_: Reader, filter: Filter, paging: Paging) -> Page<Summary> {
+  var rows = summaries()
+  if filter.draft_id is some(id) { rows = rows.where("draft_id = {id}") }
+  if filter.invoice_id is some(id) {
+    rows = rows.where(
+      "id in (select entry.document_id from {lines.entries()} entry where entry.invoice_id = {id})"
+    )
+  }
+
+  db.page<Summary>(rows, "id", paging.page())
+}
+
+data Correction is Json { summary: Flat<Summary>, comparison: Flat<Comparison> }
+
+// Both sides are read from the lines' stored chains, and nothing is priced again.
+fn find(edit tx: Tx, id: Int) -> Correction? {
+  summary = try tx.find<Summary>(summaries(), id)
+  (before, after) = (lines.found_by(edit tx, id), lines.left_by(edit tx, id))
+  steps = List.filled_by(after.size, at => {
+    Step {
+      line_id: after[at].line.line_id,
+      before: before[at].line.state,
+      after: after[at].line.state,
+    }
+  })
+
+  Correction { summary: Flat(summary), comparison: Flat(Comparison.of(before, steps)) }
+}
+
+fn show_correction(_: Reader, edit tx: Tx, id: Int) -> Correction { error.found(find(edit tx, id)) }
