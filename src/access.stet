@@ -140,6 +140,11 @@ Drafts is tables.Shared {
 pub fn drafts() -> sql.Rows<Drafts> { Drafts.rows().read_only() }
 pub fn drafts_for(_: Accountant) -> Writable<Drafts> { Drafts.rows() }
 
+// A manager's only change to a draft is to withdraw their own.
+pub fn withdrawal(manager: Manager, id: Int) -> sql.Statement {
+  "update {Drafts.rows()} set status = 'withdrawn' where id = {id} and requested_by = {manager.id}"
+}
+
 // Fails unless the manager has every one of the projects that the draft would touch.
 pub fn new_drafts_for(edit tx: Tx, manager: Manager, project_ids: [Int]) -> Writable<Drafts> {
   others = tx.one<Int>("""

@@ -178,5 +178,13 @@ pub Migrations is db.Schema {
     db_rules.on_update("closed_draft_is_final", "draft", "old.status = 'pending'"),
     db_rules.on_update("correction_is_final", "correction", "false"),
     db_rules.on_delete("correction_is_kept", "correction", "false"),
+    db.step(
+      "add_rejection",
+      """
+        alter table draft
+          add column rejected_by bigint references account,
+          add column rejection_reason text
+        """,
+    ),
   ]
 }

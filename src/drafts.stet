@@ -8,8 +8,8 @@ import server/db { Page, Tx }
 import server/http
 import server/row
 import server/verbs { Verbs }
-import ./access { Manager, Reader }
-import ./api { Paging }
+import ./access { Accountant, Manager, Reader }
+import ./api { Paging, Sentence }
 import ./chain { Proposal, Step }
 import ./comparison { Comparison }
 import ./lines { Entry }
@@ -18,6 +18,8 @@ import ./money { Currency }
 pub fn add_routes(edit router: http.Router<Text>) {
   router.read("GET /drafts", list_drafts)
   router.query("GET /drafts/:id", show_draft)
+  router.change("POST /drafts/:id/reject", reject)
+  router.change("POST /drafts/:id/withdraw", withdraw)
 }
 
 pub type Status = pending | issued | rejected | withdrawn
@@ -84,6 +86,26 @@ pub fn proposals_of(edit tx: Tx, id: Int) -> List<Proposal> {
   tx.all<Proposal>("select * from {access.draft_lines()} where draft_id = {id} order by line_id")
 }
 
+// ## Closing without a correction
+
+data Rejection is Json { reason: Sentence }
+
+fn reject(accountant: Accountant, edit tx: Tx, id: Int, rejection: Rejection) {
+  _ = pending(edit tx, id)
+  tx.must_change("""
+    update {access.drafts_for(accountant)}
+    set status = 'rejected', rejected_by = {accountant.id}, rejection_reason = {rejection.reason}
+    where id = {id}
+    """)
+}
+
+fn withdraw(manager: Manager, edit tx: Tx, id: Int) {
+  _ = pending(edit tx, id)
+  if tx.execute_and_count(access.withdrawal(manager, id)) == 0 {
+    fail error.forbidden("someone else requested that draft")
+  }
+}
+
 // ## Showing
 
 pub data Summary is Json, Row {
@@ -95,6 +117,8 @@ pub data Summary is Json, Row {
   reason: Text,
   requested_by: Int,
   requested_at: Moment,
+  rejected_by: Int?,
+  rejection_reason: Text?,
 }
 
 fn summaries() -> sql.Rows<Summary> {
