@@ -23,6 +23,8 @@ pub fn add_routes(edit router: http.Router<Text>) {
   router.change_then("POST /invoices", issue, (_, tx, id) => Created(try find(edit tx, id)))
   router.read("GET /invoices", list_invoices)
   router.query("GET /invoices/:id", show_invoice)
+  router.query("GET /invoices/:id/current", show_current)
+  router.query("GET /lines/:id/history", show_history)
 }
 
 // ## Issuing
@@ -122,17 +124,18 @@ data LineView is Json {
   position: Int,
   description: Text,
   unit: Text,
+  as_of: Text,  // The number of the document that gave the line this state.
   state: Flat<StateView>,
 }
 
 fn LineView.of(entry: Entry) -> LineView {
-  Entry { line, position, description, unit, .. } = entry
   LineView {
-    line_id: line.line_id,
-    position,
-    description,
-    unit,
-    state: Flat(StateView.of(line.state)),
+    line_id: entry.line.line_id,
+    position: entry.position,
+    description: entry.description,
+    unit: entry.unit,
+    as_of: entry.document_number,
+    state: Flat(StateView.of(entry.line.state)),
   }
 }
 
@@ -145,18 +148,12 @@ data Invoice is Json {
   total: Figures,
 }
 
-// The invoice as it was issued, whatever has been corrected since.
-fn find(edit tx: Tx, id: Int) -> Invoice? {
-  summary = try tx.find<Summary>(summaries(), id)
-  entries = lines.left_by(edit tx, id)
+fn Invoice.of(take summary: Summary, entries: [Entry]) -> Invoice {
   states = entries.map(entry => entry.line.state)
   taxes = Tax.all.filter_map(tax => {
     taxed = figures.taxed_at(states, tax)
-    if taxed.is_empty() {
-      none
-    } else {
-      TaxTotal { tax, amounts: Figures.of(figures.total(taxed)) }
-    }
+    if taxed.is_empty() { return none }
+    TaxTotal { tax, amounts: Figures.of(figures.total(taxed)) }
   })
 
   Invoice {
@@ -167,4 +164,22 @@ fn find(edit tx: Tx, id: Int) -> Invoice? {
   }
 }
 
+// The invoice as it was issued, whatever has been corrected since.
+fn find(edit tx: Tx, id: Int) -> Invoice? {
+  summary = try tx.find<Summary>(summaries(), id)
+  Invoice.of(summary, lines.left_by(edit tx, id))
+}
+
 fn show_invoice(_: Reader, edit tx: Tx, id: Int) -> Invoice { error.found(find(edit tx, id)) }
+
+// The invoice after all of its corrections.
+fn show_current(_: Reader, edit tx: Tx, id: Int) -> Invoice {
+  summary = error.found(tx.find<Summary>(summaries(), id))
+  Invoice.of(summary, lines.latest_on(edit tx, [id]))
+}
+
+fn show_history(_: Reader, edit tx: Tx, id: Int, paging: Paging) -> Page<LineView> {
+  _ = error.found(tx.one<Int>("select id from {access.lines()} where id = {id}"))
+  page = tx.page<Entry>(lines.entries().where("line_id = {id}"), "version", paging.page())
+  Page { items: page.items.map(LineView.of), next: page.next }
+}

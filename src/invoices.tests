@@ -74,3 +74,27 @@ test "invoices that are issued at once get consecutive numbers" {
     expect numbers.sorted() == List.filled_by(5, at => "FV/2027/{at + 1}")
   })
 }
+
+test "an invoice's current state and a line's history follow the corrections" {
+  with_server(() => {
+    firm = Firm()
+    _ = created(firm.invoice("4", [hours("10", "100"), hours("1", "50")]))
+    for left in [8, 6] {
+      _ = created(firm.correct("\{'line_id':1,'quantity':{left}}"))
+    }
+
+    current = firm.manager.get("/invoices/1/current")
+    expect current.int_at("lines.0.version") == 3 and current.int_at("lines.1.version") == 1
+    expect amounts_at(current, "total") == "650.00 149.50 2600.00 598.00"
+
+    first = firm.manager.get("/lines/1/history?limit=2")
+    rest = firm.manager.get("/lines/1/history?after={first.text_at("next")}")
+    expect [
+      first.text_at("items.0.as_of"),
+      first.text_at("items.1.as_of"),
+      rest.text_at("items.0.as_of"),
+    ] == ["FV/2027/1", "KOR/2027/1", "KOR/2027/2"]
+    expect firm.manager.get("/lines/9/history").status() == 404
+    expect firm.manager.get("/invoices/2/current").status() == 404
+  })
+}

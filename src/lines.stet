@@ -56,14 +56,26 @@ pub fn left_by(edit tx: Tx, document_id: Int) -> List<Entry> {
   )
 }
 
-// The lines as they stand now, in order of their ids.
-pub fn latest(edit tx: Tx, line_ids: [Int]) -> List<Entry> {
-  tx.all<Entry>("""
+// Every line as it stands now.
+fn latest_entries() -> sql.Rows<Entry> {
+  """
     select * from {entries()} entry
-    where line_id = any({line_ids})
-      and version = (select max(version) from {access.line_states()} where line_id = entry.line_id)
-    order by line_id
-    """)
+    where version = (select max(version) from {access.line_states()} where line_id = entry.line_id)
+    """
+}
+
+// These lines as they stand now, in order of their ids.
+pub fn latest(edit tx: Tx, line_ids: [Int]) -> List<Entry> {
+  tx.all<Entry>(
+    "select * from {latest_entries()} entry where line_id = any({line_ids}) order by line_id"
+  )
+}
+
+// All of these invoices' lines as they stand now, in order of their ids.
+pub fn latest_on(edit tx: Tx, invoice_ids: [Int]) -> List<Entry> {
+  tx.all<Entry>(
+    "select * from {latest_entries()} entry where invoice_id = any({invoice_ids}) order by line_id"
+  )
 }
 
 // The lines as they stood when this draft was requested, in order of their ids.
