@@ -1,0 +1,88 @@
+// Spreading one discount over many lines, in proportion to what each is worth now.
+import ./chain { Change, Line, Proposal }
+import ./money { Amount, Currency, Money, Rate }
+import ./pricing { Terms }
+
+pub type SpreadError = more_than_billed | fraction_of_coin
+
+type Coins = Decimal(0)
+
+// Splits a number of coins by the largest remainder, so a tie for the last coin goes to the earlier
+// line. Returns none if the lines don't have that many.
+fn split(coins: Int, worths: [Int]) -> List<Int>? {
+  require coins > 0 and worths.all(worth => worth >= 0)
+  spec whole = worths.sum()
+
+  claim (result is not none) == (coins <= whole)
+  claim if result is some(shares) { shares.size == worths.size and shares.sum() == coins }
+  claim if result is some(shares) {
+    every at in 0..worths.size { 0 <= shares[at] <= worths[at] }
+  }
+
+  // Each is less than a coin from its exact share.
+  claim if result is some(shares) {
+    every at in 0..worths.size { -whole < shares[at] * whole - coins * worths[at] < whole }
+  }
+
+  if coins > worths.sum() { return none }
+  shares = Coins.units(coins).split_by_weights(worths) else never
+  shares.map(share => share.units)
+}
+
+// Returns a proposal for each line, which adds its share to the discount that it has already.
+pub fn spread(amount: Amount, currency: Currency, lines: [Line]) -> List<Proposal> {
+  require amount > 0 and lines.all(line => line.state.amounts.net >= 0)
+
+  claim succeeds
+    == (currency.can_pay(amount)
+      and amount.units / currency.smallest_coin
+        <= lines.sum(line => line.state.amounts.net.units / currency.smallest_coin))
+  claim if succeeds { result.size == lines.size }
+  claim if succeeds {
+    result.sum(proposal => proposal.terms.discount.units)
+      == lines.sum(line => line.state.terms.discount.units) + amount.units
+  }
+
+  claim if succeeds {
+    every at in 0..lines.size { is_only_discounted(lines[at], result[at]) }
+  }
+
+  if not currency.can_pay(amount) { fail SpreadError.fraction_of_coin }
+
+  coin = currency.smallest_coin
+  worths = lines.map(line => line.state.amounts.net.units / coin)
+  shares = split(amount.units / coin, worths) else fail SpreadError.more_than_billed
+
+  var proposals = List<Proposal>()
+  for at, line in lines {
+    invariant proposals.size == at
+    invariant every done in 0..at { is_only_discounted(lines[done], proposals[done]) }
+    invariant proposals.sum(proposal => proposal.terms.discount.units)
+      == lines[..at].sum(each => each.state.terms.discount.units) + shares[..at].sum() * coin
+
+    discount = line.state.terms.discount + Money.units(shares[at] * coin)
+    proposals.push(line.propose(Change { discount }))
+  }
+
+  proposals
+}
+
+// The line's discount grows by no more than its net, and its other terms stay.
+spec fn is_only_discounted(line: Line, proposal: Proposal) -> Bool {
+  (was, now) = (line.state.terms, proposal.terms)
+  proposal.line_id == line.line_id
+    and proposal.base_version == line.state.version
+    and (now.quantity, now.unit_price, now.tax) == (was.quantity, was.unit_price, was.tax)
+    and 0 <= now.discount.units - was.discount.units <= line.state.amounts.net.units
+}
+
+// A larger discount comes off the net cent for cent, and never raises what's owed in złoty.
+pub fn comes_off_the_net(terms: Terms, discount: Amount, currency: Currency, rate: Rate) -> Bool {
+  require discount >= terms.discount
+
+  claim if succeeds { result }
+
+  was = pricing.price(terms, currency, rate)
+  now = pricing.price(Terms { ..terms, discount }, currency, rate)
+  was.net - now.net == discount - terms.discount and now.net_pln <= was.net_pln
+}
