@@ -39,14 +39,8 @@ pub fn add(
   basis: [Entry],
   proposals: [Proposal],
 ) -> Int {
-  require not basis.is_empty()
-
   drafts = access.new_drafts_for(edit tx, manager, basis.map(entry => entry.project_id))
-  client_id = basis[0].client_id
-  if basis.any(entry => entry.client_id != client_id) {
-    fail api.refusal("several_clients", "one correction can't be for several clients")
-  }
-
+  client_id = only_client(basis)
   _ = steps(basis, proposals)  // Refuse now what could never be issued.
 
   id = row.required(tx.execute_one<Int>("""
@@ -56,6 +50,17 @@ pub fn add(
   rows = proposals.map(proposal => DraftLine { draft_id: id, proposal })
   _ = tx.insert_all(access.draft_lines_for(manager), rows)
   id
+}
+
+pub fn only_client(basis: [Entry]) -> Int {
+  require not basis.is_empty()
+
+  client_id = basis[0].client_id
+  if basis.any(entry => entry.client_id != client_id) {
+    fail api.refusal("several_clients", "one correction can't be for several clients")
+  }
+
+  client_id
 }
 
 pub fn steps(starts: [Entry], proposals: [Proposal]) -> List<Step> {

@@ -90,3 +90,8 @@ pub fn Firm.request(self, changes: Str) -> Reply {
 pub fn Firm.issue(self, draft_id: Int) -> Reply { @accountant.post("/drafts/{draft_id}/issue", "") }
 
 pub fn Firm.correct(self, changes: Str) -> Reply { @issue(created(@request(changes))) }
+
+pub fn Firm.request_discount(self, amount: Str, invoice_ids: [Int]) -> Reply {
+  body = "\{'reason':'Yearly rebate','amount':{amount},'invoice_ids':{json.encode(invoice_ids)}}"
+  @manager.post("/drafts/discount", quoted(body))
+}

@@ -2,10 +2,12 @@
 import json { Json }
 import server/db { Tx }
 import server/http { Created }
+import server/row
 import server/verbs { Verbs }
 import ./access { Manager }
 import ./api { Sentence }
 import ./chain { Change, Proposal }
+import ./discount as discounts
 import ./drafts { Draft }
 import ./lines { Entry }
 import ./money { Amount }
@@ -13,7 +15,10 @@ import ./pricing { Quantity, Tax }
 
 pub fn add_routes(edit router: http.Router<Text>) {
   router.change_then("POST /drafts", request_changes, show_requested)
+  router.change_then("POST /drafts/discount", request_discount, show_requested)
 }
+
+const max_lines = 5000
 
 fn show_requested(_: Manager, edit tx: Tx, id: Int) -> Created<Draft>? {
   Created(try drafts.find(edit tx, id))
@@ -30,7 +35,7 @@ data LineChange is Json {
   tax: Tax?,
 }
 
-type LineChanges = List<LineChange> where 1 <= it.size <= 5000, "must have 1 to 5,000 changes"
+type LineChanges = List<LineChange> where 1 <= it.size <= max_lines, "must have 1 to 5,000 changes"
 
 data ChangeRequest is Json { reason: Sentence, changes: LineChanges }
 
@@ -66,4 +71,42 @@ fn propose(latest: Entry, change: LineChange) -> Proposal {
   }
 
   proposal
+}
+
+// ## One discount over many invoices
+
+type InvoiceIds = List<Int> where 1 <= it.size <= max_lines, "must have 1 to 5,000 invoices"
+type Discount = Amount where it > 0
+
+// The amount is net, in the client's currency.
+data DiscountRequest is Json { reason: Sentence, amount: Discount, invoice_ids: InvoiceIds }
+
+fn request_discount(manager: Manager, edit tx: Tx, request: DiscountRequest) -> api.Saved {
+  count = row.required(
+    tx.one<Int>(
+      "select count(*) from {access.lines()} where invoice_id = any({request.invoice_ids})"
+    )
+  )
+  if count > max_lines {
+    fail api.refusal("too_many_lines", "those invoices have over {max_lines} lines")
+  }
+
+  basis = lines.latest_on(edit tx, request.invoice_ids)
+  found = Set.of(basis.map(entry => entry.invoice_id))
+  if request.invoice_ids.first_where(id => not found.has(id)) is some(id) {
+    fail api.refusal("unknown_invoice", "there is no invoice {id}")
+  }
+
+  // They have one currency if they have one client.
+  _ = drafts.only_client(basis)
+  currency = basis[0].line.currency
+  proposals = discounts.spread(request.amount, currency, basis.map(entry => entry.line)) catch why {
+    fail match why {
+      :more_than_billed =>
+        api.refusal("discount_too_large", "that's more than those invoices are worth now")
+      :fraction_of_coin => api.refusal("fraction_of_coin", "that currency has no cents")
+    }
+  }
+
+  api.saved(drafts.add(edit tx, manager, request.reason, basis, proposals))
 }

@@ -71,3 +71,60 @@ test "only the manager of every line's project requests a change" {
     expect hers.request(second).status() == 201
   })
 }
+
+test "one discount is spread by what lines are worth now, each at its own invoice's rate" {
+  with_server(() => {
+    firm = Firm()
+    _ = created(firm.invoice("4", [hours("20", "100"), hours("10", "100", "not_subject")]))
+    _ = created(firm.invoice("4.5", [hours("10", "100")]))
+    _ = created(firm.correct(`{'line_id':1,'quantity':10}`))
+
+    correction = firm.issue(created(firm.request_discount("100", [2, 1, 2])))
+    expect correction.text_at("number") == "KOR/2027/2"
+    expect amounts_at(correction, "lines.0.difference") == "-33.34 -7.67 -133.36 -30.67"
+    expect amounts_at(correction, "lines.1.difference") == "-33.33 0.00 -133.32 0.00"
+    expect amounts_at(correction, "lines.2.difference") == "-33.33 -7.67 -149.98 -34.50"
+    expect correction.text_at("lines.2.invoice_number") == "FV/2027/2"
+    expect correction.json_at("total.difference.net") == "-100.00"
+
+    // Cancelling a line takes its share of the discount with it.
+    cancelled = firm.correct(`{'line_id':3,'quantity':0}`)
+    expect amounts_at(cancelled, "total.after") == "0.00 0.00 0.00 0.00"
+    expect amounts_at(cancelled, "total.difference") == "-966.67 -222.33 -4350.02 -1000.50"
+  })
+}
+
+test "a discount goes stale even with a line that got no share of it" {
+  with_server(() => {
+    firm = Firm()
+    _ = created(firm.invoice("4", [hours("10", "100"), hours("0", "100")]))
+    overtaken = firm.request_discount("100", [1])
+    expect overtaken.int_at("lines.size") == 1
+    _ = created(firm.correct(`{'line_id':2,'quantity':10}`))
+    expect refusal(firm.issue(created(overtaken))) == "409 stale"
+
+    // A line that gets no share isn't on the correction, and keeps its version.
+    expect firm.issue(created(firm.request_discount("0.01", [1]))).int_at("lines.size") == 1
+    expect firm.manager.get("/invoices/1/current").int_at("lines.1.version") == 2
+  })
+}
+
+test "a discount that can't be spread is refused" {
+  with_server(() => {
+    firm = Firm()
+    _ = created(firm.invoice("4", [hours("10", "100")]))
+    in_yen = Firm { ..firm, project_id: firm.add_project(firm.add_client("JPY")) }
+    _ = created(in_yen.invoice("0.0265", [hours("10", "9000")]))
+
+    expect firm.request_discount("0", [1]).status() == 400
+    expect firm.request_discount("1", []).status() == 400
+    expect refusal(firm.request_discount("1000.01", [1])) == "422 discount_too_large"
+    expect refusal(firm.request_discount("1", [1, 9])) == "422 unknown_invoice"
+    expect refusal(firm.request_discount("1", [1, 2])) == "422 several_clients"
+    expect refusal(firm.request_discount("0.5", [2])) == "422 fraction_of_coin"
+
+    (_, ewa) = hire("ewa", "manager")
+    expect Firm { ..firm, manager: ewa }.request_discount("1", [1]).status() == 403
+    expect firm.request_discount("1000", [1]).json_at("total.after.gross_pln") == "0.00"
+  })
+}
