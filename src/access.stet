@@ -165,3 +165,9 @@ Corrections is tables.Shared { name = "correction" }
 
 pub fn corrections() -> sql.Rows<Corrections> { Corrections.rows().read_only() }
 pub fn corrections_for(_: Accountant) -> Writable<Corrections> { Corrections.rows() }
+
+pub type Acknowledgements {}
+Acknowledgements is tables.Shared { name = "acknowledgement" }
+
+pub fn acknowledgements() -> sql.Rows<Acknowledgements> { Acknowledgements.rows().read_only() }
+pub fn acknowledgements_for(_: Accountant) -> Writable<Acknowledgements> { Acknowledgements.rows() }

@@ -4,6 +4,7 @@ import error
 import format { Flat }
 import json { Json }
 import sql { Row }
+import time { Date }
 import server/db { Page, Tx }
 import server/http { Created }
 import server/verbs { Verbs }
@@ -19,6 +20,8 @@ pub fn add_routes(edit router: http.Router<Text>) {
   router.change_then("POST /drafts/:id/issue", issue, (_, tx, id) => Created(try find(edit tx, id)))
   router.read("GET /corrections", list_corrections)
   router.query("GET /corrections/:id", show_correction)
+  router.change("PUT /corrections/:id/acknowledgement", acknowledge)
+  router.change("DELETE /corrections/:id/acknowledgement", remove_acknowledgement)
 }
 
 // ## Issuing
@@ -45,14 +48,21 @@ fn issue(accountant: Accountant, edit tx: Tx, id: Int, numbering: Numbering) -> 
 
 // ## Showing
 
-data Summary is Json, Row { header: Flat<Header>, draft_id: Int, reason: Text, requested_by: Int }
+pub data Summary is Json, Row {
+  header: Flat<Header>,
+  draft_id: Int,
+  reason: Text,
+  requested_by: Int,
+  acknowledged_on: Date?,
+}
 
-fn summaries() -> sql.Rows<Summary> {
+pub fn summaries() -> sql.Rows<Summary> {
   """
-    select document.*, correction.draft_id, draft.reason, draft.requested_by
+    select document.*, correction.draft_id, draft.reason, draft.requested_by, acknowledged_on
     from {access.corrections()}
     join {access.documents()} on document.id = correction.id
     join {access.drafts()} on draft.id = correction.draft_id
+    left join {access.acknowledgements()} on acknowledgement.correction_id = correction.id
     """
 }
 
@@ -88,3 +98,26 @@ fn find(edit tx: Tx, id: Int) -> Correction? {
 }
 
 fn show_correction(_: Reader, edit tx: Tx, id: Int) -> Correction { error.found(find(edit tx, id)) }
+
+// ## The client's acknowledgement
+
+data Acknowledgement is Json { acknowledged_on: Date }
+
+fn acknowledge(accountant: Accountant, edit tx: Tx, id: Int, given: Acknowledgement) {
+  issued_on = error.found(tx.find<Summary>(summaries(), id)).header.value.issued_on
+  if not (issued_on <= given.acknowledged_on <= documents.today(edit tx)) {
+    fail api.refusal("wrong_date", "that has to be between the correction's date and today")
+  }
+
+  tx.execute("""
+    insert into {access.acknowledgements_for(accountant)} (correction_id, acknowledged_on, recorded_by)
+    values ({id}, {given.acknowledged_on}, {accountant.id})
+    on conflict (correction_id) do update
+    set acknowledged_on = excluded.acknowledged_on, recorded_by = excluded.recorded_by
+    """)
+}
+
+// For one that was recorded by mistake.
+fn remove_acknowledgement(accountant: Accountant, edit tx: Tx, id: Int) {
+  tx.must_change("delete from {access.acknowledgements_for(accountant)} where correction_id = {id}")
+}

@@ -186,5 +186,14 @@ pub Migrations is db.Schema {
           add column rejection_reason text
         """,
     ),
+    db.step(
+      "create_acknowledgement",
+      """
+        create table acknowledgement (
+          correction_id bigint primary key references correction,
+          acknowledged_on date not null,
+          recorded_by bigint not null references account)
+        """,
+    ),
   ]
 }

@@ -4,7 +4,7 @@ import sql { Row }
 import server/db { Tx }
 import ./access { Accountant }
 import ./chain { Line, State }
-import ./pricing { PriceError }
+import ./pricing { Amounts, PriceError }
 import ./api
 
 // A line in one of its states, with what a document says about it.
@@ -86,6 +86,23 @@ pub fn basis_of(edit tx: Tx, draft_id: Int) -> List<Entry> {
       on draft_line.line_id = entry.line_id and draft_line.base_version = entry.version
     where draft_line.draft_id = {draft_id} order by entry.line_id
     """)
+}
+
+pub data Movement is Row { line_id: Int, document_id: Int, amounts: Amounts }
+
+// What each document added to each of its lines. For an invoice that's the whole line, and for a
+// correction it's the difference.
+pub fn movements() -> sql.Rows<Movement> {
+  """
+    select state.line_id, state.document_id,
+      state.net - coalesce(earlier.net, 0) as net,
+      state.vat - coalesce(earlier.vat, 0) as vat,
+      state.net_pln - coalesce(earlier.net_pln, 0) as net_pln,
+      state.vat_pln - coalesce(earlier.vat_pln, 0) as vat_pln
+    from {access.line_states()} state
+    left join {access.line_states()} earlier
+      on earlier.line_id = state.line_id and earlier.version = state.previous_version
+    """
 }
 
 pub data NewState is Row { line_id: Int, document_id: Int, state: State }

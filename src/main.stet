@@ -18,6 +18,7 @@ import ./documents
 import ./drafts
 import ./invoices
 import ./projects
+import ./reports
 import ./requests
 
 fn add_routes(edit router: http.Router<Text>) {
@@ -29,6 +30,7 @@ fn add_routes(edit router: http.Router<Text>) {
   drafts.add_routes(edit router)
   requests.add_routes(edit router)
   corrections.add_routes(edit router)
+  reports.add_routes(edit router)
   router.health("/healthz", () => true)
 }
 
