@@ -7,15 +7,68 @@ import server/db { Page, Tx }
 import server/http
 import server/verbs { Verbs }
 import ./access { Reader }
-import ./api { Paging }
+import ./api { Day, Paging }
 import ./corrections
 import ./documents
 import ./figures { Figures }
 import ./lines
+import ./money { Currency, Money }
 import ./pricing { Amounts }
 
 pub fn add_routes(edit router: http.Router<Text>) {
+  router.read("GET /reports/billing", billing)
   router.query("GET /reports/unacknowledged", unacknowledged)
+}
+
+// ## Net billing for each project
+
+// Both days are included. A correction counts on its own date, and not on its invoice's.
+data BillingFilter is http.Query { from: Day? = none, to: Day? = none, client_id: Int? = none }
+
+// All of these are without VAT.
+data Billing is Json, Row {
+  project_id: Int,
+  project: Text,
+  client_id: Int,
+  currency: Currency,
+  invoiced: Money,
+  corrected: Money,
+  net: Money,
+  invoiced_pln: Money,
+  corrected_pln: Money,
+  net_pln: Money,
+}
+
+fn billing(_: Reader, filter: BillingFilter, paging: Paging) -> Page<Billing> {
+  if filter.from is some(from) and filter.to is some(to) and to < from {
+    fail api.refusal("wrong_date", "the period ends before it begins")
+  }
+
+  var in_period = access.documents()
+  if filter.from is some(from) { in_period = in_period.where("issued_on >= {from}") }
+  if filter.to is some(to) { in_period = in_period.where("issued_on <= {to}") }
+
+  var rows: sql.Rows<Billing> = """
+    select project.id as project_id, project.name as project, project.client_id, client.currency, sums.*
+    from {access.projects()}
+    join {access.clients()} on client.id = project.client_id
+    cross join lateral (
+      select
+        coalesce(sum(net) filter (where kind = 'invoice'), 0) as invoiced,
+        coalesce(sum(net) filter (where kind = 'correction'), 0) as corrected,
+        coalesce(sum(net), 0) as net,
+        coalesce(sum(net_pln) filter (where kind = 'invoice'), 0) as invoiced_pln,
+        coalesce(sum(net_pln) filter (where kind = 'correction'), 0) as corrected_pln,
+        coalesce(sum(net_pln), 0) as net_pln
+      from {access.invoices()}
+      join {access.lines()} on line.invoice_id = invoice.id
+      join {lines.movements()} movement on movement.line_id = line.id
+      join {in_period} on document.id = movement.document_id
+      where invoice.project_id = project.id
+    ) sums
+    """
+  if filter.client_id is some(id) { rows = rows.where("client_id = {id}") }
+  db.page<Billing>(rows, "project_id", paging.page())
 }
 
 // ## Corrections that clients haven't acknowledged

@@ -53,3 +53,38 @@ test "an acknowledgement needs an accountant, a correction and a day that it cou
     expect refusal(acknowledge(firm, id, "2027-03-02")) == "422 wrong_date"
   })
 }
+
+// For each project: invoiced, corrected and net, and then the same in złoty.
+fn billed(firm: Firm, query: Str) -> List<Text> {
+  report = firm.manager.get("/reports/billing{query}")
+  List.filled_by(report.int_at("items.size"), at => {
+    ["invoiced", "corrected", "net", "invoiced_pln", "corrected_pln", "net_pln"]
+      .map(name => report.json_at("items.{at}.{name}"))
+      .join(" ")
+  })
+}
+
+test "billing is reported for each project, with a shared discount in its own period" {
+  with_server(() => {
+    firm = Firm()
+    second = Firm { ..firm, project_id: firm.add_project(client_id: 1) }
+    _ = firm.add_project(firm.add_client("USD"))
+    _ = created(firm.invoice("4", [hours("20", "100"), hours("10", "100")]))
+    _ = created(second.invoice("4.5", [hours("10", "100")]))
+    skip_days(1)
+    _ = created(firm.issue(created(firm.request_discount("400", [1, 2]))))
+    _ = created(firm.request(`{'line_id':1,'quantity':0}`))
+
+    idle = "0.00 0.00 0.00 0.00 0.00 0.00"
+    expect billed(firm, "") == [
+      "3000.00 -300.00 2700.00 12000.00 -1200.00 10800.00",
+      "1000.00 -100.00 900.00 4500.00 -450.00 4050.00",
+      idle,
+    ]
+    expect billed(firm, "?to=2027-03-01")[1] == "1000.00 0.00 1000.00 4500.00 0.00 4500.00"
+    expect billed(firm, "?from=2027-03-02")[1] == "0.00 -100.00 -100.00 0.00 -450.00 -450.00"
+    expect billed(firm, "?client_id=2") == [idle]
+    expect refusal(firm.manager.get("/reports/billing?from=2027-03-02&to=2027-03-01"))
+      == "422 wrong_date"
+  })
+}
