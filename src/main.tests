@@ -1,6 +1,8 @@
 // These tests run the real server beside an empty database, on a simulated network and clock.
+import server/access_test { Customer }
+import server/request_search
 import server/scenarios { anonymous }
-import ./firm { admin, fake_keys, hire, with_server }
+import ./firm { Firm, admin, created, fake_keys, hire, hours, with_server }
 
 with scenarios, Keys, KeyChecks = fake_keys()
 
@@ -36,4 +38,49 @@ test "someone whose token is revoked is shut out, and stays on the list" {
     expect admin().get("/accounts").json_at("items.1")
       == `{"id":2,"name":"ola","role":"accountant"}`
   })
+}
+
+// Sends each route a request that works, and leaves a draft pending.
+fn set_up_firm(name: Str) -> Customer {
+  books = Firm()
+  Firm { accountant, manager, manager_id, project_id } = books
+  invoice = books.invoice("4.3", [hours("10", "100")])
+  (invoice_id, line_id) = (created(invoice), invoice.int_at("lines.0.line_id"))
+  _ = accountant.post("/series", firm.quoted("\{'code':'{name.upper_ascii()}','kind':'invoice'}"))
+  _ = accountant.put("/projects/{project_id}/manager", firm.quoted("\{'manager_id':{manager_id}}"))
+
+  correction_id = created(books.correct("\{'line_id':{line_id},'version':1,'tax':'exempt'}"))
+  _ = accountant.put(
+    "/corrections/{correction_id}/acknowledgement",
+    `{"acknowledged_on":"2027-03-01"}`,
+  )
+  rebate_id = created(books.request_discount("10", [invoice_id]))
+  _ = created(accountant.post("/drafts/{rebate_id}/issue?series=KOR", ""))
+  _ = created(books.request("\{'line_id':{line_id},'quantity':7}"))
+
+  Customer {
+    people: [accountant, manager],
+    refused: [
+      (manager, "POST PUT DELETE /* except /drafts /drafts/discount /drafts/:id/withdraw"),
+      (accountant, "POST /drafts"),
+      (accountant, "POST /drafts/discount"),
+      (accountant, "POST /drafts/:id/withdraw"),
+    ],
+  }
+}
+
+// This finds each route by itself, including any that's added later.
+test "each route refuses the roles that it isn't for" {
+  set_time_limit(5m)
+  access_test.run(with_server, set_up_firm, [
+    :shared("/*"),             // Everyone works for one firm.
+    :untested("/accounts/*"),  // The scenes above test the admin's routes.
+  ])
+}
+
+test "no generated request breaks a rule of the database or gets a 500" (
+  seed: request_search.Seed,
+) {
+  set_time_limit(5m)
+  request_search.run(with_server, seed, set_up_firm, except: ["/accounts/*"], requests: 250)
 }
