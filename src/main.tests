@@ -82,5 +82,6 @@ test "no generated request breaks a rule of the database or gets a 500" (
   seed: request_search.Seed,
 ) {
   set_time_limit(5m)
-  request_search.run(with_server, seed, set_up_firm, except: ["/accounts/*"], requests: 250)
+  admins_routes = ["POST /accounts", "POST /accounts/:id/token", "DELETE /accounts/:id/token"]
+  request_search.run(with_server, seed, set_up_firm, except: admins_routes, requests: 250)
 }
