@@ -110,6 +110,6 @@ pub fn cancels_exactly(line: Line, change: Change) -> Bool {
 
   claim succeeds and result
 
-  step = line.step_to(line.propose(change).terms)
+  step = correct([line], [line.propose(change)])[0]
   step.after.amounts == nothing and step.difference() == nothing.minus(line.state.amounts)
 }
