@@ -17,3 +17,20 @@ SPEC.md is a brief, so these were decided without the owner.
 5. A discount is spread to the last cent, and takes no line below nothing.
 6. What has been issued never changes, and no draft is issued twice.
 7. Only a project's manager requests a change to it, and only an accountant issues one.
+
+## Other rules
+- A number is like KOR/2027/1. Each series starts again from 1 every year, and is for invoices or for corrections. Ids, unlike numbers, may have gaps.
+- A line's net is its quantity times its price, rounded, less its discount. A half rounds up. JPY, KRW and ISK are rounded to whole units.
+- A line keeps its discount in full when its hours or price change, and the request is refused if the discount no longer fits. At a quantity or a price of 0, the discount is dropped.
+- A cancelled line can be corrected back. A correction can't add a line, or change a description or the buyer.
+- A change that leaves its line as it is gets refused.
+- A discount is spread over all lines of its invoices by their current nets. Odd cents go to the largest remainders, and on a tie to the older line. An invoice that's listed twice counts once.
+- One draft is for one client, and may span their projects. A client has one currency for good, and an invoice in PLN has a rate of 1.
+- A stale draft stays pending until it's rejected or withdrawn, and the manager requests the change again. It's stale even if its line has come back to the same terms, or got no share of its discount.
+- A draft can still be issued after its project has passed to another manager.
+- A document keeps the client's name, address and tax id as they were on its date. It's JSON, and has no details of the seller.
+- A correction's totals cover only the lines that it changes.
+- The billing report leaves out VAT, and counts each document on the day that it was issued.
+- An acknowledgement is dated between its correction's date and today, and can be changed or removed.
+- A rate's date can't be in the future. A date that's sent is from the year 2000 on.
+- Limits: 500 lines on an invoice, 5,000 lines in a draft, a quantity of 1,000,000, a line's value or a discount of 10,000,000,000, and a rate of 100.
