@@ -1,7 +1,7 @@
 import keys
 import tasks
-import server/scenarios
-import ./firm { Firm, amounts_at, created, fake_keys, hours, refusal, with_server }
+import server/scenarios { Reply, day, kill, start, wait }
+import ./firm { Firm, amounts_at, created, fake_keys, hire, hours, refusal, with_server }
 
 with scenarios, Keys, keys.KeyChecks = fake_keys()
 
@@ -71,6 +71,73 @@ test "a line that's corrected to nothing in steps is cancelled exactly, at its o
 
     expect differences
       == ["-0.01 -0.01 -0.05 -0.01", "-0.01 0.00 -0.04 -0.01", "-0.01 0.00 -0.05 -0.01"]
+  })
+}
+
+// The clock starts on 2027-03-01, just after 09:00 UTC.
+test "a draft from December that's issued in January belongs to the new year" {
+  with_server(() => {
+    firm = billed_firm()
+    kill()
+    wait(day * 305 + 13h + 30m)  // It's 23:30 on New Year's Eve in Warsaw.
+    start([])
+    expect firm.correct(`{'line_id':2,'quantity':1}`).text_at("number") == "KOR/2027/1"
+    draft = firm.request(`{'line_id':1,'quantity':8}`)
+
+    wait(1h)
+    correction = firm.issue(created(draft))
+    expect correction.text_at("number") == "KOR/2028/1"
+    expect correction.text_at("issued_on") == "2028-01-01"
+    expect correction.json_at("lines") == draft.json_at("lines")
+    expect amounts_at(correction, "total.difference") == "-238.88 -54.94 -1032.32 -237.43"
+
+    for (period, corrected) in [("to=2027-12-31", "-100.00"), ("from=2028-01-01", "-238.88")] {
+      expect firm.manager.get("/reports/billing?{period}").json_at("items.0.corrected") == corrected
+    }
+  })
+}
+
+fn buyer(document: Reply) -> List<Text> {
+  ["name", "address", "tax_id"].map(field => document.text_at("buyer_{field}"))
+}
+
+test "a correction has the client's details of its own day, and keeps them" {
+  with_server(() => {
+    firm = billed_firm()
+    invoice = firm.manager.get("/invoices/1")
+    draft_id = created(firm.request(`{'line_id':1,'quantity':8}`))
+    in_bern = `{"name":"Acme AG","address":"Bern","tax_id":"CH1"}`
+    expect firm.accountant.put("/clients/1/details", in_bern).status() == 204
+    first = firm.issue(draft_id)
+    expect buyer(first) == ["Acme AG", "Bern", "CH1"]
+
+    in_lyon = `{"name":"Acme SA","address":"Lyon","tax_id":"FR2"}`
+    expect firm.accountant.put("/clients/1/details", in_lyon).status() == 204
+    expect buyer(firm.correct(`{'line_id':1,'quantity':7}`)) == ["Acme SA", "Lyon", "FR2"]
+    expect firm.manager.get("/corrections/{created(first)}").body == first.body
+    expect firm.manager.get("/invoices/1").body == invoice.body
+  })
+}
+
+test "a draft is still its manager's, and can be issued, after the project has passed on" {
+  with_server(() => {
+    firm = billed_firm()
+    (kept, dropped) = (firm.request(`{'line_id':1,'quantity':8}`), firm.request_discount("5", [1]))
+    (manager_id, manager) = hire("ewa", "manager")
+    hers = Firm { ..firm, manager, manager_id }
+    handover = json.object().put("manager_id", manager_id).finish()
+    expect firm.accountant.put("/projects/1/manager", handover).status() == 204
+
+    correction = firm.issue(created(kept))
+    expect correction.int_at("requested_by") == firm.manager_id
+    expect correction.json_at("lines") == kept.json_at("lines")
+    expect hers.manager.post("/drafts/{created(dropped)}/withdraw", "").status() == 403
+    expect firm.manager.post("/drafts/{created(dropped)}/withdraw", "").status() == 204
+
+    // From now on, only she requests changes.
+    expect firm.request(`{'line_id':1,'quantity':7}`).status() == 403
+    expect firm.request_discount("5", [1]).status() == 403
+    expect hers.correct(`{'line_id':1,'quantity':7}`).int_at("requested_by") == manager_id
   })
 }
 
