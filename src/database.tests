@@ -5,63 +5,142 @@ import server/db { Db }
 import server/scenarios
 import server/test_db
 import ./firm { Firm, created, fake_keys, hours, with_server }
+import ./money { Money }
 
 with scenarios, Keys, keys.KeyChecks = fake_keys()
 
-// Returns "saved", or why the statement was refused.
-fn outcome(statement: Sql) -> Text {
+// Sends the statements in one transaction. Returns "saved", or why that was refused.
+fn outcome_of_all(statements: [Sql]) -> Text {
   with db.Pool = db.new_pool(), Db = test_db.of_scene() {
-    db.transaction(tx => tx.execute(db.unchecked(statement))) catch e { return "{e.detail()}" }
+    db.transaction(tx => {
+      for statement in statements { tx.execute(db.unchecked(statement)) }
+    }) catch e {
+      return "{e.detail()}"
+    }
   }
 
   "saved"
 }
 
-fn add_document(sequence: Int) -> Text {
-  outcome("""
-    insert into document (
-      kind, series, year, sequence, issued_on, issued_by,
-      client_id, buyer_name, buyer_address, currency)
-    values ('correction', 'KOR', 2027, {sequence}, '2027-03-01', 2, 1, 'Acme', 'Berlin', 'EUR')
-    """)
+fn outcome(statement: Sql) -> Text { outcome_of_all([statement]) }
+
+// ## Documents written by hand
+// With its defaults, each of these records is right for `firm_with_draft`. So a test spoils one
+// thing at a time, and then saves the unspoiled one.
+
+// Invoice 1 has lines 1 and 2, each an hour at 100, and draft 1 asks for a price of 50 on line 1.
+// Account 2 is the accountant's, and 3 is the manager's.
+fn firm_with_draft() -> Firm {
+  firm = Firm()
+  _ = created(firm.invoice("4", [hours("1", "100"), hours("1", "100")]))
+  _ = created(firm.request(`{'line_id':1,'unit_price':50}`))
+  firm
 }
+
+data DocumentRow {
+  id: Int = 100,
+  kind: Text = "correction",
+  series: Text = "KOR",
+  sequence: Int = 1,
+  issued_by: Int = 2,
+  client_id: Int = 1,
+  currency: Text = "EUR",
+}
+
+fn DocumentRow.insert(self) -> Sql {
+  """
+    insert into document (
+      id, kind, series, year, sequence, issued_on, issued_by,
+      client_id, buyer_name, buyer_address, currency)
+    values (
+      {@id}, {@kind}, {@series}, 2027, {@sequence}, '2027-03-01', {@issued_by},
+      {@client_id}, 'Acme', 'Berlin', {@currency})
+    """
+}
+
+data StateRow {
+  line_id: Int = 1,
+  version: Int = 2,
+  quantity: Int = 1,
+  unit_price: Money = 50,
+  discount: Money = 0,
+  tax: Text = "vat_23",
+  net: Money = 50,
+  vat: Money = 11.5,
+  net_pln: Money = 200,
+  vat_pln: Money = 46,
+}
+
+fn StateRow.insert(self, document_id: Int) -> Sql {
+  """
+    insert into line_state (
+      line_id, version, document_id, quantity, unit_price, discount, tax, net, vat, net_pln, vat_pln)
+    values (
+      {@line_id}, {@version}, {document_id}, {@quantity}, {@unit_price}, {@discount}, {@tax},
+      {@net}, {@vat}, {@net_pln}, {@vat_pln})
+    """
+}
+
+data Correction {
+  document: DocumentRow = DocumentRow {},
+  draft_id: Int = 1,
+  states: List<StateRow> = [StateRow {}],
+}
+
+fn Correction.statements(self) -> List<Sql> {
+  var statements: List<Sql> = [
+    @document.insert(),
+    "insert into correction values ({@document.id}, {@draft_id})",
+    "update draft set status = 'issued' where id = {@draft_id}",
+  ]
+  for state in @states { statements.push(state.insert(@document.id)) }
+  statements
+}
+
+fn Correction.save(self) -> Text { outcome_of_all(@statements()) }
+fn correct_to(state: StateRow) -> Text { Correction { states: [state] }.save() }
+
+// ## Numbers
 
 test "a number can't be skipped, repeated, changed or taken back" {
   with_server(() => {
-    _ = Firm()
-    expect add_document(2).contains("no_gaps")
-    expect add_document(1) == "saved"
-    expect add_document(1).contains("no_repeats")
-    expect add_document(3).contains("no_gaps")
-    expect add_document(2) == "saved"
+    _ = created(firm_with_draft().request(`{'line_id':2,'unit_price':50}`))
+    second = Correction { draft_id: 2, states: [StateRow { line_id: 2 }] }
+    expect Correction { document: DocumentRow { sequence: 2 } }.save().contains("no_gaps")
+    expect Correction {}.save() == "saved"
+
+    for (sequence, expected) in [(1, "no_repeats"), (3, "no_gaps"), (2, "saved")] {
+      document = DocumentRow { id: 101, sequence }
+      expect Correction { ..second, document }.save().contains(expected)
+    }
+
     expect outcome("update document set buyer_name = 'Other'").contains("document_is_final")
-    expect outcome("delete from document where sequence = 2").contains("document_is_kept")
+    expect outcome("""
+      with states as (delete from line_state where document_id = 101),
+        body as (delete from correction where id = 101)
+      delete from document where id = 101
+      """)
+      .contains("document_is_kept")
   })
 }
 
-fn add_state(version: Int, net: Int, net_pln: Int, vat_pln: Int = 0) -> Text {
-  outcome("""
-    insert into line_state (
-      line_id, version, document_id, quantity, unit_price, discount, tax, net, vat, net_pln, vat_pln)
-    values (1, {version}, 2, 1, {net}, 0, 'vat_0', {net}, 0, {net_pln}, {vat_pln})
-    """)
-}
+// ## Chains
 
 test "a line's chain can't fork, skip a link, leave its rate or keep a remainder" {
   with_server(() => {
-    firm = Firm()
-    _ = created(firm.invoice("4", [hours("1", "100")]))
-    _ = created(firm.request(`{'line_id':1,'unit_price':50}`))
-    expect add_document(1) == "saved"
-    expect add_state(version: 2, net: 50, net_pln: 200).contains("state_follows_its_draft")
-    expect outcome("insert into correction values (2, 1)") == "saved"
-    expect add_state(version: 1, net: 50, net_pln: 200).contains("no_forks")
-    expect add_state(version: 3, net: 50, net_pln: 200).contains("no_missing_link")
-    expect add_state(version: 2, net: 50, net_pln: 210).contains("state_keeps_original_rate")
-    expect add_state(version: 2, net: 0, net_pln: 0, vat_pln: 1).contains("nothing_left")
-    expect add_state(version: 2, net: 50, net_pln: 200) == "saved"
+    _ = firm_with_draft()
+    unasked = Correction { states: [StateRow {}, StateRow { line_id: 2 }] }
+    expect unasked.save().contains("state_follows_its_draft")
+    expect correct_to(StateRow { version: 1 }).contains("no_forks")
+    expect correct_to(StateRow { version: 3 }).contains("no_missing_link")
+    expect correct_to(StateRow { net_pln: 210, vat_pln: 48.3 })
+      .contains("state_keeps_original_rate")
+    expect correct_to(StateRow { net: 0, vat: 0, net_pln: 0, vat_pln: 1 }).contains("nothing_left")
+    expect correct_to(StateRow {}) == "saved"
   })
 }
+
+// ## What has been issued
 
 test "an invoice can't be changed" {
   with_server(() => {
