@@ -195,5 +195,64 @@ pub Migrations is db.Schema {
           recorded_by bigint not null references account)
         """,
     ),
+
+    // A document or a draft takes lines only in the transaction that saves it, whose id is its
+    // `saved_in`. Older rows have none, so they take no more. These are plain triggers because a
+    // step from db_rules can't ask which transaction it's in.
+    db.step(
+      "create_sealing_functions",
+      """
+        create function stamp_row() returns trigger language plpgsql as $$
+        begin
+          new.saved_in := pg_current_xact_id();
+          return new;
+        end $$;
+
+        -- Its arguments are the parent's table, and the column that refers to it.
+        create function refuse_late_rows() returns trigger language plpgsql as $$
+        declare is_late boolean;
+        begin
+          execute format(
+            'select exists (select 1 from (select distinct %I as id from added) given
+              where (select saved_in from %I.%I where id = given.id)
+                is distinct from pg_current_xact_id())',
+            tg_argv[1], tg_table_schema, tg_argv[0]) into is_late;
+          if is_late then raise check_violation using constraint = tg_name; end if;
+          return null;
+        end $$
+        """,
+    ),
+    db.step(
+      "seal_documents",
+      """
+        alter table document add column saved_in xid8;
+        create trigger stamp before insert on document for each row execute function stamp_row();
+        create trigger line_comes_with_its_invoice after insert on line
+          referencing new table as added
+          for each statement execute function refuse_late_rows('document', 'invoice_id');
+        create trigger state_comes_with_its_document after insert on line_state
+          referencing new table as added
+          for each statement execute function refuse_late_rows('document', 'document_id')
+        """,
+    ),
+    db.step(
+      "seal_drafts",
+      """
+        alter table draft add column saved_in xid8;
+        create trigger stamp before insert on draft for each row execute function stamp_row();
+        create trigger draft_line_comes_with_its_draft after insert on draft_line
+          referencing new table as added
+          for each statement execute function refuse_late_rows('draft', 'draft_id')
+        """,
+    ),
+    db_rules.on_update(
+      "draft_keeps_its_request",
+      "draft",
+      """
+        new.client_id = old.client_id and new.reason = old.reason
+          and new.requested_by = old.requested_by and new.requested_at = old.requested_at
+          and new.saved_in is not distinct from old.saved_in
+        """,
+    ),
   ]
 }

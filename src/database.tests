@@ -164,3 +164,46 @@ test "a correction and its draft can't be changed, or issued again" {
     expect outcome("delete from correction").contains("correction_is_kept")
   })
 }
+
+const third_line: Sql = "insert into line values (3, 1, 3, 'Extra', 'h')"
+
+test "an invoice can't gain a line" {
+  with_server(() => {
+    firm = firm_with_draft()
+    invoice = firm.manager.get("/invoices/1")
+    first_state = StateRow { line_id: 3, version: 1 }.insert(document_id: 1)
+    expect outcome(third_line).contains("line_comes_with_its_invoice")
+    expect outcome_of_all([third_line, first_state]).contains("line_comes_with_its_invoice")
+    expect firm.manager.get("/invoices/1").body == invoice.body
+  })
+}
+
+fn ask_for_50(draft_id: Int, line_id: Int) -> Sql {
+  "insert into draft_line values ({draft_id}, {line_id}, 1, 1, 50, 0, 'vat_23')"
+}
+
+test "a draft can't gain a line or change hands, and a correction can't gain a state" {
+  with_server(() => {
+    firm = firm_with_draft()
+    expect outcome(ask_for_50(1, line_id: 2)).contains("draft_line_comes_with_its_draft")
+    changes: List<Sql> = [
+      "update draft set saved_in = pg_current_xact_id()",
+      "update draft set reason = 'Other'",
+      "update draft set requested_by = 2",
+    ]
+    for change in changes { expect outcome(change).contains("draft_keeps_its_request") }
+
+    // This draft has read line 2, and gives it no share.
+    id = created(firm.issue(created(firm.request_discount("0.01", [1]))))
+    unchanged = StateRow {
+      line_id: 2,
+      unit_price: 100,
+      net: 100,
+      vat: 23,
+      net_pln: 400,
+      vat_pln: 92,
+    }
+
+    expect outcome(unchanged.insert(id)).contains("state_comes_with_its_document")
+  })
+}
