@@ -254,5 +254,46 @@ pub Migrations is db.Schema {
           and new.saved_in is not distinct from old.saved_in
         """,
     ),
+
+    // So a rule about a new document sees all of the states that it will ever have.
+    //
+    // This one repeats pricing.price. A new tax treatment, or a new currency that has no cents,
+    // needs a step that replaces it.
+    db_rules.on_insert(
+      "amounts_follow_their_terms",
+      "document",
+      """
+        not exists (
+          select 1 from (
+            select quantity, unit_price, discount, net, vat, net_pln, vat_pln,
+              case when new.currency in ('ISK', 'JPY', 'KRW') then 0 else 2 end as places,
+              case
+                when tax = 'vat_23' then 0.23
+                when tax = 'vat_8' then 0.08
+                when tax = 'vat_5' then 0.05
+                when tax in ('vat_0', 'exempt', 'not_subject', 'reverse_charge') then 0
+              end as share
+            from line_state where document_id = new.id) state
+          where (
+            state.quantity >= 0 and state.unit_price >= 0 and state.discount >= 0
+              and state.discount = round(state.discount, state.places)
+              and state.net = round(state.quantity * state.unit_price, state.places) - state.discount
+              and state.vat = round(state.net * state.share, state.places)
+              and state.vat_pln = round(state.net_pln * state.share, 2)) is not true)
+        """,
+    ),
+    db_rules.on_insert(
+      "states_are_as_requested",
+      "correction",
+      """
+        not exists (
+          select 1 from line_state state
+          where state.document_id = new.id
+            and (state.quantity, state.unit_price, state.discount, state.tax) not in (
+              select asked.quantity, asked.unit_price, asked.discount, asked.tax
+              from draft_line asked
+              where asked.draft_id = new.draft_id and asked.line_id = state.line_id))
+        """,
+    ),
   ]
 }

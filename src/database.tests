@@ -5,7 +5,8 @@ import server/db { Db }
 import server/scenarios
 import server/test_db
 import ./firm { Firm, created, fake_keys, hours, with_server }
-import ./money { Money }
+import ./money { Currency, Money }
+import ./pricing { Tax }
 
 with scenarios, Keys, keys.KeyChecks = fake_keys()
 
@@ -100,6 +101,27 @@ fn Correction.statements(self) -> List<Sql> {
 fn Correction.save(self) -> Text { outcome_of_all(@statements()) }
 fn correct_to(state: StateRow) -> Text { Correction { states: [state] }.save() }
 
+// An invoice of one line, whose id is 3.
+data Invoice {
+  document: DocumentRow = DocumentRow { kind: "invoice", series: "FV", sequence: 2 },
+  project_id: Int = 1,
+  states: List<StateRow> = [first_state],
+}
+
+const first_state = StateRow { line_id: 3, version: 1 }
+
+fn Invoice.statements(self) -> List<Sql> {
+  var statements: List<Sql> = [
+    @document.insert(),
+    "insert into invoice values ({@document.id}, {@project_id}, '2027-02-28', 4, '2027-02-26')",
+    "insert into line values (3, {@document.id}, 1, 'Work', 'h')",
+  ]
+  for state in @states { statements.push(state.insert(@document.id)) }
+  statements
+}
+
+fn Invoice.save(self) -> Text { outcome_of_all(@statements()) }
+
 // ## Numbers
 
 test "a number can't be skipped, repeated, changed or taken back" {
@@ -128,15 +150,97 @@ test "a number can't be skipped, repeated, changed or taken back" {
 
 test "a line's chain can't fork, skip a link, leave its rate or keep a remainder" {
   with_server(() => {
-    _ = firm_with_draft()
-    unasked = Correction { states: [StateRow {}, StateRow { line_id: 2 }] }
-    expect unasked.save().contains("state_follows_its_draft")
+    firm = firm_with_draft()
+    _ = created(firm.request(`{'line_id':1,'unit_price':50}`))
     expect correct_to(StateRow { version: 1 }).contains("no_forks")
     expect correct_to(StateRow { version: 3 }).contains("no_missing_link")
     expect correct_to(StateRow { net_pln: 210, vat_pln: 48.3 })
       .contains("state_keeps_original_rate")
     expect correct_to(StateRow { net: 0, vat: 0, net_pln: 0, vat_pln: 1 }).contains("nothing_left")
     expect correct_to(StateRow {}) == "saved"
+
+    // Draft 2 was made from version 1 too.
+    document = DocumentRow { id: 101, sequence: 2 }
+    stale = Correction { document, draft_id: 2, states: [StateRow { version: 3 }] }
+    expect stale.save().contains("state_follows_its_draft")
+  })
+}
+
+test "a corrected line has the terms that its draft asked for" {
+  with_server(() => {
+    _ = firm_with_draft()
+    for state in [
+      StateRow { quantity: 2, net: 100, vat: 23, net_pln: 400, vat_pln: 92 },
+      StateRow { unit_price: 100, net: 100, vat: 23, net_pln: 400, vat_pln: 92 },
+      StateRow { discount: 50, net: 0, vat: 0, net_pln: 0, vat_pln: 0 },
+      StateRow { tax: "exempt", vat: 0, vat_pln: 0 },
+    ] {
+      expect correct_to(state).contains("states_are_as_requested")
+    }
+
+    unasked = Correction { states: [StateRow {}, StateRow { line_id: 2 }] }
+    expect unasked.save().contains("state_follows_its_draft")
+    expect correct_to(StateRow {}) == "saved"
+  })
+}
+
+// ## Amounts
+
+test "a line's amounts follow from its terms, on a correction or an invoice" {
+  with_server(() => {
+    _ = firm_with_draft()
+    for state in [
+      StateRow { net: 30, vat: 6.9, net_pln: 120, vat_pln: 27.6 },
+      StateRow { vat: 11.51 },
+      StateRow { vat_pln: 45.99 },
+      StateRow { quantity: 0, unit_price: 999, tax: "exempt", net: 30, net_pln: 120, vat_pln: 77 },
+      StateRow { tax: "vat_99", vat: 0, vat_pln: 0 },
+      StateRow { quantity: -1, unit_price: -50 },
+      StateRow { unit_price: 40, discount: -10 },
+    ] {
+      expect correct_to(state).contains("amounts_follow_their_terms")
+      invoice = Invoice { states: [StateRow { ..state, line_id: 3, version: 1 }] }
+      expect invoice.save().contains("amounts_follow_their_terms")
+    }
+
+    expect Invoice {}.save() == "saved"
+  })
+}
+
+test "a line in yen has no cents" {
+  with_server(() => {
+    firm = firm_with_draft()
+    project_id = firm.add_project(firm.add_client("JPY"))
+    document = DocumentRow { ..Invoice {}.document, client_id: 2, currency: "JPY" }
+    whole = StateRow { ..first_state, unit_price: 49.5, vat: 12 }
+    for (state, expected) in [
+      (StateRow { ..whole, vat: 11.5 }, "amounts_follow_their_terms"),
+      (
+        StateRow { ..whole, net: 49.5, vat: 11, net_pln: 198, vat_pln: 45.54 },
+        "amounts_follow_their_terms",
+      ),
+      (
+        StateRow { ..whole, discount: 0.5, net: 49.5, vat: 11, net_pln: 198, vat_pln: 45.54 },
+        "amounts_follow_their_terms",
+      ),
+      (whole, "saved"),
+    ] {
+      expect Invoice { document, project_id, states: [state] }.save().contains(expected)
+    }
+  })
+}
+
+// This fails if a currency or a tax treatment is added that the database would price differently.
+test "the database accepts the server's amounts in every currency and tax treatment" {
+  with_server(() => {
+    firm = Firm()
+    lines =
+      Tax.all.flat_map(tax => [hours("10.5", "95.55", tax.name), hours("0.5", "99", tax.name)])
+    for currency in Currency.all {
+      project_id = firm.add_project(firm.add_client(currency.name.upper_ascii()))
+      rate = if currency == :pln { "1" } else { "4.32150001" }
+      _ = created(Firm { ..firm, project_id }.invoice(rate, lines))
+    }
   })
 }
 
@@ -171,9 +275,9 @@ test "an invoice can't gain a line" {
   with_server(() => {
     firm = firm_with_draft()
     invoice = firm.manager.get("/invoices/1")
-    first_state = StateRow { line_id: 3, version: 1 }.insert(document_id: 1)
+    its_state = first_state.insert(document_id: 1)
     expect outcome(third_line).contains("line_comes_with_its_invoice")
-    expect outcome_of_all([third_line, first_state]).contains("line_comes_with_its_invoice")
+    expect outcome_of_all([third_line, its_state]).contains("line_comes_with_its_invoice")
     expect firm.manager.get("/invoices/1").body == invoice.body
   })
 }
