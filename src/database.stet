@@ -295,5 +295,32 @@ pub Migrations is db.Schema {
               where asked.draft_id = new.draft_id and asked.line_id = state.line_id))
         """,
     ),
+
+    // A number is only used up by a whole invoice or correction.
+    db_rules.on_insert(
+      "document_is_whole",
+      "document",
+      """
+        exists (select 1 from line_state where document_id = new.id)
+          and exists (select 1 from invoice where id = new.id) = (new.kind = 'invoice')
+          and exists (select 1 from correction where id = new.id) = (new.kind = 'correction')
+          and not exists (
+            select 1 from line
+            where line.invoice_id = new.id and not exists (
+              select 1 from line_state state
+              where state.line_id = line.id and state.version = 1 and state.document_id = new.id))
+        """,
+    ),
+    db.step(
+      "seal_document_kinds",
+      """
+        create trigger invoice_comes_with_its_number after insert on invoice
+          referencing new table as added
+          for each statement execute function refuse_late_rows('document', 'id');
+        create trigger correction_comes_with_its_number after insert on correction
+          referencing new table as added
+          for each statement execute function refuse_late_rows('document', 'id')
+        """,
+    ),
   ]
 }

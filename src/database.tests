@@ -146,6 +146,33 @@ test "a number can't be skipped, repeated, changed or taken back" {
   })
 }
 
+test "a number isn't used up without a whole invoice or correction behind it" {
+  with_server(() => {
+    firm = firm_with_draft()
+    (correction, invoice) = (Correction {}.statements(), Invoice {}.statements())
+    stateless_line: Sql = "insert into line values (4, 100, 2, 'Extra', 'h')"
+    expect outcome(DocumentRow {}.insert()).contains("document_is_whole")
+    for count in 1..correction.size {
+      expect outcome_of_all(correction[..count]).contains("document_is_whole")
+    }
+
+    for count in 1..invoice.size {
+      expect outcome_of_all(invoice[..count]).contains("document_is_whole")
+    }
+
+    expect outcome_of_all(invoice + [stateless_line]).contains("document_is_whole")
+
+    // Nor does either take its number from the other's series.
+    expect Invoice { document: DocumentRow {} }.save().contains("document_is_whole")
+    expect Correction { document: Invoice {}.document }.save().contains("document_is_whole")
+    expect outcome("insert into correction values (1, 1)").contains("comes_with_its_number")
+    expect firm.issue(1).text_at("number") == "KOR/2027/1"
+    expect outcome(
+      "insert into invoice select id, 1, issued_on, 4, issued_on from document where kind = 'correction'"
+    ).contains("comes_with_its_number")
+  })
+}
+
 // ## Chains
 
 test "a line's chain can't fork, skip a link, leave its rate or keep a remainder" {
