@@ -322,5 +322,34 @@ pub Migrations is db.Schema {
           for each statement execute function refuse_late_rows('document', 'id')
         """,
     ),
+
+    // A line of the draft that gets no new state has to stand at the draft's version still, and
+    // have the draft's terms already. state_follows_its_draft covers the others.
+    db_rules.on_insert(
+      "correction_leaves_nothing_out",
+      "correction",
+      """
+        not exists (
+          select 1 from draft_line asked
+          where asked.draft_id = new.draft_id and (
+            select latest.document_id = new.id or (
+              latest.version = asked.base_version
+                and (latest.quantity, latest.unit_price, latest.discount, latest.tax)
+                  = (asked.quantity, asked.unit_price, asked.discount, asked.tax))
+            from line_state latest where latest.line_id = asked.line_id
+            order by latest.version desc limit 1) is not true)
+        """,
+    ),
+    db_rules.on_insert("draft_starts_pending", "draft", "new.status = 'pending'"),
+    db_rules.on_insert(
+      "correction_closes_its_draft",
+      "correction",
+      "(select status from draft where id = new.draft_id) = 'issued'",
+    ),
+    db_rules.on_update(
+      "issued_draft_has_its_correction",
+      "draft",
+      "new.status <> 'issued' or exists (select 1 from correction where draft_id = new.id)",
+    ),
   ]
 }

@@ -86,13 +86,14 @@ data Correction {
   document: DocumentRow = DocumentRow {},
   draft_id: Int = 1,
   states: List<StateRow> = [StateRow {}],
+  draft_status: Text = "issued",
 }
 
 fn Correction.statements(self) -> List<Sql> {
   var statements: List<Sql> = [
     @document.insert(),
     "insert into correction values ({@document.id}, {@draft_id})",
-    "update draft set status = 'issued' where id = {@draft_id}",
+    "update draft set status = {@draft_status} where id = {@draft_id} and status = 'pending'",
   ]
   for state in @states { statements.push(state.insert(@document.id)) }
   statements
@@ -208,6 +209,57 @@ test "a corrected line has the terms that its draft asked for" {
     unasked = Correction { states: [StateRow {}, StateRow { line_id: 2 }] }
     expect unasked.save().contains("state_follows_its_draft")
     expect correct_to(StateRow {}) == "saved"
+  })
+}
+
+// ## Drafts
+
+test "a draft can't be issued in part" {
+  with_server(() => {
+    both = `{'line_id':1,'unit_price':50},{'line_id':2,'unit_price':50}`
+    draft_id = created(firm_with_draft().request(both))
+    expect Correction { draft_id }.save().contains("correction_leaves_nothing_out")
+    expect Correction { draft_id, states: [StateRow {}, StateRow { line_id: 2 }] }.save() == "saved"
+  })
+}
+
+test "a discount can't be issued once a line that got no share has been corrected, even back again" {
+  with_server(() => {
+    firm = firm_with_draft()
+    draft_id = created(firm.request_discount("0.01", [1]))
+    is_stale = each(false, true)
+    if is_stale {
+      for quantity in [2, 1] {
+        _ = created(firm.correct("\{'line_id':2,'quantity':{quantity}}"))
+      }
+    }
+
+    document = DocumentRow { sequence: if is_stale { 3 } else { 1 } }
+    share = StateRow {
+      unit_price: 100,
+      discount: 0.01,
+      net: 99.99,
+      vat: 23,
+      net_pln: 399.96,
+      vat_pln: 91.99,
+    }
+
+    expect Correction { document, draft_id, states: [share] }.save()
+      .contains(if is_stale { "correction_leaves_nothing_out" } else { "saved" })
+  })
+}
+
+test "a draft is marked as issued exactly when it has a correction" {
+  with_server(() => {
+    firm = firm_with_draft()
+    expect outcome("update draft set status = 'issued'").contains("issued_draft_has_its_correction")
+    expect outcome(
+      "insert into draft (status, client_id, reason, requested_by) values ('issued', 1, 'None', 3)"
+    ).contains("draft_starts_pending")
+    expect Correction { draft_status: "pending" }.save().contains("correction_closes_its_draft")
+
+    expect firm.manager.post("/drafts/1/withdraw", "").status() == 204
+    expect Correction {}.save().contains("correction_closes_its_draft")
   })
 }
 
