@@ -351,5 +351,45 @@ pub Migrations is db.Schema {
       "draft",
       "new.status <> 'issued' or exists (select 1 from correction where draft_id = new.id)",
     ),
+
+    // Who issues and who requests. Both are checked when the row is added, so a project can pass to
+    // another manager afterward.
+    db_rules.on_insert(
+      "issued_by_an_accountant",
+      "document",
+      "(select role from account where id = new.issued_by) = 'accountant'",
+    ),
+    db_rules.on_insert(
+      "requested_by_its_manager",
+      "draft",
+      """
+        (select role from account where id = new.requested_by) = 'manager' and not exists (
+          select 1 from draft_line asked
+          where asked.draft_id = new.id and (
+            select project.manager_id = new.requested_by and project.client_id = new.client_id
+            from line
+            join invoice on invoice.id = line.invoice_id
+            join project on project.id = invoice.project_id
+            where line.id = asked.line_id) is not true)
+        """,
+    ),
+
+    // With that rule, these keep all of a line's documents to one client and one currency.
+    db_rules.on_insert(
+      "document_is_for_its_client",
+      "document",
+      """
+        new.currency = (select currency from client where id = new.client_id)
+          and new.client_id = case when new.kind = 'invoice' then (
+            select project.client_id from invoice join project on project.id = invoice.project_id
+            where invoice.id = new.id
+          ) else (
+            select draft.client_id from correction join draft on draft.id = correction.draft_id
+            where correction.id = new.id
+          ) end
+        """,
+    ),
+    db_rules.on_update("client_keeps_its_currency", "client", "new.currency = old.currency"),
+    db_rules.on_update("project_keeps_its_client", "project", "new.client_id = old.client_id"),
   ]
 }

@@ -4,7 +4,7 @@ import sql
 import server/db { Db }
 import server/scenarios
 import server/test_db
-import ./firm { Firm, created, fake_keys, hours, with_server }
+import ./firm { Firm, created, fake_keys, hire, hours, with_server }
 import ./money { Currency, Money }
 import ./pricing { Tax }
 
@@ -388,5 +388,56 @@ test "a draft can't gain a line or change hands, and a correction can't gain a s
     }
 
     expect outcome(unchanged.insert(id)).contains("state_comes_with_its_document")
+  })
+}
+
+// ## Who and for whom
+
+test "only an accountant issues a document" {
+  with_server(() => {
+    _ = firm_with_draft()
+    for issued_by in [1, 3] {
+      expect Correction { document: DocumentRow { issued_by } }.save()
+        .contains("issued_by_an_accountant")
+      expect Invoice { document: DocumentRow { ..Invoice {}.document, issued_by } }.save()
+        .contains("issued_by_an_accountant")
+    }
+  })
+}
+
+fn request_by(account_id: Int, client_id: Int = 1) -> Text {
+  outcome_of_all([
+    "insert into draft (id, client_id, reason, requested_by) values (9, {client_id}, 'Hours', {account_id})",
+    ask_for_50(9, line_id: 2),
+  ])
+}
+
+test "only a project's manager requests a change to it, and for its own client" {
+  with_server(() => {
+    firm = firm_with_draft()
+    (stranger_id, _) = hire("ewa", "manager")
+    expect request_by(stranger_id).contains("requested_by_its_manager")
+    expect request_by(3, client_id: firm.add_client("EUR")).contains("requested_by_its_manager")
+
+    // An accountant can't get around that by taking the project.
+    expect outcome("update project set manager_id = 2") == "saved"
+    expect request_by(2).contains("requested_by_its_manager")
+    expect outcome("update project set manager_id = 3") == "saved"
+    expect request_by(3) == "saved"
+  })
+}
+
+test "a line's documents can't move to another client or currency" {
+  with_server(() => {
+    other_id = firm_with_draft().add_client("EUR")
+    for (client_id, currency) in [(other_id, "EUR"), (1, "USD")] {
+      expect Correction { document: DocumentRow { client_id, currency } }.save()
+        .contains("document_is_for_its_client")
+      expect Invoice { document: DocumentRow { ..Invoice {}.document, client_id, currency } }.save()
+        .contains("document_is_for_its_client")
+    }
+
+    expect outcome("update client set currency = 'USD'").contains("client_keeps_its_currency")
+    expect outcome("update project set client_id = {other_id}").contains("project_keeps_its_client")
   })
 }
