@@ -255,62 +255,6 @@ pub Migrations is db.Schema {
         """,
     ),
 
-    // So a rule about a new document sees all of the states that it will ever have.
-    //
-    // This one repeats pricing.price. A new tax treatment, or a new currency that has no cents,
-    // needs a step that replaces it.
-    db_rules.on_insert(
-      "amounts_follow_their_terms",
-      "document",
-      """
-        not exists (
-          select 1 from (
-            select quantity, unit_price, discount, net, vat, net_pln, vat_pln,
-              case when new.currency in ('ISK', 'JPY', 'KRW') then 0 else 2 end as places,
-              case
-                when tax = 'vat_23' then 0.23
-                when tax = 'vat_8' then 0.08
-                when tax = 'vat_5' then 0.05
-                when tax in ('vat_0', 'exempt', 'not_subject', 'reverse_charge') then 0
-              end as share
-            from line_state where document_id = new.id) state
-          where (
-            state.quantity >= 0 and state.unit_price >= 0 and state.discount >= 0
-              and state.discount = round(state.discount, state.places)
-              and state.net = round(state.quantity * state.unit_price, state.places) - state.discount
-              and state.vat = round(state.net * state.share, state.places)
-              and state.vat_pln = round(state.net_pln * state.share, 2)) is not true)
-        """,
-    ),
-    db_rules.on_insert(
-      "states_are_as_requested",
-      "correction",
-      """
-        not exists (
-          select 1 from line_state state
-          where state.document_id = new.id
-            and (state.quantity, state.unit_price, state.discount, state.tax) not in (
-              select asked.quantity, asked.unit_price, asked.discount, asked.tax
-              from draft_line asked
-              where asked.draft_id = new.draft_id and asked.line_id = state.line_id))
-        """,
-    ),
-
-    // A number is only used up by a whole invoice or correction.
-    db_rules.on_insert(
-      "document_is_whole",
-      "document",
-      """
-        exists (select 1 from line_state where document_id = new.id)
-          and exists (select 1 from invoice where id = new.id) = (new.kind = 'invoice')
-          and exists (select 1 from correction where id = new.id) = (new.kind = 'correction')
-          and not exists (
-            select 1 from line
-            where line.invoice_id = new.id and not exists (
-              select 1 from line_state state
-              where state.line_id = line.id and state.version = 1 and state.document_id = new.id))
-        """,
-    ),
     db.step(
       "seal_document_kinds",
       """
@@ -323,8 +267,129 @@ pub Migrations is db.Schema {
         """,
     ),
 
+    // So at its commit, a new document or draft has all the rows that it ever will, and is checked
+    // once, as a whole. These rules don't need the lock that each step from db_rules takes against
+    // overlapping writes, and issuing is quicker without it.
+    db.step(
+      "create_require_rule",
+      """
+        create function require_rule(name text, holds boolean) returns void language plpgsql as $$
+        begin
+          if holds is not true then raise check_violation using constraint = name; end if;
+        end $$
+        """,
+    ),
+
+    // This repeats pricing.price. A new tax treatment, or a new currency that has no cents, needs a
+    // step that replaces it.
+    db.step(
+      "create_is_priced",
+      """
+        create function is_priced(state line_state, currency text) returns boolean
+        language plpgsql immutable as $$
+        declare
+          places int := case when currency in ('ISK', 'JPY', 'KRW') then 0 else 2 end;
+          share numeric := case
+            when state.tax = 'vat_23' then 0.23
+            when state.tax = 'vat_8' then 0.08
+            when state.tax = 'vat_5' then 0.05
+            when state.tax in ('vat_0', 'exempt', 'not_subject', 'reverse_charge') then 0
+          end;
+        begin
+          return state.quantity >= 0 and state.unit_price >= 0 and state.discount >= 0
+            and state.discount = round(state.discount, places)
+            and state.net = round(state.quantity * state.unit_price, places) - state.discount
+            and state.vat = round(state.net * share, places)
+            and state.vat_pln = round(state.net_pln * share, 2);
+        end $$
+        """,
+    ),
+
+    // A function keeps its plans, so it mustn't choose to scan a table while that's still small.
+    db.step(
+      "check_new_documents",
+      """
+        create function check_new_document() returns trigger
+        language plpgsql set enable_seqscan = off as $$
+        declare
+          billed project;  -- of an invoice
+          issued draft;    -- of a correction
+        begin
+          select project.* into billed
+          from invoice join project on project.id = invoice.project_id where invoice.id = new.id;
+          select draft.* into issued
+          from correction join draft on draft.id = correction.draft_id where correction.id = new.id;
+
+          perform require_rule('document_is_whole',
+            (billed.id is not null) = (new.kind = 'invoice')
+              and (issued.id is not null) = (new.kind = 'correction')
+              and exists (select 1 from line_state where document_id = new.id)
+              and not exists (
+                select 1 from line
+                where invoice_id = new.id and new.id is distinct from (
+                  select document_id from line_state where line_id = line.id and version = 1)));
+
+          perform require_rule('issued_by_an_accountant',
+            (select role from account where id = new.issued_by) = 'accountant');
+
+          perform require_rule('document_is_for_its_client',
+            new.client_id = coalesce(billed.client_id, issued.client_id)
+              and new.currency = (select currency from client where id = new.client_id));
+
+          perform require_rule('amounts_follow_their_terms', (
+            select every(is_priced(line_state, new.currency) is true)
+            from line_state where document_id = new.id));
+
+          if new.kind = 'correction' then
+            perform require_rule('correction_closes_its_draft', issued.status = 'issued');
+            perform require_rule('states_are_as_requested', not exists (
+              select 1 from line_state state
+              where document_id = new.id and (quantity, unit_price, discount, tax) not in (
+                select asked.quantity, asked.unit_price, asked.discount, asked.tax
+                from draft_line asked
+                where asked.draft_id = issued.id and asked.line_id = state.line_id)));
+          end if;
+
+          return null;
+        end $$;
+
+        create constraint trigger check_new_document after insert on document
+          initially deferred for each row execute function check_new_document()
+        """,
+    ),
+
+    // The manager is checked when a draft is requested, so its project can pass to another later.
+    db.step(
+      "check_drafts",
+      """
+        create function check_draft() returns trigger
+        language plpgsql set enable_seqscan = off as $$
+        begin
+          perform require_rule('issued_draft_has_its_correction',
+            new.status <> 'issued' or exists (select 1 from correction where draft_id = new.id));
+
+          if tg_op = 'INSERT' then
+            perform require_rule('requested_by_its_manager',
+              (select role from account where id = new.requested_by) = 'manager' and not exists (
+                select 1 from draft_line asked
+                where draft_id = new.id and (
+                  select project.manager_id = new.requested_by and project.client_id = new.client_id
+                  from line
+                  join invoice on invoice.id = line.invoice_id
+                  join project on project.id = invoice.project_id
+                  where line.id = asked.line_id) is not true));
+          end if;
+
+          return null;
+        end $$;
+
+        create constraint trigger check_draft after insert or update on draft
+          initially deferred for each row execute function check_draft()
+        """,
+    ),
+
     // A line of the draft that gets no new state has to stand at the draft's version still, and
-    // have the draft's terms already. state_follows_its_draft covers the others.
+    // have the draft's terms already. Another transaction may be correcting it, so this does lock.
     db_rules.on_insert(
       "correction_leaves_nothing_out",
       "correction",
@@ -341,54 +406,6 @@ pub Migrations is db.Schema {
         """,
     ),
     db_rules.on_insert("draft_starts_pending", "draft", "new.status = 'pending'"),
-    db_rules.on_insert(
-      "correction_closes_its_draft",
-      "correction",
-      "(select status from draft where id = new.draft_id) = 'issued'",
-    ),
-    db_rules.on_update(
-      "issued_draft_has_its_correction",
-      "draft",
-      "new.status <> 'issued' or exists (select 1 from correction where draft_id = new.id)",
-    ),
-
-    // Who issues and who requests. Both are checked when the row is added, so a project can pass to
-    // another manager afterward.
-    db_rules.on_insert(
-      "issued_by_an_accountant",
-      "document",
-      "(select role from account where id = new.issued_by) = 'accountant'",
-    ),
-    db_rules.on_insert(
-      "requested_by_its_manager",
-      "draft",
-      """
-        (select role from account where id = new.requested_by) = 'manager' and not exists (
-          select 1 from draft_line asked
-          where asked.draft_id = new.id and (
-            select project.manager_id = new.requested_by and project.client_id = new.client_id
-            from line
-            join invoice on invoice.id = line.invoice_id
-            join project on project.id = invoice.project_id
-            where line.id = asked.line_id) is not true)
-        """,
-    ),
-
-    // With that rule, these keep all of a line's documents to one client and one currency.
-    db_rules.on_insert(
-      "document_is_for_its_client",
-      "document",
-      """
-        new.currency = (select currency from client where id = new.client_id)
-          and new.client_id = case when new.kind = 'invoice' then (
-            select project.client_id from invoice join project on project.id = invoice.project_id
-            where invoice.id = new.id
-          ) else (
-            select draft.client_id from correction join draft on draft.id = correction.draft_id
-            where correction.id = new.id
-          ) end
-        """,
-    ),
     db_rules.on_update("client_keeps_its_currency", "client", "new.currency = old.currency"),
     db_rules.on_update("project_keeps_its_client", "project", "new.client_id = old.client_id"),
   ]

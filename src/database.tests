@@ -207,7 +207,7 @@ test "a corrected line has the terms that its draft asked for" {
     }
 
     unasked = Correction { states: [StateRow {}, StateRow { line_id: 2 }] }
-    expect unasked.save().contains("state_follows_its_draft")
+    expect unasked.save().contains("states_are_as_requested")
     expect correct_to(StateRow {}) == "saved"
   })
 }
@@ -253,9 +253,13 @@ test "a draft is marked as issued exactly when it has a correction" {
   with_server(() => {
     firm = firm_with_draft()
     expect outcome("update draft set status = 'issued'").contains("issued_draft_has_its_correction")
-    expect outcome(
-      "insert into draft (status, client_id, reason, requested_by) values ('issued', 1, 'None', 3)"
-    ).contains("draft_starts_pending")
+    for (status, rule) in [
+      ("issued", "issued_draft_has_its"),
+      ("rejected", "draft_starts_pending"),
+    ] {
+      expect outcome("insert into draft values (9, {status}, 1, 'None', 3)").contains(rule)
+    }
+
     expect Correction { draft_status: "pending" }.save().contains("correction_closes_its_draft")
 
     expect firm.manager.post("/drafts/1/withdraw", "").status() == 204
