@@ -4,7 +4,8 @@ import sql
 import server/db { Db }
 import server/scenarios
 import server/test_db
-import ./firm { Firm, created, fake_keys, hire, hours, with_server }
+import ./firm { Firm, amounts_at, created, fake_keys, hire, hours, with_server }
+import ./main
 import ./money { Currency, Money }
 import ./pricing { Tax }
 
@@ -443,5 +444,36 @@ test "a line's documents can't move to another client or currency" {
 
     expect outcome("update client set currency = 'USD'").contains("client_keeps_its_currency")
     expect outcome("update project set client_id = {other_id}").contains("project_keeps_its_client")
+  })
+}
+
+// ## Upgrading
+
+// An invoice, and a pending draft for it, as the build before these rules saved them.
+fn older_books() -> List<Sql> {
+  var statements: List<Sql> = [
+    "insert into account (name, role) values ('ola', 'accountant'), ('piotr', 'manager')",
+    "insert into client (name, address, currency) values ('Acme', 'Berlin', 'EUR')",
+    "insert into project (name, client_id, manager_id) values ('Portal', 1, 3)",
+  ]
+  statements.append(
+    Invoice { document: DocumentRow { kind: "invoice", series: "FV" } }.statements()
+  )
+  statements.push("insert into draft (client_id, reason, requested_by) values (1, 'Hours', 3)")
+  statements.push("insert into draft_line values (1, 3, 1, 0, 50, 0, 'vat_23')")
+  statements
+}
+
+test "an invoice from before the upgrade can be corrected, and can't grow" {
+  before_sealing = Migrations.steps[..26]
+  test_db.run(main.main, before_sealing, inserts: older_books(), () => {
+    expect outcome("insert into line values (4, 100, 2, 'Extra', 'h')")
+      .contains("line_comes_with_its_invoice")
+    expect outcome("update draft set saved_in = pg_current_xact_id()")
+      .contains("draft_keeps_its_request")
+
+    correction = hire("ewa", "accountant").1.post("/drafts/1/issue", "")
+    expect correction.text_at("number") == "KOR/2027/1"
+    expect amounts_at(correction, "total.difference") == "-50.00 -11.50 -200.00 -46.00"
   })
 }
