@@ -25,6 +25,19 @@ pub data Change {
 pub fn Line.propose(self, change: Change) -> Proposal {
   claim result.line_id == @line_id and result.base_version == @state.version
 
+  // Each term is the one that was asked for, or else stays.
+  spec was = @state.terms
+  claim result.terms.quantity == (change.quantity else was.quantity)
+  claim result.terms.unit_price == (change.unit_price else was.unit_price)
+  claim result.terms.tax == (change.tax else was.tax)
+  claim if change.discount is some(asked) {
+    result.terms.discount == asked
+  } else if result.terms.quantity > 0 and result.terms.unit_price > 0 {
+    result.terms.discount == was.discount
+  } else {
+    result.terms.discount == 0
+  }
+
   quantity = change.quantity else @state.terms.quantity
   unit_price = change.unit_price else @state.terms.unit_price
 
@@ -69,6 +82,13 @@ pub fn correct(lines: [Line], proposals: [Proposal]) -> List<Step> {
 
   claim (fails Refusal.stale(_))
     == any at in 0..lines.size { lines[at].state.version != proposals[at].base_version }
+
+  // A draft that's fresh, and whose terms can all be priced, is never refused.
+  claim succeeds == every at in 0..lines.size {
+    lines[at].state.version == proposals[at].base_version
+      and pricing.has_price(proposals[at].terms, lines[at].currency)
+  }
+
   claim if succeeds {
     result.size == lines.size
       and every at in 0..lines.size { follows(result[at], lines[at], proposals[at]) }

@@ -38,6 +38,10 @@ data NewLine is Json {
   tax: Tax,
 }
 
+spec fn NewLine.terms(self) -> Terms {
+  Terms { quantity: @quantity, unit_price: @unit_price, discount: @discount, tax: @tax }
+}
+
 type NewLines = List<NewLine> where 1 <= it.size <= 500, "must have 1 to 500 lines"
 
 data NewInvoice is Json {
@@ -88,6 +92,16 @@ fn issue(accountant: Accountant, edit tx: Tx, new: NewInvoice) -> api.Saved {
 }
 
 fn first_states(new: NewInvoice, currency: Currency) -> List<State> {
+  claim succeeds == every line in new.lines { pricing.has_price(line.terms(), currency) }
+  claim if succeeds { result.size == new.lines.size }
+  claim if succeeds {
+    every at in 0..result.size {
+      result[at].version == 1
+        and result[at].terms == new.lines[at].terms()
+        and result[at].amounts == pricing.price(result[at].terms, currency, new.exchange_rate)
+    }
+  }
+
   var states = List<State>()
   for at, line in new.lines {
     NewLine { quantity, unit_price, discount, tax, .. } = line

@@ -46,16 +46,18 @@ spec fn is_rounded(amount: Int, numerator: Int, denominator: Int, step: Int) -> 
     and -denominator * step <= 2 * (numerator - amount * denominator) < denominator * step
 }
 
+// Terms are refused only for a value over the limit, or a discount that can't come off it.
+pub spec fn has_price(terms: Terms, currency: Currency) -> Bool {
+  coin = currency.smallest_coin
+  value = (terms.quantity.units * terms.unit_price.units + 500 * coin) / (1000 * coin) * coin
+  terms.discount.units <= value <= 1_000_000_000_000 and terms.discount.units % coin == 0
+}
+
 pub fn price(terms: Terms, currency: Currency, rate: Rate) -> Amounts {
   spec coin = currency.smallest_coin
   spec exact_value = terms.quantity.units * terms.unit_price.units
 
-  // It's refused only for a value over the limit, or a discount that can't come off it.
-  spec rounded_value = (exact_value + 500 * coin) / (1000 * coin) * coin
-  claim succeeds
-    == (terms.discount.units <= rounded_value <= 1_000_000_000_000
-      and terms.discount.units % coin == 0)
-
+  claim succeeds == has_price(terms, currency)
   claim if succeeds {
     is_rounded(result.net.units + terms.discount.units, exact_value, 1000, coin)
   }

@@ -62,6 +62,20 @@ fn request_changes(manager: Manager, edit tx: Tx, request: ChangeRequest) -> api
 }
 
 fn propose(latest: Entry, change: LineChange) -> Proposal {
+  spec asked = Change {
+    quantity: change.quantity,
+    unit_price: change.unit_price,
+    discount: change.discount,
+    tax: change.tax,
+  }
+
+  spec state = latest.line.state
+
+  claim if succeeds { result == latest.line.propose(asked) }
+  claim succeeds
+    == ((change.version else state.version) == state.version
+      and latest.line.propose(asked).terms != state.terms)
+
   LineChange { line_id, version, quantity, unit_price, discount, tax } = change
   if version is some(seen) and seen != latest.line.state.version { fail drafts.stale(line_id) }
 
