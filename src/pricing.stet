@@ -46,11 +46,16 @@ spec fn is_rounded(amount: Int, numerator: Int, denominator: Int, step: Int) -> 
     and -denominator * step <= 2 * (numerator - amount * denominator) < denominator * step
 }
 
+// The quantity times the price, in hundredths, to the nearest coin.
+pub spec fn rounded_value(terms: Terms, currency: Currency) -> Int {
+  coin = currency.smallest_coin
+  (terms.quantity.units * terms.unit_price.units + 500 * coin) / (1000 * coin) * coin
+}
+
 // Terms are refused only for a value over the limit, or a discount that can't come off it.
 pub spec fn has_price(terms: Terms, currency: Currency) -> Bool {
-  coin = currency.smallest_coin
-  value = (terms.quantity.units * terms.unit_price.units + 500 * coin) / (1000 * coin) * coin
-  terms.discount.units <= value <= 1_000_000_000_000 and terms.discount.units % coin == 0
+  terms.discount.units <= rounded_value(terms, currency) <= 1_000_000_000_000
+    and terms.discount.units % currency.smallest_coin == 0
 }
 
 pub fn price(terms: Terms, currency: Currency, rate: Rate) -> Amounts {
