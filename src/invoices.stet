@@ -13,7 +13,7 @@ import ./api { Day, Name, Paging, Sentence }
 import ./chain { State }
 import ./clients { Client }
 import ./documents { Header, SeriesCode }
-import ./figures { Figures, StateView }
+import ./figures { Column, Figures, StateView }
 import ./lines { Entry, NewState }
 import ./money { Amount, Currency, Rate }
 import ./pricing { Quantity, Tax, Terms }
@@ -163,12 +163,40 @@ data Invoice is Json {
 }
 
 fn Invoice.of(take summary: Summary, entries: [Entry]) -> Invoice {
+  spec shown = entries.map(entry => entry.line.state)
+
+  claim result.lines.size == entries.size
+  claim every at in 0..entries.size {
+    result.lines[at].line_id == entries[at].line.line_id
+      and result.lines[at].state.value.shows(shown[at])
+  }
+
+  // The total is the sum of the lines, and so is each tax treatment's. Those add up to the total.
+  claim every column: Column { result.total.at(column) == figures.due_in_all(shown, column) }
+  claim every column: Column {
+    every row in result.taxes {
+      row.amounts.at(column) == figures.due_at_tax(shown, row.tax, column)
+    }
+  }
+
+  claim every column: Column {
+    result.taxes.sum(row => row.amounts.at(column)) == result.total.at(column)
+  } by {
+    figures.taxes_add_up(shown, column)
+  }
+
   states = entries.map(entry => entry.line.state)
-  taxes = Tax.all.filter_map(tax => {
+  var taxes = List<TaxTotal>()
+  for at, tax in Tax.all {
+    invariant every column: Column {
+      taxes.sum(row => row.amounts.at(column))
+        == Tax.all[..at].sum(each => figures.due_at_tax(shown, each, column))
+    }
+
     taxed = figures.taxed_at(states, tax)
-    if taxed.is_empty() { return none }
-    TaxTotal { tax, amounts: Figures.of(figures.total(taxed)) }
-  })
+    if taxed.is_empty() { continue }
+    taxes.push(TaxTotal { tax, amounts: Figures.of(figures.total(taxed)) })
+  }
 
   Invoice {
     summary: Flat(summary),
