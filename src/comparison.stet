@@ -2,7 +2,7 @@
 import format { Flat }
 import json { Json }
 import ./chain { State, Step }
-import ./figures { Figures, StateView }
+import ./figures { Column, Figures, StateView, due_at_tax, due_in_all }
 import ./lines { Entry }
 import ./money { Rate }
 import ./pricing { Tax }
@@ -27,30 +27,132 @@ data TaxTotals is Json { tax: Tax, totals: Flat<Totals> }
 // The totals cover only the lines that change.
 pub data Comparison is Json { lines: List<LineChange>, taxes: List<TaxTotals>, total: Totals }
 
+spec fn LineChange.shows(self, step: Step) -> Bool {
+  @line_id == step.line_id
+    and @before.shows(step.before)
+    and @after.shows(step.after)
+    and every column: Column {
+      @difference.at(column) == @after.amounts.at(column) - @before.amounts.at(column)
+    }
+}
+
+spec fn Totals.shows(self, column: Column, before: Int, after: Int) -> Bool {
+  @before.at(column) == before
+    and @after.at(column) == after
+    and @difference.at(column) == after - before
+}
+
 // Each step starts from the entry at the same position.
 pub fn Comparison.of(starts: [Entry], steps: [Step]) -> Comparison {
   require starts.size == steps.size
   require every at in 0..steps.size { starts[at].line.line_id == steps[at].line_id }
 
+  spec changed = steps.filter(step => step.is_change())
+  spec was = changed.map(step => step.before)
+  spec now = changed.map(step => step.after)
+
+  claim result.lines.size == changed.size
+  claim every at in 0..changed.size { result.lines[at].shows(changed[at]) }
+  claim every column: Column {
+    result.total.shows(column, due_in_all(was, column), due_in_all(now, column))
+  }
+
+  claim every column: Column {
+    every row in result.taxes {
+      row.totals.value.shows(
+        column,
+        due_at_tax(was, row.tax, column),
+        due_at_tax(now, row.tax, column),
+      )
+    }
+  }
+
+  claim every column: Column {
+    result.total.shows(column, sum_before(result.taxes, column), sum_after(result.taxes, column))
+  }
+
+  claim every column: Column {
+    result.taxes.sum(row => row.totals.value.difference.at(column))
+      == result.total.difference.at(column)
+  }
+
   var changes = List<LineChange>(), before = List<State>(), after = List<State>()
   for at, step in steps {
+    invariant before == steps[..at].filter(each => each.is_change()).map(each => each.before)
+    invariant after == steps[..at].filter(each => each.is_change()).map(each => each.after)
+    invariant changes.size == before.size
+    invariant every done in 0..changes.size {
+      changes[done].shows(steps[..at].filter(each => each.is_change())[done])
+    }
+
     if not step.is_change() { continue }
     changes.push(line_change(starts[at], step))
     before.push(step.before)
     after.push(step.after)
   }
 
-  // A line whose tax changes leaves one treatment's total, and joins another's.
-  taxes = Tax.all.filter_map(tax => {
-    (was, now) = (figures.taxed_at(before, tax), figures.taxed_at(after, tax))
-    if was.is_empty() and now.is_empty() { return none }
-    TaxTotals { tax, totals: Flat(totals(was, now)) }
-  })
+  Comparison { lines: changes, taxes: totals_by_tax(before, after), total: totals(before, after) }
+}
 
-  Comparison { lines: changes, taxes, total: totals(before, after) }
+spec fn sum_before(taxes: [TaxTotals], column: Column) -> Int {
+  taxes.sum(row => row.totals.value.before.at(column))
+}
+
+spec fn sum_after(taxes: [TaxTotals], column: Column) -> Int {
+  taxes.sum(row => row.totals.value.after.at(column))
+}
+
+// A line whose tax changes leaves one treatment's total, and joins another's.
+fn totals_by_tax(before: [State], after: [State]) -> List<TaxTotals> {
+  claim every column: Column {
+    every row in result {
+      row.totals.value.shows(
+        column,
+        due_at_tax(before, row.tax, column),
+        due_at_tax(after, row.tax, column),
+      )
+    }
+  }
+
+  claim every column: Column { sum_before(result, column) == due_in_all(before, column) } by {
+    figures.taxes_add_up(before, column)
+  }
+
+  claim every column: Column { sum_after(result, column) == due_in_all(after, column) } by {
+    figures.taxes_add_up(after, column)
+  }
+
+  claim every column: Column {
+    result.sum(row => row.totals.value.difference.at(column))
+      == sum_after(result, column) - sum_before(result, column)
+  }
+
+  var taxes = List<TaxTotals>()
+  for at, tax in Tax.all {
+    invariant every column: Column {
+      sum_before(taxes, column) == Tax.all[..at].sum(each => due_at_tax(before, each, column))
+    }
+
+    invariant every column: Column {
+      sum_after(taxes, column) == Tax.all[..at].sum(each => due_at_tax(after, each, column))
+    }
+
+    invariant every column: Column {
+      taxes.sum(row => row.totals.value.difference.at(column))
+        == sum_after(taxes, column) - sum_before(taxes, column)
+    }
+
+    (was, now) = (figures.taxed_at(before, tax), figures.taxed_at(after, tax))
+    if was.is_empty() and now.is_empty() { continue }
+    taxes.push(TaxTotals { tax, totals: Flat(totals(was, now)) })
+  }
+
+  taxes
 }
 
 fn line_change(start: Entry, step: Step) -> LineChange {
+  claim result.shows(step) and result.exchange_rate == start.line.exchange_rate
+
   LineChange {
     line_id: step.line_id,
     invoice_id: start.invoice_id,
@@ -67,6 +169,10 @@ fn line_change(start: Entry, step: Step) -> LineChange {
 }
 
 fn totals(before: [State], after: [State]) -> Totals {
+  claim every column: Column {
+    result.shows(column, due_in_all(before, column), due_in_all(after, column))
+  }
+
   (was, now) = (figures.total(before), figures.total(after))
   Totals { before: Figures.of(was), after: Figures.of(now), difference: Figures.of(now.minus(was)) }
 }
