@@ -154,6 +154,23 @@ test "of the drafts for one line that are issued at once, only one gets through"
   })
 }
 
+// The two write no line in common, so only the discount's having read line 3 puts them in order.
+test "a discount that races a change to a line with no share either comes first or is stale" {
+  set_time_limit(2m)
+  with_server(() => {
+    firm = billed_firm()
+    ids = [firm.request_discount("0.01", [1]), firm.request(`{'line_id':3,'quantity':90}`)].map(
+      created
+    )
+    ends = simulate(only: [], () => tasks.map_index(2, at => {
+      reply = firm.issue(ids[at])
+      if reply.status() == 201 { reply.text_at("number") } else { refusal(reply) }
+    }))
+
+    expect ends == ["KOR/2027/1", "KOR/2027/2"] or ends == ["409 stale", "KOR/2027/1"]
+  })
+}
+
 test "a draft that's issued twice at once gets one number" {
   with_server(() => {
     firm = billed_firm()
