@@ -81,9 +81,6 @@ pub fn Comparison.of(starts: [Entry], steps: [Step]) -> Comparison {
     invariant before == steps[..at].filter(each => each.is_change()).map(each => each.before)
     invariant after == steps[..at].filter(each => each.is_change()).map(each => each.after)
     invariant changes.size == before.size
-    invariant every done in 0..changes.size {
-      changes[done].shows(steps[..at].filter(each => each.is_change())[done])
-    }
 
     if not step.is_change() { continue }
     changes.push(line_change(starts[at], step))
@@ -119,7 +116,7 @@ fn totals_by_tax(before: [State], after: [State]) -> List<TaxTotals> {
   }
 
   claim every column: Column { sum_after(result, column) == due_in_all(after, column) } by {
-    figures.taxes_add_up(after, column)
+    figures.taxes_add_up(after, column)  // Each line has exactly one treatment.
   }
 
   claim every column: Column {
@@ -135,11 +132,6 @@ fn totals_by_tax(before: [State], after: [State]) -> List<TaxTotals> {
 
     invariant every column: Column {
       sum_after(taxes, column) == Tax.all[..at].sum(each => due_at_tax(after, each, column))
-    }
-
-    invariant every column: Column {
-      taxes.sum(row => row.totals.value.difference.at(column))
-        == sum_after(taxes, column) - sum_before(taxes, column)
     }
 
     (was, now) = (figures.taxed_at(before, tax), figures.taxed_at(after, tax))

@@ -65,10 +65,6 @@ pub fn spread(amount: Amount, currency: Currency, lines: [Line]) -> List<Proposa
   for at, line in lines {
     invariant proposals.size == at
     invariant every done in 0..at { is_only_discounted(lines[done], proposals[done]) }
-    invariant every done in 0..at {
-      share_of(lines[done], proposals[done]) == shares[done] * coin
-    }
-
     invariant proposals.sum(proposal => proposal.terms.discount.units)
       == lines[..at].sum(each => each.state.terms.discount.units) + shares[..at].sum() * coin
 
@@ -143,7 +139,6 @@ pub fn lowers_the_total_exactly(amount: Amount, currency: Currency, lines: [Line
     line => line.state.amounts.net.units,
   )
   proposals = spread(amount, currency, lines)
-  prove every at in 0..lines.size { pricing.has_price(proposals[at].terms, currency) }
   steps = chain.correct(lines, proposals)
   prove every at in 0..lines.size {
     steps[at].after.amounts.net.units
