@@ -47,7 +47,7 @@ pub fn Comparison.of(starts: [Entry], steps: [Step]) -> Comparison {
   require starts.size == steps.size
   require every at in 0..steps.size { starts[at].line.line_id == steps[at].line_id }
 
-  spec changed = steps.filter(step => step.is_change())
+  spec changed = steps.filter(step => step.before.terms != step.after.terms)
   spec was = changed.map(step => step.before)
   spec now = changed.map(step => step.after)
 
