@@ -12,10 +12,10 @@ SPEC.md is a brief, so these were decided without the owner.
 ## Rules that must always hold
 1. Every correction of a line starts from exactly where the previous one ended.
 2. A draft is refused if any line that it was worked out from has been corrected since.
-3. Each numbering series has no gaps or repeats.
+3. Each numbering series has no gaps or repeats, and each number has an invoice or a correction behind it.
 4. Correcting a line down to nothing cancels it exactly, in both currencies. Every correction uses the line's original rate.
 5. A discount is spread to the last cent, and takes no line below nothing.
-6. What has been issued never changes, and no draft is issued twice.
+6. What has been issued never changes or grows. A draft is issued whole, as it was requested, and never twice.
 7. Only a project's manager requests a change to it, and only an accountant issues one.
 
 ## Other rules

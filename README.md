@@ -65,12 +65,36 @@ Every call but `GET /healthz` takes a bearer token. Anyone who has one may use e
 - Send an `idempotency-key` header with a write, and a retry within a day won't repeat it.
 
 ## How the rules are checked
-**Proved,** of the calculations, for all inputs:
-- A line's net, VAT and złoty amounts are each rounded to the nearest coin, and none is negative. A line that has no net has nothing left in either currency.
-- Given some lines and a draft's proposals for them, the correction is refused as stale exactly when a line's version isn't the proposal's. If it's accepted, each step starts from the given state, gets the next version and is priced at that line's rate. Before plus the difference is after.
-- From any state, correcting a line's quantity or price to 0, with no new discount, is accepted and takes back exactly what stands billed, in both currencies.
-- A discount's shares add up to it, and none is more than its line's net. A share comes off the net cent for cent, and never raises the net in złoty.
+The numbers are those of the rules in NOTES.md.
 
-**Enforced by Postgres** on every write, and tested with writes that break them: a series has no gaps or repeats; a line's chain has no fork or missing link; a corrected line follows the version that its draft was made from; a line's net in złoty is at its invoice's rate; a draft is issued once; and the rows of an issued document are never updated or deleted.
+### Proved
+These hold of the calculations, for all inputs.
+- A line's net, VAT and złoty amounts are each rounded to the nearest coin, and none is negative. A line that has no net has nothing left in either currency. Terms are refused only for a value over the limit, or a discount that can't come off it.
+- A new invoice's lines have the terms that were sent, priced at the rate that was sent.
+- A requested change gives its line the terms that were asked for, and keeps the rest. The one exception is that a line with no hours or no price loses its earlier discount.
+- (1, 2) Given some lines and a draft's proposals for them, the correction is refused as stale exactly when a line's version isn't the proposal's. Otherwise it's accepted, if its terms can be priced. Each step then starts from the given state, gets the next version and is priced at that line's rate. Before plus the difference is after.
+- (4) From any state, correcting a line's quantity or price to 0, with no new discount, is accepted and takes back exactly what stands billed, in both currencies.
+- (5) A discount's shares add up to it, and none is more than its line's net. Each is less than a coin from its exact share by the lines' nets. If those nets follow from the lines' terms, any discount in whole coins that they can bear is accepted, and lowers their total by exactly that much. A share never raises the net in złoty.
+- An invoice, a draft or a correction shows the terms and amounts of the lines that it's given, and the last two show just those that change. Its total and each of its totals by tax are the sums of those lines, and the totals by tax add up to the total. That covers net, VAT and gross in both currencies, and before, after and the difference.
 
-**Only tested:** finding each line's latest state and rate, and saving the result; that a discount is weighted by the lines' nets; the VAT percentages; documents' totals and JSON; dates; reports; and who may do what. The tests compare the server with a plain model of the books, race callers and two real copies, crash it while it issues, and send it the largest requests.
+The proofs stop at the database and at JSON: they don't say that the right rows were loaded or saved, or how a reply is written out. They take each tax's percentage and each currency's smallest coin as given.
+
+### Checked by Postgres
+These are checked at run time, on every write, whichever route or program sends it. Each is tested with writes that break it.
+- (1) A line's chain has no fork or missing link.
+- (2) A correction is refused if any line of its draft has moved on, even one that it doesn't change. It makes all of the draft's changes, with exactly the draft's terms, and no others.
+- (3) A series has no gaps or repeats, and a number is only saved with a whole invoice or correction of the series' kind.
+- (4, 5) A line's amounts follow from its terms and its invoice's rate, and its net isn't negative. All of a line's documents have one client and one currency.
+- (6) The rows of an issued document are never updated or deleted, and none is added afterward. The same goes for a draft's lines, and its reason and author never change. A draft is marked as issued exactly when it has its one correction, and a closed one stays closed.
+- (7) A document names an accountant as its issuer. A draft names the manager that all of its lines' projects had when it was requested.
+
+Postgres can't tell whether the account that's named is the caller's, and isn't told a discount's amount. Rows that were saved before a rule was added aren't checked again. Someone who can switch the triggers off, or run them before the commit, can get past them.
+
+### Only tested
+- Finding each line's latest state and rate, and matching a request's changes to their lines.
+- Which lines get a discount's odd cents.
+- The VAT percentages, which the server, the database and the tests each have a copy of.
+- Documents' JSON, dates and buyers, acknowledgements, and both reports.
+- Signing in, and which role may call each route.
+
+The tests compare the server with a plain model of the books, which has three projects, two managers, euros and yen, and every tax treatment. They also race callers and two real copies, crash it while it issues, upgrade an older database, and send it the largest requests.
