@@ -1,7 +1,7 @@
 import keys
 import tasks
 import server/scenarios { Call, Reply, wait }
-import ./firm { admin, fake_keys, hire, with_server }
+import ./firm { Firm, admin, created, fake_keys, hire, hours, invoice_body, with_server }
 
 with scenarios, Keys, keys.KeyChecks = fake_keys()
 
@@ -23,5 +23,41 @@ test "an admin who is being revoked can't give themselves a new token" {
     renewal = jan.with_slow_body(1s).new_request("POST", "/accounts/{id}/token", `{   }`)
     revocation = admin().new_request("DELETE", "/accounts/{id}/token", "")
     expect overtake(renewal, revocation).status() == 401
+  })
+}
+
+// Each write, with the account that may send it: the accountant's, the manager's or an admin's.
+const writes: List<(Int, Text, Text, Text)> = [
+  (2, "POST", "/clients", `{"name":"Acme","address":"Bern","currency":"CHF"}`),
+  (2, "PUT", "/clients/1/details", `{"name":"Acme","address":"Bern"}`),
+  (2, "POST", "/projects", `{"name":"App","client_id":1,"manager_id":3}`),
+  (2, "PUT", "/projects/1/manager", `{"manager_id":3}`),
+  (2, "POST", "/series", `{"code":"EXP","kind":"invoice"}`),
+  (2, "POST", "/invoices", invoice_body(1, "4", [hours("1", "100")])),
+  (2, "POST", "/drafts/2/issue", `{   }`),
+  (2, "POST", "/drafts/2/reject", `{"reason":"No"}`),
+  (2, "PUT", "/corrections/2/acknowledgement", `{"acknowledged_on":"2027-03-01"}`),
+  (2, "DELETE", "/corrections/2/acknowledgement", `{   }`),
+  (3, "POST", "/drafts", `{"reason":"Hours","changes":[{"line_id":1,"quantity":1}]}`),
+  (3, "POST", "/drafts/discount", `{"reason":"Rebate","amount":5,"invoice_ids":[1]}`),
+  (3, "POST", "/drafts/2/withdraw", `{   }`),
+  (4, "POST", "/accounts", `{"name":"ewa","role":"admin"}`),
+  (4, "POST", "/accounts/2/token", `{   }`),
+  (4, "DELETE", "/accounts/2/token", `{   }`),
+]
+
+test "no write is saved once its token has been revoked or replaced" {
+  (id, method, path, body) = each(writes)
+  ending = each("DELETE", "POST")
+  with_server(() => {
+    firm = Firm()
+    (_, jan) = hire("jan", "admin")
+    _ = created(firm.invoice("4", [hours("10", "100")]))
+    _ = created(firm.correct(`{'line_id':1,'quantity':9}`))
+    _ = created(firm.request(`{'line_id':1,'quantity':8}`))
+
+    caller = [firm.accountant, firm.manager, jan][id - 2]
+    write = caller.with_slow_body(1s).new_request(method, path, body)
+    expect overtake(write, admin().new_request(ending, "/accounts/{id}/token", "")).status() == 401
   })
 }
