@@ -10,7 +10,7 @@ import server/auth
 import server/db { Tx }
 import server/http { SignedIn, Staff }
 import server/tables
-import server/verbs { NoDatabase }
+import server/verbs
 
 // ## Callers
 
@@ -23,47 +23,75 @@ pub Role is Row
 // The first migration adds this account.
 const admin_id = 1
 
+// Who sent a request, and with which token. ADMIN_TOKEN isn't stored, so it has no hash.
+pub type Bearer { account_id: Int, token_hash: [u8; 32]? }
+
+fn Bearer.name(self) -> Text { "{@account_id}" }
+
+pub type Router = http.Router<Bearer>
+
 data TokenOwner is Row { id: Int, role: Role }
 
 // The admin's token is a setting. Every other is stored, as its hash.
-pub fn sign_in(request: http.SignInRequest, admin_token: keys.Key) -> auth.SignIn<Text> {
+pub fn sign_in(request: http.SignInRequest, admin_token: keys.Key) -> auth.SignIn<Bearer> {
   proof = auth.verify_key("ADMIN_TOKEN", request.bearer(), admin_token) catch e {
     return auth.key_unavailable(e)
   }
 
   if proof is not none {
-    return auth.by_proof_lookup(proof, _ => :found("{admin_id}", Int(Role.admin)))
+    admin = Bearer { account_id: admin_id, token_hash: none }
+    return auth.by_proof_lookup_with_id(proof, _ => :found(admin, Int(Role.admin)), Bearer.name)
   }
 
-  auth.by_hash(request.bearer(), hash => {
+  auth.by_hash_with_id(request.bearer(), hash => {
     owner = Accounts.whole().find_by_token<TokenOwner>("token_hash", hash) else return :unknown
-    :found("{owner.id}", Int(owner.role))
-  })
+    :found(Bearer { account_id: owner.id, token_hash: hash }, Int(owner.role))
+  }, Bearer.name)
 }
 
-pub type Reader = SignedIn<Text>
+pub type Reader = SignedIn<Bearer>
+
+pub check Admin {}
+
+pub Admin is verbs.Caller<Bearer> {
+  checks = ["admin"]
+  fn admit(take by: Staff<Bearer>, _given: (), edit tx: Tx) -> Admin {
+    check_token(edit tx, by.id)
+    Admin {}
+  }
+}
 
 pub check Accountant { pub readonly id: Int }
 
-pub Accountant is verbs.Caller<Text> {
+pub Accountant is verbs.Caller<Bearer> {
   checks = ["accountant"]
-  fn admit(take by: SignedIn<Text>, _given: (), edit _tx: NoDatabase) -> Accountant {
-    Accountant { id: account_in_role(by, :accountant) }
+  fn admit(take by: SignedIn<Bearer>, _given: (), edit tx: Tx) -> Accountant {
+    Accountant { id: account_in_role(edit tx, by, :accountant) }
   }
 }
 
 pub check Manager { pub readonly id: Int }
 
-pub Manager is verbs.Caller<Text> {
+pub Manager is verbs.Caller<Bearer> {
   checks = ["manager"]
-  fn admit(take by: SignedIn<Text>, _given: (), edit _tx: NoDatabase) -> Manager {
-    Manager { id: account_in_role(by, :manager) }
+  fn admit(take by: SignedIn<Bearer>, _given: (), edit tx: Tx) -> Manager {
+    Manager { id: account_in_role(edit tx, by, :manager) }
   }
 }
 
-fn account_in_role(caller: SignedIn<Text>, role: Role) -> Int {
+fn account_in_role(edit tx: Tx, caller: SignedIn<Bearer>, role: Role) -> Int {
   if caller.role != Int(role) { fail error.forbidden("this takes the role of {role}") }
-  caller.id.to_int() else panic("sign_in gives an account's number as its id")
+  check_token(edit tx, caller.id)
+  caller.id.account_id
+}
+
+// A token can end while its request waits for a body, a connection or another try. So a write looks
+// it up again, in its own transaction.
+fn check_token(edit tx: Tx, bearer: Bearer) {
+  hash = bearer.token_hash else return
+  if tx.one<Int>("select id from {accounts()} where token_hash = {hash}") != bearer.account_id {
+    fail error.new(401, "that token has been revoked or replaced")
+  }
 }
 
 // ## Tables
@@ -78,7 +106,7 @@ Accounts is tables.Shared {
 }
 
 pub fn accounts() -> sql.Rows<Accounts> { Accounts.rows().read_only() }
-pub fn accounts_for(_: Staff<Text>) -> Writable<Accounts> { Accounts.rows() }
+pub fn accounts_for(_: Admin) -> Writable<Accounts> { Accounts.rows() }
 
 pub type Clients {}
 

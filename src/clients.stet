@@ -9,7 +9,7 @@ import ./access { Accountant, Reader }
 import ./api { Name, Paging, Sentence }
 import ./money { Currency }
 
-pub fn add_routes(edit router: http.Router<Text>) {
+pub fn add_routes(edit router: access.Router) {
   router.change_then("POST /clients", add_client, show_added)
   router.read("GET /clients", list_clients)
   router.change("PUT /clients/:id/details", set_details)

@@ -16,7 +16,7 @@ import ./documents { Header, SeriesCode }
 import ./drafts
 import ./lines { NewState }
 
-pub fn add_routes(edit router: http.Router<Text>) {
+pub fn add_routes(edit router: access.Router) {
   router.change_then("POST /drafts/:id/issue", issue, (_, tx, id) => Created(try find(edit tx, id)))
   router.read("GET /corrections", list_corrections)
   router.query("GET /corrections/:id", show_correction)

@@ -15,7 +15,7 @@ import ./api { Paging }
 import ./clients { Client }
 import ./money { Currency }
 
-pub fn add_routes(edit router: http.Router<Text>) {
+pub fn add_routes(edit router: access.Router) {
   router.change("POST /series", add_series)
   router.read("GET /series", list_series)
 }

@@ -15,7 +15,7 @@ import ./comparison { Comparison }
 import ./lines { Entry }
 import ./money { Currency }
 
-pub fn add_routes(edit router: http.Router<Text>) {
+pub fn add_routes(edit router: access.Router) {
   router.read("GET /drafts", list_drafts)
   router.query("GET /drafts/:id", show_draft)
   router.change("POST /drafts/:id/reject", reject)

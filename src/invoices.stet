@@ -19,7 +19,7 @@ import ./money { Amount, Currency, Rate }
 import ./pricing { Quantity, Tax, Terms }
 import ./projects { Project }
 
-pub fn add_routes(edit router: http.Router<Text>) {
+pub fn add_routes(edit router: access.Router) {
   router.change_then("POST /invoices", issue, (_, tx, id) => Created(try find(edit tx, id)))
   router.read("GET /invoices", list_invoices)
   router.query("GET /invoices/:id", show_invoice)

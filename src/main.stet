@@ -21,7 +21,7 @@ import ./projects
 import ./reports
 import ./requests
 
-fn add_routes(edit router: http.Router<Text>) {
+fn add_routes(edit router: access.Router) {
   accounts.add_routes(edit router)
   clients.add_routes(edit router)
   projects.add_routes(edit router)

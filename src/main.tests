@@ -18,6 +18,13 @@ test "only an admin hands out tokens, and a new token ends the last one" {
   })
 }
 
+test "only an admin adds an account" {
+  with_server(() => {
+    (_, caller) = hire("ola", each("manager", "accountant"))
+    expect caller.post("/accounts", `{"name":"jan","role":"admin"}`).status() == 403
+  })
+}
+
 test "only an accountant adds a client" {
   with_server(() => {
     ((_, ola), (_, piotr)) = (hire("ola", "accountant"), hire("piotr", "manager"))

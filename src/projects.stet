@@ -9,7 +9,7 @@ import ./access { Accountant, Reader }
 import ./api { Name, Paging }
 import ./clients { Client }
 
-pub fn add_routes(edit router: http.Router<Text>) {
+pub fn add_routes(edit router: access.Router) {
   router.change_then("POST /projects", add_project, show_added)
   router.read("GET /projects", list_projects)
   router.change("PUT /projects/:id/manager", set_manager)

@@ -15,7 +15,7 @@ import ./lines
 import ./money { Currency, Money }
 import ./pricing { Amounts }
 
-pub fn add_routes(edit router: http.Router<Text>) {
+pub fn add_routes(edit router: access.Router) {
   router.read("GET /reports/billing", billing)
   router.query("GET /reports/unacknowledged", unacknowledged)
 }

@@ -13,7 +13,7 @@ import ./lines { Entry }
 import ./money { Amount }
 import ./pricing { Quantity, Tax }
 
-pub fn add_routes(edit router: http.Router<Text>) {
+pub fn add_routes(edit router: access.Router) {
   router.change_then("POST /drafts", request_changes, show_requested)
   router.change_then("POST /drafts/discount", request_discount, show_requested)
 }
