@@ -1,7 +1,7 @@
 import keys
 import tasks
 import server/scenarios { Call, Reply, wait }
-import ./firm { Firm, admin, created, fake_keys, hire, hours, invoice_body, with_server }
+import ./firm { Firm, admin, created, fake_keys, hire, hours, invoice_body, refusal, with_server }
 
 with scenarios, Keys, keys.KeyChecks = fake_keys()
 
@@ -59,5 +59,12 @@ test "no write is saved once its token has been revoked or replaced" {
     caller = [firm.accountant, firm.manager, jan][id - 2]
     write = caller.with_slow_body(1s).new_request(method, path, body)
     expect overtake(write, admin().new_request(ending, "/accounts/{id}/token", "")).status() == 401
+  })
+}
+
+test "revoking ADMIN_TOKEN is refused, since it would go on working" {
+  with_server(() => {
+    expect admin().delete("/accounts/1/token").status() == 422
+    expect refusal(admin().post("/accounts/1/token", "")) == "422 token_is_a_setting"
   })
 }
