@@ -1,7 +1,9 @@
 import keys
 import tasks
-import server/scenarios { Call, Reply, wait }
-import ./firm { Firm, admin, created, fake_keys, hire, hours, invoice_body, refusal, with_server }
+import server/scenarios { Call, Reply, TestClient, wait }
+import ./firm {
+  Firm, admin, created, fake_keys, hire, hours, invoice_body, refusal, with_server, with_token,
+}
 
 with scenarios, Keys, keys.KeyChecks = fake_keys()
 
@@ -66,5 +68,27 @@ test "revoking ADMIN_TOKEN is refused, since it would go on working" {
   with_server(() => {
     expect admin().delete("/accounts/1/token").status() == 422
     expect refusal(admin().post("/accounts/1/token", "")) == "422 token_is_a_setting"
+  })
+}
+
+test "a token works exactly until the server says that it was revoked or replaced" {
+  id = each(1..=4)
+  methods = [each("DELETE", "POST"), each("DELETE", "POST")]
+  with_server(() => {
+    var live: List<(Int, TestClient)> = [(1, admin())], ended = List<(Int, TestClient)>()
+    for role in ["accountant", "manager", "admin"] { live.push(hire(role, role)) }
+
+    for method in methods {
+      reply = admin().call(method, "/accounts/{id}/token", "")
+      if reply.status() < 300 {
+        ended.append(live.filter(holder => holder.0 == id))
+        live.retain(holder => holder.0 != id)
+      }
+
+      if reply.status() == 201 { live.push((id, with_token("new", reply.text_at("token")))) }
+      expect reply.status() < 300 or id == 1
+      for (_, client) in live { expect client.get("/series").status() == 200 }
+      for (_, client) in ended { expect client.get("/series").status() == 401 }
+    }
   })
 }
