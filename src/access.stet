@@ -20,8 +20,8 @@ pub type Role = manager | accountant | admin
 pub Role is Json
 pub Role is Row
 
-// The first migration adds this account.
-const admin_id = 1
+// ADMIN_TOKEN's account, which the first migration adds.
+pub const admin_id = 1
 
 // Who sent a request, and with which token. ADMIN_TOKEN isn't stored, so it has no hash.
 pub type Bearer { account_id: Int, token_hash: [u8; 32]? }

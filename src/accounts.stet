@@ -36,6 +36,7 @@ fn list_accounts(_: Reader, paging: Paging) -> Page<Account> {
 
 // The account's last token stops working. `must_change` fails with 404 if no row matches.
 fn replace_token(admin: Admin, edit tx: Tx, id: Int) -> http.Response {
+  check_token_is_stored(id)
   token = auth.new_token()
   tx.must_change(
     "update {access.accounts_for(admin)} set token_hash = {token.hash} where id = {id}"
@@ -45,5 +46,12 @@ fn replace_token(admin: Admin, edit tx: Tx, id: Int) -> http.Response {
 
 // An account is never deleted, since documents say who requested and issued them.
 fn revoke_token(admin: Admin, edit tx: Tx, id: Int) {
+  check_token_is_stored(id)
   tx.must_change("update {access.accounts_for(admin)} set token_hash = null where id = {id}")
+}
+
+fn check_token_is_stored(id: Int) {
+  if id == access.admin_id {
+    fail api.refusal("token_is_a_setting", "to end that token, change ADMIN_TOKEN and restart")
+  }
 }

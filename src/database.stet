@@ -408,5 +408,15 @@ pub Migrations is db.Schema {
     db_rules.on_insert("draft_starts_pending", "draft", "new.status = 'pending'"),
     db_rules.on_update("client_keeps_its_currency", "client", "new.currency = old.currency"),
     db_rules.on_update("project_keeps_its_client", "project", "new.client_id = old.client_id"),
+
+    // A stored token for ADMIN_TOKEN's account would outlast a change of that setting.
+    db.step(
+      "first_admin_has_no_stored_token",
+      """
+        update account set token_hash = null where id = 1;
+        alter table account
+          add constraint first_admin_has_no_stored_token check (id <> 1 or token_hash is null)
+        """,
+    ),
   ]
 }

@@ -4,7 +4,7 @@ import sql
 import server/db { Db }
 import server/scenarios
 import server/test_db
-import ./firm { Firm, amounts_at, created, fake_keys, hire, hours, with_server }
+import ./firm { Firm, amounts_at, created, fake_keys, hire, hours, with_server, with_token }
 import ./main
 import ./money { Currency, Money }
 import ./pricing { Tax }
@@ -475,5 +475,13 @@ test "an invoice from before the upgrade can be corrected, and can't grow" {
     correction = hire("ewa", "accountant").1.post("/drafts/1/issue", "")
     expect correction.text_at("number") == "KOR/2027/1"
     expect amounts_at(correction, "total.difference") == "-50.00 -11.50 -200.00 -46.00"
+  })
+}
+
+test "a second token for ADMIN_TOKEN's account ends with the upgrade" {
+  stored: Sql = "update account set token_hash = sha256('a token from an older build')"
+  test_db.run(main.main, Migrations.steps[..26], inserts: [stored], () => {
+    expect with_token("old", "a token from an older build").get("/accounts").status() == 401
+    expect outcome(stored).contains("first_admin_has_no_stored_token")
   })
 }
