@@ -1,6 +1,6 @@
 import keys
 import server/scenarios
-import ./firm { Firm, fake_keys, refusal, with_server }
+import ./firm { Firm, created, fake_keys, hours, refusal, with_server }
 
 with scenarios, Keys, keys.KeyChecks = fake_keys()
 
@@ -13,5 +13,25 @@ test "an accountant adds a series, under a code that's free" {
     expect refusal(accountant.post("/series", body)) == "409 series_exists"
     expect accountant.post("/series", body.replace("EXP", "FV/2027")).status() == 400
     expect manager.get("/series").int_at("items.size") == 3
+  })
+}
+
+// Draft 1 is pending, and each kind of document has a second series.
+fn firm_with_two_series() -> Firm {
+  firm = Firm()
+  for body in [`{"code":"FV2","kind":"invoice"}`, `{"code":"KOR2","kind":"correction"}`] {
+    expect firm.accountant.post("/series", body).status() == 201
+  }
+
+  _ = created(firm.invoice("4", [hours("10", "100")]))
+  _ = created(firm.request(`{'line_id':1,'quantity':8}`))
+  firm
+}
+
+test "a correction whose series is in the body, as an invoice's is, takes no number from KOR" {
+  with_server(() => {
+    firm = firm_with_two_series()
+    expect firm.accountant.post("/drafts/1/issue", `{"series":"KOR2"}`).status() == 400
+    expect firm.accountant.post("/drafts/1/issue", `{}`).text_at("number") == "KOR/2027/1"
   })
 }
