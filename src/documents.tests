@@ -1,6 +1,6 @@
 import keys
 import server/scenarios
-import ./firm { Firm, created, fake_keys, hours, refusal, with_server }
+import ./firm { Firm, created, fake_keys, hours, invoice_body, quoted, refusal, with_server }
 
 with scenarios, Keys, keys.KeyChecks = fake_keys()
 
@@ -33,5 +33,28 @@ test "a correction whose series is in the body, as an invoice's is, takes no num
     firm = firm_with_two_series()
     expect firm.accountant.post("/drafts/1/issue", `{"series":"KOR2"}`).status() == 400
     expect firm.accountant.post("/drafts/1/issue", `{}`).text_at("number") == "KOR/2027/1"
+  })
+}
+
+test "wherever a series is named, the document is numbered in it or takes no number" {
+  invoice_fields = invoice_body(1, "4", [hours("1", "100")]).trim_prefix("\{").trim_suffix("}")
+  (is_invoice, is_in_body) = (each(true, false), each(true, false))
+  name = each("series", "Series", "serie")
+  with_server(() => {
+    ola = firm_with_two_series().accountant
+    (path, series) = if is_invoice { ("/invoices", "FV2") } else { ("/drafts/1/issue", "KOR2") }
+    var fields = List<Text>()
+    if is_invoice { fields.push(invoice_fields) }
+    if is_in_body { fields.push(quoted("'{name}':'{series}'")) }
+    query = if is_in_body { "" } else { "?{name}={series}" }
+
+    reply = ola.post("{path}{query}", "\{{fields.join(",")}}")
+    if name == "series" and is_in_body == is_invoice {
+      expect reply.text_at("number") == "{series}/2027/1"
+    } else {
+      expect reply.status() == 400
+      expect ola.get("/invoices").int_at("items.size") == 1
+      expect ola.get("/corrections").int_at("items.size") == 0
+    }
   })
 }
