@@ -27,8 +27,21 @@ pub fn add_routes(edit router: access.Router) {
 // ## Issuing
 
 data Numbering is http.Query { series: SeriesCode = "KOR" }
+data NoFields is Json {}
 
-fn issue(accountant: Accountant, edit tx: Tx, id: Int, numbering: Numbering) -> api.Saved {
+fn issue(
+  accountant: Accountant,
+  edit tx: Tx,
+  id: Int,
+  request: http.Request,
+  numbering: Numbering,
+  body: http.Body,
+  fields: http.Later<NoFields>,
+) -> api.Saved {
+  // A series that's named anywhere else is refused, and not passed over for the default.
+  api.check_query(request, known: ["series"])
+  if not body.bytes.is_empty() { _ = fields.read() }
+
   draft = drafts.pending(edit tx, id)
   proposals = drafts.proposals_of(edit tx, id)
   latest = lines.latest(edit tx, proposals.map(proposal => proposal.line_id))
