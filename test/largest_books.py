@@ -16,3 +16,17 @@ with service.running() as server:
 
     report = server.get(manager, "/reports/billing")["items"][0]
     assert (report["invoiced_pln"], report["corrected_pln"], report["net_pln"]) == (billed, 0, billed)
+
+    # Every sum over documents is still exact once all of that has been taken back.
+    lines = [line for invoice in invoices for line in invoice["lines"]]
+    for start in range(0, len(lines), 5000):
+        changes = [{"line_id": line["line_id"], "quantity": 0} for line in lines[start : start + 5000]]
+        draft = server.create(manager, "/drafts", {"reason": "Void", "changes": changes})
+        server.create(accountant, f"/drafts/{draft['id']}/issue")
+
+    report = server.get(manager, "/reports/billing")["items"][0]
+    waiting = server.get(manager, "/reports/unacknowledged")["items"]
+    for suffix in ["", "_pln"]:
+        billed = sum(invoice["total"]["net" + suffix] for invoice in invoices)
+        assert [report[name + suffix] for name in ["invoiced", "corrected", "net"]] == [billed, -billed, 0]
+        assert sum(correction["difference"]["net" + suffix] for correction in waiting) == -billed
