@@ -12,7 +12,7 @@ import ./corrections
 import ./documents
 import ./figures { Figures }
 import ./lines
-import ./money { Currency, Money }
+import ./money { Currency }
 import ./pricing { Amounts }
 
 pub fn add_routes(edit router: access.Router) {
@@ -25,18 +25,22 @@ pub fn add_routes(edit router: access.Router) {
 // Both days are included. A correction counts on its own date, and not on its invoice's.
 data BillingFilter is http.Query { from: Day? = none, to: Day? = none, client_id: Int? = none }
 
+// Nothing limits how much a project is billed, so a sum may not fit in Money. The database's own
+// digits are passed on.
+type Sum = json.AsText<json.RawJson>
+
 // All of these are without VAT.
 data Billing is Json, Row {
   project_id: Int,
   project: Text,
   client_id: Int,
   currency: Currency,
-  invoiced: Money,
-  corrected: Money,
-  net: Money,
-  invoiced_pln: Money,
-  corrected_pln: Money,
-  net_pln: Money,
+  invoiced: Sum,
+  corrected: Sum,
+  net: Sum,
+  invoiced_pln: Sum,
+  corrected_pln: Sum,
+  net_pln: Sum,
 }
 
 fn billing(_: Reader, filter: BillingFilter, paging: Paging) -> Page<Billing> {
@@ -54,12 +58,12 @@ fn billing(_: Reader, filter: BillingFilter, paging: Paging) -> Page<Billing> {
     join {access.clients()} on client.id = project.client_id
     cross join lateral (
       select
-        coalesce(sum(net) filter (where kind = 'invoice'), 0) as invoiced,
-        coalesce(sum(net) filter (where kind = 'correction'), 0) as corrected,
-        coalesce(sum(net), 0) as net,
-        coalesce(sum(net_pln) filter (where kind = 'invoice'), 0) as invoiced_pln,
-        coalesce(sum(net_pln) filter (where kind = 'correction'), 0) as corrected_pln,
-        coalesce(sum(net_pln), 0) as net_pln
+        coalesce(sum(net) filter (where kind = 'invoice'), 0.00)::text as invoiced,
+        coalesce(sum(net) filter (where kind = 'correction'), 0.00)::text as corrected,
+        coalesce(sum(net), 0.00)::text as net,
+        coalesce(sum(net_pln) filter (where kind = 'invoice'), 0.00)::text as invoiced_pln,
+        coalesce(sum(net_pln) filter (where kind = 'correction'), 0.00)::text as corrected_pln,
+        coalesce(sum(net_pln), 0.00)::text as net_pln
       from {access.invoices()}
       join {access.lines()} on line.invoice_id = invoice.id
       join {lines.movements()} movement on movement.line_id = line.id
