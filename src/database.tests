@@ -328,6 +328,69 @@ test "the database accepts the server's amounts in every currency and tax treatm
   })
 }
 
+// ## Values that the server couldn't read
+
+// An invoice of one line and a draft for it, as another program might write them. The amounts do
+// follow from the terms.
+data Import {
+  currency: Text = "EUR",
+  issued_on: Text = "2026-03-01",
+  sold_on: Text = "2026-02-28",
+  rate: Text = "4",
+  rate_date: Text = "2026-02-26",
+  quantity: Text = "1",
+  unit_price: Text = "50",
+  discount: Text = "0",
+  status: Text = "pending",
+  requested_at: Text = "2026-03-01",
+  new_quantity: Text = "0",
+  new_unit_price: Text = "50",
+  new_discount: Text = "0",
+  new_tax: Text = "exempt",
+}
+
+fn Import.save(self) -> Text {
+  outcome_of_all([
+    "insert into client values (9, 'Acme', 'Bern', null, {@currency})",
+    "insert into project values (9, 'App', 9, 3)",
+    """
+      insert into document (
+        id, kind, series, year, sequence, issued_on, issued_by,
+        client_id, buyer_name, buyer_address, currency)
+      select 9, 'invoice', 'FV', extract(year from day), 1, day, 2, 9, 'Acme', 'Bern', {@currency}
+      from cast({@issued_on}::text as date) as given (day)
+      """,
+    """
+      insert into invoice
+      values (9, 9, {@sold_on}::text::date, {@rate}::text::numeric, {@rate_date}::text::date)
+      """,
+    "insert into line values (9, 9, 1, 'Work', 'h')",
+    """
+      insert into line_state (
+        line_id, version, document_id, quantity, unit_price, discount, tax, net, vat, net_pln, vat_pln)
+      select 9, 1, 9, quantity, price, discount, 'exempt', net, net * 0, net * rate, net * rate * 0
+      from cast({@quantity}::text as numeric) quantity, cast({@unit_price}::text as numeric) price,
+        cast({@discount}::text as numeric) discount, cast({@rate}::text as numeric) rate,
+        round(quantity * price - discount, 2) net
+      """,
+    "insert into draft values (9, 'pending', 9, 'Hours', 3, {@requested_at}::text::timestamptz)",
+    """
+      insert into draft_line values (
+        9, 9, 1, {@new_quantity}::text::numeric, {@new_unit_price}::text::numeric,
+        {@new_discount}::text::numeric, {@new_tax})
+      """,
+    "update draft set status = {@status}",
+  ])
+}
+
+test "an amount has to be a number" {
+  with_server(() => {
+    _ = Firm()
+    expect Import { quantity: "NaN" }.save().contains("state_is_readable")
+    expect Import {}.save() == "saved"
+  })
+}
+
 // ## What has been issued
 
 test "an invoice can't be changed" {
