@@ -391,6 +391,51 @@ test "an amount has to be a number" {
   })
 }
 
+fn odd_imports() -> List<Import> {
+  var imports: List<Import> = [
+    Import { currency: "eur" },
+    Import { status: "cancelled" },
+    Import { new_tax: "vat_22" },
+    Import { quantity: "1000000", unit_price: "10001" },
+  ]
+  for number in ["NaN", "-1", "101", "1000001", "10000000001"] {
+    imports.append([
+      Import { rate: number },
+      Import { quantity: number, unit_price: "0" },
+      Import { quantity: "0", unit_price: number },
+      Import { quantity: "2", unit_price: "9000000000", discount: number },
+      Import { new_quantity: number, new_unit_price: "0" },
+      Import { new_unit_price: number },
+      Import { new_quantity: "1", new_unit_price: "10000000000", new_discount: number },
+    ])
+  }
+
+  for day in ["infinity", "-infinity", "20270-03-01", "2027-03-01 BC"] {
+    imports.append([
+      Import { issued_on: day },
+      Import { sold_on: day },
+      Import { rate_date: day },
+      Import { requested_at: day },
+    ])
+  }
+
+  imports
+}
+
+test "whatever the database saves, the server can show and correct" {
+  set_time_limit(2m)
+  written = each(odd_imports())
+  with_server(() => {
+    firm = Firm()
+    if written.save() != "saved" { expect Import {}.save() == "saved" }
+
+    _ = created(firm.correct(`{'line_id':9,'tax':'vat_23'}`))
+    for path in ["/clients", "/invoices/9", "/drafts/9", "/reports/billing"] {
+      expect firm.manager.get(path).status() == 200
+    }
+  })
+}
+
 // ## What has been issued
 
 test "an invoice can't be changed" {
