@@ -418,5 +418,59 @@ pub Migrations is db.Schema {
           add constraint first_admin_has_no_stored_token check (id <> 1 or token_hash is null)
         """,
     ),
+
+    // These values can't be mended once they're saved, so each has to fit the server's type for it.
+    // Postgres sorts NaN above every number, so an upper limit keeps that out too.
+    db.step(
+      "client_is_readable",
+      """
+        alter table client add constraint client_is_readable check (currency in (
+          'AUD', 'BRL', 'CAD', 'CHF', 'CNY', 'CZK', 'DKK', 'EUR', 'GBP', 'HKD', 'HUF', 'ILS', 'INR',
+          'ISK', 'JPY', 'KRW', 'MXN', 'NOK', 'NZD', 'PLN', 'RON', 'SEK', 'SGD', 'UAH', 'USD', 'ZAR'
+        )) not valid
+        """,
+    ),
+    db.step(
+      "document_is_readable",
+      """
+        alter table document add constraint document_is_readable
+          check (year between 2000 and 9999) not valid
+        """,
+    ),
+    db.step(
+      "invoice_is_readable",
+      """
+        alter table invoice add constraint invoice_is_readable check (
+          exchange_rate <= 100
+            and sold_on between '2000-01-01' and '9999-12-31'
+            and rate_date between '2000-01-01' and '9999-12-31') not valid
+        """,
+    ),
+    db.step(
+      "state_is_readable",
+      """
+        alter table line_state add constraint state_is_readable check (
+          quantity <= 1e6 and unit_price <= 1e10 and net + discount <= 1e10) not valid
+        """,
+    ),
+    db.step(
+      "draft_is_readable",
+      """
+        alter table draft add constraint draft_is_readable check (
+          status in ('pending', 'issued', 'rejected', 'withdrawn')
+            and requested_at between '2000-01-01Z' and '9999-12-31Z') not valid
+        """,
+    ),
+    db.step(
+      "draft_line_is_readable",
+      """
+        alter table draft_line add constraint draft_line_is_readable check (
+          quantity between 0 and 1e6 and unit_price between 0 and 1e10
+            and discount between 0 and 1e10
+            and tax in (
+              'vat_23', 'vat_8', 'vat_5', 'vat_0', 'exempt', 'not_subject', 'reverse_charge')
+        ) not valid
+        """,
+    ),
   ]
 }
