@@ -36,6 +36,16 @@ spec fn LineChange.shows(self, step: Step) -> Bool {
     }
 }
 
+spec fn LineChange.describes(self, start: Entry) -> Bool {
+  (@line_id, @exchange_rate) == (start.line.line_id, start.line.exchange_rate)
+    and @invoice_id == start.invoice_id
+    and @invoice_number == start.invoice_number
+    and @position == start.position
+    and @description == start.description
+    and @unit == start.unit
+    and @follows == start.document_number
+}
+
 spec fn Totals.shows(self, column: Column, before: Int, after: Int) -> Bool {
   @before.at(column) == before
     and @after.at(column) == after
@@ -53,6 +63,12 @@ pub fn Comparison.of(starts: [Entry], steps: [Step]) -> Comparison {
 
   claim result.lines.size == changed.size
   claim every at in 0..changed.size { result.lines[at].shows(changed[at]) }
+
+  // No change is shown under another line's invoice, description or rate.
+  claim every row in result.lines {
+    any start in starts { row.describes(start) }
+  }
+
   claim every column: Column {
     result.total.shows(column, due_in_all(was, column), due_in_all(now, column))
   }
@@ -143,7 +159,9 @@ fn totals_by_tax(before: [State], after: [State]) -> List<TaxTotals> {
 }
 
 fn line_change(start: Entry, step: Step) -> LineChange {
-  claim result.shows(step) and result.exchange_rate == start.line.exchange_rate
+  proved require start.line.line_id == step.line_id
+
+  claim result.shows(step) and result.describes(start)
 
   LineChange {
     line_id: step.line_id,

@@ -171,6 +171,9 @@ proof fn nets_fall_by_the_shares(lines: [Line], proposals: [Proposal], steps: [S
 pub fn comes_off_the_net(terms: Terms, discount: Amount, currency: Currency, rate: Rate) -> Bool {
   require discount >= terms.discount
 
+  claim succeeds
+    == (pricing.has_price(terms, currency)
+      and pricing.has_price(Terms { ..terms, discount }, currency))
   claim if succeeds { result }
 
   was = pricing.price(terms, currency, rate)

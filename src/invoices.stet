@@ -143,7 +143,18 @@ data LineView is Json {
   state: Flat<StateView>,
 }
 
+spec fn LineView.shows(self, entry: Entry) -> Bool {
+  @line_id == entry.line.line_id
+    and @position == entry.position
+    and @description == entry.description
+    and @unit == entry.unit
+    and @as_of == entry.document_number
+    and @state.value.shows(entry.line.state)
+}
+
 fn LineView.of(entry: Entry) -> LineView {
+  claim result.shows(entry)
+
   LineView {
     line_id: entry.line.line_id,
     position: entry.position,
@@ -167,10 +178,7 @@ fn Invoice.of(take summary: Summary, entries: [Entry]) -> Invoice {
   spec shown = entries.map(entry => entry.line.state)
 
   claim result.lines.size == entries.size
-  claim every at in 0..entries.size {
-    result.lines[at].line_id == entries[at].line.line_id
-      and result.lines[at].state.value.shows(shown[at])
-  }
+  claim every at in 0..entries.size { result.lines[at].shows(entries[at]) }
 
   // The total is the sum of the lines, and so is each tax treatment's. Those add up to the total.
   claim every column: Column { result.total.at(column) == figures.due_in_all(shown, column) }
