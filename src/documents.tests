@@ -1,5 +1,5 @@
 import keys
-import server/scenarios
+import server/scenarios { Reply }
 import ./firm { Firm, created, fake_keys, hours, invoice_body, quoted, refusal, with_server }
 
 with scenarios, Keys, keys.KeyChecks = fake_keys()
@@ -55,6 +55,31 @@ test "wherever a series is named, the document is numbered in it or takes no num
       expect reply.status() == 400
       expect ola.get("/invoices").int_at("items.size") == 1
       expect ola.get("/corrections").int_at("items.size") == 0
+    }
+  })
+}
+
+fn fields_at(reply: Reply, prefix: Str, names: [Str]) -> Text {
+  names.map(name => reply.json_at("{prefix}{name}").replace("\"", "")).join(" ")
+}
+
+test "an invoice and its correction say what was sent, and which line of which invoice it was" {
+  with_server(() => {
+    firm = firm_with_two_series()
+    hosting = `{"description":"Hosting","unit":"month","quantity":3,"unit_price":40,"tax":"vat_8"}`
+    invoice = firm.invoice("4.5", [hours("0", "1"), hours("0", "1"), hosting])
+    expect fields_at(invoice, "", [
+      "issued_on", "sold_on", "rate_date", "exchange_rate", "issued_by",
+    ]) == "2027-03-01 2027-02-28 2027-02-26 4.50000000 2"
+    line: List<Str> = ["line_id", "position", "description", "unit"]
+    expect fields_at(invoice, "lines.2.", line) == "4 3 Hosting month"
+
+    // The two lines before it get no share, and aren't shown.
+    draft = firm.request_discount("10", [2])
+    for reply in [draft, firm.issue(created(draft))] {
+      expect fields_at(reply, "lines.0.", line) == "4 3 Hosting month"
+      expect fields_at(reply, "lines.0.", ["invoice_id", "invoice_number", "exchange_rate"])
+        == "2 FV/2027/2 4.50000000"
     }
   })
 }
