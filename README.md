@@ -36,7 +36,7 @@ Every call but `GET /healthz` takes a bearer token. Anyone who has one may use e
 | Route | Role | Body or query |
 |-|-|-|
 | `POST /accounts` | admin | `name`, `role` (`manager`, `accountant` or `admin`) |
-| `POST`, `DELETE /accounts/:id/token` | admin | Replaces or revokes the account's token |
+| `POST`, `DELETE /accounts/:id/token` | admin | Replaces or revokes the account's token, unless that's ADMIN_TOKEN |
 | `POST /clients` | accountant | `name`, `address`, `tax_id?`, `currency` |
 | `PUT /clients/:id/details` | accountant | `name`, `address`, `tax_id?` |
 | `POST /projects` | accountant | `name`, `client_id`, `manager_id` |
@@ -50,7 +50,7 @@ Every call but `GET /healthz` takes a bearer token. Anyone who has one may use e
 | `POST /drafts` | manager | `reason`, `changes`. A change has `line_id`, and the new `quantity?`, `unit_price?`, `discount?` or `tax?`. With `version?`, it's refused unless the line is still at that version |
 | `POST /drafts/discount` | manager | `reason`, `amount` (net), `invoice_ids` |
 | `GET /drafts`, `/drafts/:id` | | `status?` (`pending`, `issued`, `rejected` or `withdrawn`). Each says whether it `is_stale` |
-| `POST /drafts/:id/issue` | accountant | In the query, `series?` |
+| `POST /drafts/:id/issue` | accountant | In the query, `series?`. The body is empty or `{}` |
 | `POST /drafts/:id/reject` | accountant | `reason` |
 | `POST /drafts/:id/withdraw` | its manager | |
 | `GET /corrections`, `/corrections/:id` | | `invoice_id?`, `draft_id?` |
@@ -59,7 +59,7 @@ Every call but `GET /healthz` takes a bearer token. Anyone who has one may use e
 | `GET /reports/unacknowledged` | | `client_id?` |
 
 - `tax` is `vat_23`, `vat_8`, `vat_5`, `vat_0`, `exempt`, `not_subject` or `reverse_charge`. src/money.stet lists the currencies.
-- Amounts are exact JSON numbers with 2 places. A quantity may have 3, and a rate, which is złoty for one unit, 8.
+- Amounts are exact JSON numbers with 2 places, and a total may have more digits than a float holds. A quantity may have 3 places, and a rate, which is złoty for one unit, 8.
 - A list or a report has up to `limit` (100) `items`. Pass its `next` as `after` for more.
 - An error has a message in `error`, and may have a `code` or a `field`. It's 400 for a malformed request, 422 for one that can't be done, and 409 for `stale` or `draft_closed`.
 - Send an `idempotency-key` header with a write, and a retry within a day won't repeat it.
@@ -73,9 +73,9 @@ These hold of the calculations, for all inputs.
 - A new invoice's lines have the terms that were sent, priced at the rate that was sent.
 - A requested change gives its line the terms that were asked for, and keeps the rest. The one exception is that a line with no hours or no price loses its earlier discount.
 - (1, 2) Given some lines and a draft's proposals for them, the correction is refused as stale exactly when a line's version isn't the proposal's. Otherwise it's accepted, if its terms can be priced. Each step then starts from the given state, gets the next version and is priced at that line's rate. Before plus the difference is after.
-- (4) From any state, correcting a line's quantity or price to 0, with no new discount, is accepted and takes back exactly what stands billed, in both currencies.
+- (4) From any state, correcting a line's quantity or price to 0, with no new discount, can always be priced, and takes back exactly what stands billed, in both currencies.
 - (5) A discount's shares add up to it, and none is more than its line's net. Each is less than a coin from its exact share by the lines' nets. If those nets follow from the lines' terms, any discount in whole coins that they can bear is accepted, and lowers their total by exactly that much. A share never raises the net in złoty.
-- An invoice, a draft or a correction shows the terms and amounts of the lines that it's given, and the last two show just those that change. Its total and each of its totals by tax are the sums of those lines, and the totals by tax add up to the total. That covers net, VAT and gross in both currencies, and before, after and the difference.
+- An invoice, a draft or a correction shows the descriptions, terms and amounts of the lines that it's given. The last two show just those that change, each with its own invoice's number and rate. Its total and each of its totals by tax are the sums of those lines, and the totals by tax add up to the total. That covers net, VAT and gross in both currencies, and before, after and the difference.
 
 The proofs stop at the database and at JSON: they don't say that the right rows were loaded or saved, or how a reply is written out. They take each tax's percentage and each currency's smallest coin as given.
 
@@ -87,14 +87,15 @@ These are checked at run time, on every write, whichever route or program sends 
 - (4, 5) A line's amounts follow from its terms and its invoice's rate, and its net isn't negative. All of a line's documents have one client and one currency.
 - (6) The rows of an issued document are never updated or deleted, and none is added afterward. The same goes for a draft's lines, and its reason and author never change. A draft is marked as issued exactly when it has its one correction, and a closed one stays closed.
 - (7) A document names an accountant as its issuer. A draft names the manager that all of its lines' projects had when it was requested.
+- The terms, rates and dates of documents and drafts, a draft's status and a client's currency are all values that the server can read.
 
-Postgres can't tell whether the account that's named is the caller's, and isn't told a discount's amount. Rows that were saved before a rule was added aren't checked again. Someone who can switch the triggers off, or run them before the commit, can get past them.
+Postgres can't tell whether the account that's named is the caller's, and isn't told a discount's amount. Rows that were saved before a rule was added aren't checked again. It accepts a draft that could never be issued, such as one with no lines. Someone who switches the triggers off, runs them before the commit or hides a table behind a temporary one can get past them.
 
 ### Only tested
 - Finding each line's latest state and rate, and matching a request's changes to their lines.
 - Which lines get a discount's odd cents.
 - The VAT percentages, which the server, the database and the tests each have a copy of.
 - Documents' JSON, dates and buyers, acknowledgements, and both reports.
-- Signing in, and which role may call each route.
+- Signing in, ending a token, and which role may call each route.
 
 The tests compare the server with a plain model of the books, which has three projects, two managers, euros and yen, and every tax treatment. They also race callers and two real copies, crash it while it issues, upgrade an older database, and send it the largest requests.
