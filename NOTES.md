@@ -1,16 +1,7 @@
 # Notes
 
 ## Open questions
-SPEC.md is a brief, so these were decided without the owner.
-- **Where do exchange rates come from?** The accountant gives the rate and its date with each invoice. The service fetches nothing, and a wrong rate can only be mended by correcting the invoice to nothing and issuing another. Nothing ties the rate's date to the day of sale, which may be any day up to 9999. The service could refuse a rate from after the sale, or a sale that's far ahead.
-- **Is VAT worked out for each line, or on each total?** For each line, so that a line can be cancelled by itself. The VAT in złoty is taken from the net in złoty, and isn't the foreign VAT converted. So a total can be off its percentage by half a coin for each line: 100 lines of 100.02 at 23% carry 2,300.00, where VAT on the total would be 2,300.46.
-- **Is a discount over many invoices one document?** Yes, it's one correction with one number, and each of its lines keeps its own invoice's rate.
-- **Should a discount outlast a line's cancellation?** It doesn't. A line of 1,000 that got a share of 100, and is then cancelled and corrected back, is billed 1,000 unless the manager asks for the discount again. The service could bring the share back, or move it to the other lines.
-- **Is a correction's JSON all that a printed one needs?** No. It has no seller, and gives each line's invoice number and rate but not that invoice's dates, which take `GET /invoices/:id`.
-- **Can a document be backdated?** No. It's dated the day on which it's issued, in Warsaw, so invoices from before the service can't be brought in under their old numbers.
-- **Who may see what?** Everyone with an account reads everything. A manager requests changes only on their own projects, so a discount across two managers' projects takes two requests.
-- **How does a client acknowledge a correction?** Outside the service. An accountant records the day.
-- **Is anyone who can write to the database trusted?** Yes. Postgres stops mistakes, but not someone who sets out to get past its rules. Stopping them would take a role that doesn't own the tables, and writes only through functions.
+None.
 
 ## Rules that must always hold
 1. Every correction of a line starts from exactly where the previous one ended.
@@ -23,20 +14,26 @@ SPEC.md is a brief, so these were decided without the owner.
 
 ## Other rules
 - A number is like KOR/2027/1. Each series starts again from 1 every year, and is for invoices or for corrections. Ids, unlike numbers, may have gaps.
+- Nothing is backdated. A document is dated the day on which it's issued, in Warsaw.
+- The accountant types in each invoice's rate and its date. A wrong one is mended by correcting the invoice to nothing and issuing another.
 - A line's net is its quantity times its price, rounded, less its discount. A half rounds up. JPY, KRW and ISK are rounded to whole units.
+- VAT is rounded for each line, so a total can be off its percentage by half a coin for each. The VAT in złoty is taken from the net in złoty.
 - A line keeps its discount in full when its hours or price change, and the request is refused if the discount no longer fits. At a quantity or a price of 0, the discount is dropped.
 - A cancelled line can be corrected back. A correction can't add a line, or change a description or the buyer.
 - A change that leaves its line as it is gets refused.
 - A discount is spread over all lines of its invoices by their current nets. Odd cents go to the largest remainders, and on a tie to the older line. An invoice that's listed twice counts once.
+- A discount over many invoices is one correction with one number.
+- Everyone with an account reads everything. Whoever can write to the database is trusted.
 - One draft is for one client, and may span their projects. A client has one currency for good, and an invoice in PLN has a rate of 1.
 - A stale draft stays pending until it's rejected or withdrawn, and the manager requests the change again. It's stale even if its line has come back to the same terms, or got no share of its discount.
 - A draft can still be issued after its project has passed to another manager.
-- A document keeps the client's name, address and tax id as they were on its date.
+- A document keeps the client's name, address and tax id as they were on its date. Whatever prints it adds the seller.
 - A correction's totals cover only the lines that it changes.
 - The billing report leaves out VAT, and counts each document on the day that it was issued.
-- An acknowledgement is dated between its correction's date and today, and can be changed or removed.
+- An accountant records a client's acknowledgement. It's dated between its correction's date and today, and can be changed or removed.
 - A write gets 401 if its token is revoked or replaced before its transaction begins, even if it was sent earlier.
 - Account 1 has ADMIN_TOKEN and no other token. Only changing that setting and restarting ends it.
 - Issuing an invoice or a correction is refused if the query or the body has a field that the route doesn't take. Other routes ignore a query's unknown fields.
 - A rate's date can't be in the future. A date that's sent is from the year 2000 on.
-- Limits: 500 lines on an invoice, 5,000 lines in a draft, a quantity of 1,000,000, a line's value or a discount of 10,000,000,000, and a rate of 100.
+- Limits: 500 lines on an invoice, 5,000 lines in a draft, a quantity of 1,000,000, a line's value or a discount of 10,000,000,000, and a rate of 100. Drafts aren't limited in number.
+- `/healthz` says only that the server is running.
