@@ -128,3 +128,48 @@ test "a discount that can't be spread is refused" {
     expect firm.request_discount("1000", [1]).json_at("total.after.gross_pln") == "0.00"
   })
 }
+
+// ## Correcting a cancelled line back
+
+// Line 1 is 10 hours at 100, less a rebate of 100.
+fn firm_with_rebate() -> Firm {
+  firm = Firm()
+  _ = created(firm.invoice("4.3215", [hours("10", "100")]))
+  _ = created(firm.issue(created(firm.request_discount("100", [1]))))
+  firm
+}
+
+// Corrects line 1, and returns the discount and the amounts that it's left with.
+fn after_change(firm: Firm, fields: Str) -> (Text, Text) {
+  correction = firm.correct("\{'line_id':1,{fields}}")
+  (correction.json_at("lines.0.after.discount"), amounts_at(correction, "lines.0.after.amounts"))
+}
+
+test "a line that's cancelled and corrected back has its rebate again" {
+  with_server(() => {
+    firm = firm_with_rebate()
+    _ = after_change(firm, "'quantity':0")
+    expect after_change(firm, "'quantity':10") == ("100.00", "900.00 207.00 3889.35 894.55")
+  })
+}
+
+test "a rebate outlasts the corrections that leave its line cancelled" {
+  with_server(() => {
+    firm = firm_with_rebate()
+    _ = after_change(firm, "'unit_price':0")
+    expect after_change(firm, "'quantity':5") == ("0.00", "0.00 0.00 0.00 0.00")
+    expect after_change(firm, "'unit_price':80") == ("100.00", "300.00 69.00 1296.45 298.18")
+  })
+}
+
+test "a rebate that no longer fits is refused, and one that's given up stays gone" {
+  with_server(() => {
+    firm = firm_with_rebate()
+    _ = after_change(firm, "'quantity':0")
+    expect refusal(firm.request(`{'line_id':1,'quantity':0.5}`)) == "422 discount_too_large"
+    expect after_change(firm, "'quantity':0.5,'discount':0") == ("0.00", "50.00 11.50 216.08 49.70")
+
+    _ = after_change(firm, "'quantity':0")
+    expect after_change(firm, "'quantity':10") == ("0.00", "1000.00 230.00 4321.50 993.95")
+  })
+}
