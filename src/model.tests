@@ -85,6 +85,7 @@ data Books {
   managers: List<(Int, TestClient)>,
   manager_of: List<Int> = [0, 1, 0],  // for each project
   lines: List<ModelLine> = invoiced,
+  history: List<List<ModelLine>> = [invoiced],  // The lines, at first and after each correction.
   pending: List<ModelDraft> = [],
   corrections: List<ModelCorrection> = [],
   billed: List<Int> = [0, 0, 0, 0, 0, 0],  // What the server's own documents add up to.
@@ -194,8 +195,10 @@ fn Books.new() -> Books {
   books
 }
 
-// Returns the field that asks the server for the same.
-fn ModelLine.apply(edit self, change: Edit) -> Text {
+fn ModelLine.has_both(self) -> Bool { @quarter_hours * @price > 0 }
+
+// `states` are all that the line has been in. Returns the field that asks the server for the same.
+fn ModelLine.apply(edit self, change: Edit, states: [ModelLine]) -> Text {
   field = match change {
     :set_discount(steps) => {
       @discount = steps * 7 * @coin()
@@ -215,7 +218,8 @@ fn ModelLine.apply(edit self, change: Edit) -> Text {
     }
   }
 
-  if @quarter_hours * @price == 0 { @discount = 0 }
+  last_with_both = states.last_where(state => state.has_both())
+  @discount = if @has_both() { last_with_both?.discount else 0 } else { 0 }
   field
 }
 
@@ -255,7 +259,8 @@ fn Books.request(edit self, request: Request, by_the_other: Bool = false) -> Boo
     :change(_, change) | :change_two(_, _, change) => {
       var fields = List<Text>()
       for at in read {
-        fields.push("\{'line_id':{at + 1},{wanted[at].apply(change)}}")
+        field = wanted[at].apply(change, @history.map(lines => lines[at]))
+        fields.push("\{'line_id':{at + 1},{field}}")
       }
 
       is_idle = read.any(at => wanted[at] == @lines[at])
@@ -337,6 +342,7 @@ fn Books.issue(edit self, which: Int) {
   expect reply.int_at("requested_by") == @managers[draft.manager].0
   changed = @expect_comparison(reply, draft)
   for at in changed { @lines[at] = draft.wanted[at] }
+  @history.push(@lines)
 
   difference = cents_at(reply, "total.difference")
   @corrections.push(ModelCorrection { id: created(reply), client, changed, difference })
@@ -462,6 +468,9 @@ test "the server agrees with the model on drafts that meet handovers, rebates an
     :draft_and_issue(:change_two(5, 4, :set_tax(:not_subject))),
     :draft_and_issue(:change_two(0, 2, :set_discount(3))),
     :draft_and_issue(:change(0, :set_tax(:vat_0))),
+    :draft_and_issue(:change_two(0, 1, :set_price(0))),
+    :draft_and_issue(:rebate(:one_project, 99)),  // The cancelled lines get no share.
+    :draft_and_issue(:change_two(0, 1, :set_price(9))),
     :draft(:change_two(0, 4, :set_hours(2))),
     :draft(:rebate(:two_clients, 1)),
     :draft_as_the_other_manager(:change(3, :set_hours(1))),

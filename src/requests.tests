@@ -173,3 +173,50 @@ test "a rebate that no longer fits is refused, and one that's given up stays gon
     expect after_change(firm, "'quantity':10") == ("0.00", "1000.00 230.00 4321.50 993.95")
   })
 }
+
+type Few = Int where 1 <= it <= 9
+
+// Terms that leave a line with no hours or no price.
+type Cancelled = no_hours(Few, Tax) | no_price(Few, Tax) | neither(Tax)
+type Cancellations = List<Cancelled> where 1 <= it.size <= 4
+
+fn Cancelled.fields(self) -> Text {
+  (quantity, unit_price, tax) = match self {
+    :no_hours(price, tax) => (0, price, tax)
+    :no_price(count, tax) => (count, 0, tax)
+    :neither(tax) => (0, 0, tax)
+  }
+
+  "'quantity':{quantity},'unit_price':{unit_price},'tax':'{tax}'"
+}
+
+type Concession = unchanged | rebate(Few) | new_discount(Few) | no_discount
+type Rounds = List<(Concession, Cancellations)> where it.size <= 4
+
+test "a line that's cancelled in any way and corrected back bills what it did" (rounds: Rounds) {
+  set_time_limit(2m)
+  with_server(() => {
+    firm = Firm()
+    discounted = hours("10.5", "95.55").replace("}", `,"discount":12.34}`)
+    _ = created(firm.invoice("4.3215", [discounted, hours("3", "80")]))
+    for (concession, cancellations) in rounds {
+      // A request for the terms that the line has already is refused, and makes no draft.
+      draft = match concession {
+        :unchanged => firm.request(`{'line_id':1}`)
+        :rebate(amount) => firm.request_discount("{amount}", [1])
+        :new_discount(amount) => firm.request("\{'line_id':1,'discount':{amount}}")
+        :no_discount => firm.request(`{'line_id':1,'discount':0}`)
+      }
+
+      if not draft.contains("no_change") { _ = created(firm.issue(created(draft))) }
+
+      billed = amounts_at(firm.manager.get("/invoices/1/current"), "lines.0.amounts")
+      for at, terms in cancellations {
+        if at > 0 and terms == cancellations[at - 1] { continue }
+        expect after_change(firm, terms.fields()) == ("0.00", "0.00 0.00 0.00 0.00")
+      }
+
+      expect after_change(firm, "'quantity':10.5,'unit_price':95.55,'tax':'vat_23'").1 == billed
+    }
+  })
+}
