@@ -1,7 +1,7 @@
 # Notes
 
 ## Open questions
-None.
+- **Should a pending draft from an older build still be able to lose a rebate?** One that corrects a cancelled line back was saved with a discount of 0, and a draft's terms never change. Reject it and request it again. A line that has already come back without its rebate needs a correction that names the `discount`.
 
 ## Rules that must always hold
 1. Every correction of a line starts from exactly where the previous one ended.
@@ -11,6 +11,7 @@ None.
 5. A discount is spread to the last cent, and takes no line below nothing.
 6. What has been issued never changes or grows. A draft is issued whole, as it was requested, and never twice.
 7. Only a project's manager requests a change to it, and only an accountant issues one.
+8. Cancelling a line, and correcting it back to the same quantity, price and tax without naming a discount, leaves it billing exactly what it did before, in both currencies.
 
 ## Other rules
 - A number is like KOR/2027/1. Each series starts again from 1 every year, and is for invoices or for corrections. Ids, unlike numbers, may have gaps.
@@ -18,8 +19,9 @@ None.
 - The accountant types in each invoice's rate and its date. A wrong one is mended by correcting the invoice to nothing and issuing another.
 - A line's net is its quantity times its price, rounded, less its discount. A half rounds up. JPY, KRW and ISK are rounded to whole units.
 - VAT is rounded for each line, so a total can be off its percentage by half a coin for each. The VAT in złoty is taken from the net in złoty.
-- A line keeps its discount in full when its hours or price change, and the request is refused if the discount no longer fits. At a quantity or a price of 0, the discount is dropped.
-- A cancelled line can be corrected back. A correction can't add a line, or change a description or the buyer.
+- A line keeps its discount in full when its hours or price change, and the request is refused if the discount no longer fits. At a quantity or a price of 0, the line is cancelled, and shows no discount.
+- A cancelled line that's corrected back gets the discount that it had when it last had both a quantity and a price, or none if it never did. That too is refused if it doesn't fit. A `discount` in the change wins, even 0.
+- A correction can't add a line, or change a description or the buyer.
 - A change that leaves its line as it is gets refused.
 - A discount is spread over all lines of its invoices by their current nets. Odd cents go to the largest remainders, and on a tie to the older line. An invoice that's listed twice counts once.
 - A discount over many invoices is one correction with one number.

@@ -71,9 +71,10 @@ The numbers are those of the rules in NOTES.md.
 These hold of the calculations, for all inputs.
 - A line's net, VAT and złoty amounts are each rounded to the nearest coin, and none is negative. A line that has no net has nothing left in either currency. Terms are refused only for a value over the limit, or a discount that can't come off it.
 - A new invoice's lines have the terms that were sent, priced at the rate that was sent.
-- A requested change gives its line the terms that were asked for, and keeps the rest. The one exception is that a line with no hours or no price loses its earlier discount.
+- A requested change gives its line the terms that were asked for, and keeps the rest. The exception is the discount, which a line drops while it has no hours or no price, and gets back once it has both.
 - (1, 2) Given some lines and a draft's proposals for them, the correction is refused as stale exactly when a line's version isn't the proposal's. Otherwise it's accepted, if its terms can be priced. Each step then starts from the given state, gets the next version and is priced at that line's rate. Before plus the difference is after.
 - (4) From any state, correcting a line's quantity or price to 0, with no new discount, can always be priced, and takes back exactly what stands billed, in both currencies.
+- (8) Given the discount that a cancelled line dropped, correcting it back to its earlier quantity, price and tax is accepted, and bills exactly what it did, in both currencies. Finding that discount is only tested.
 - (5) A discount's shares add up to it, and none is more than its line's net. Each is less than a coin from its exact share by the lines' nets. If those nets follow from the lines' terms, any discount in whole coins that they can bear is accepted, and lowers their total by exactly that much. A share never raises the net in złoty.
 - An invoice, a draft or a correction shows the descriptions, terms and amounts of the lines that it's given. The last two show just those that change, each with its own invoice's number and rate. Its total and each of its totals by tax are the sums of those lines, and the totals by tax add up to the total. That covers net, VAT and gross in both currencies, and before, after and the difference.
 
@@ -92,7 +93,7 @@ These are checked at run time, on every write, whichever route or program sends 
 Postgres can't tell whether the account that's named is the caller's, and isn't told a discount's amount. Rows that were saved before a rule was added aren't checked again. It accepts a draft that could never be issued, such as one with no lines. Someone who switches the triggers off, runs them before the commit or hides a table behind a temporary one can get past them.
 
 ### Only tested
-- Finding each line's latest state and rate, and matching a request's changes to their lines.
+- Finding each line's latest state, rate and dropped discount, and matching a request's changes to their lines.
 - Which lines get a discount's odd cents.
 - The VAT percentages, which the server, the database and the tests each have a copy of.
 - Documents' JSON, dates and buyers, acknowledgements, and both reports.

@@ -7,7 +7,16 @@ import ./pricing { Amounts, PriceError, Quantity, Tax, Terms, nothing }
 pub data State is Row { version: Int, terms: Terms, amounts: Amounts }
 
 // A line in one of its states. The currency and the rate are its invoice's.
-pub data Line is Row { line_id: Int, currency: Currency, exchange_rate: Rate, state: State }
+pub data Line is Row {
+  line_id: Int,
+  currency: Currency,
+  exchange_rate: Rate,
+  state: State,
+
+  // If that state has no quantity or no price, the discount of the last one before it that had
+  // both. Otherwise, or if none had, it's 0.
+  dropped_discount: Amount,
+}
 
 // ## Proposing
 
@@ -32,21 +41,33 @@ pub fn Line.propose(self, change: Change) -> Proposal {
   claim result.terms.tax == (change.tax else was.tax)
   claim if change.discount is some(asked) {
     result.terms.discount == asked
-  } else if result.terms.quantity > 0 and result.terms.unit_price > 0 {
+  } else if result.terms.quantity == 0 or result.terms.unit_price == 0 {
+    result.terms.discount == 0
+  } else if was.quantity > 0 and was.unit_price > 0 {
     result.terms.discount == was.discount
   } else {
-    result.terms.discount == 0
+    result.terms.discount == @dropped_discount
   }
 
   quantity = change.quantity else @state.terms.quantity
   unit_price = change.unit_price else @state.terms.unit_price
 
   // An earlier discount goes with the work that it was given on, or the line couldn't be cancelled.
-  kept_discount: Amount = if quantity == 0 or unit_price == 0 { 0 } else { @state.terms.discount }
+  // It comes back with that work too.
+  kept_discount: Amount = if is_cancelled(quantity, unit_price) {
+    0
+  } else if is_cancelled(@state.terms.quantity, @state.terms.unit_price) {
+    @dropped_discount
+  } else {
+    @state.terms.discount
+  }
+
   discount = change.discount else kept_discount
   terms = Terms { quantity, unit_price, discount, tax: change.tax else @state.terms.tax }
   Proposal { line_id: @line_id, base_version: @state.version, terms }
 }
+
+fn is_cancelled(quantity: Quantity, unit_price: Amount) -> Bool { quantity == 0 or unit_price == 0 }
 
 // ## Correcting
 
@@ -132,4 +153,20 @@ pub fn cancels_exactly(line: Line, change: Change) -> Bool {
 
   step = correct([line], [line.propose(change)])[0]
   step.after.amounts == nothing and step.difference() == nothing.minus(line.state.amounts)
+}
+
+// Correcting a cancelled line back to the quantity, price and tax of the state whose discount it
+// dropped is accepted, and bills exactly what that state did, in both currencies.
+pub fn comes_back_exactly(line: Line, earlier: State) -> Bool {
+  proved require line.state.terms.quantity == 0 or line.state.terms.unit_price == 0
+  proved require earlier.terms.quantity > 0 and earlier.terms.unit_price > 0
+  proved require line.dropped_discount == earlier.terms.discount
+  proved require pricing.has_price(earlier.terms, line.currency)
+    and earlier.amounts == pricing.price(earlier.terms, line.currency, line.exchange_rate)
+
+  claim succeeds and result
+
+  Terms { quantity, unit_price, tax, .. } = earlier.terms
+  step = correct([line], [line.propose(Change { quantity, unit_price, tax })])[0]
+  step.after.amounts == earlier.amounts
 }

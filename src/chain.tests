@@ -1,7 +1,7 @@
 fn invoiced(line_id: Int, quantity: Quantity, unit_price: Amount, discount: Amount = 0) -> Line {
   terms = Terms { quantity, unit_price, discount, tax: :vat_23 }
   state = State { version: 1, terms, amounts: pricing.price(terms, :eur, 4.3215) }
-  Line { line_id, currency: :eur, exchange_rate: 4.3215, state }
+  Line { line_id, currency: :eur, exchange_rate: 4.3215, state, dropped_discount: 0 }
 }
 
 fn Line.take_step(edit self, change: Change) -> Step {

@@ -4,7 +4,7 @@ import sql
 import server/db { Db }
 import server/scenarios
 import server/test_db
-import ./firm { Firm, amounts_at, created, fake_keys, hire, hours, with_server, with_token }
+import ./firm { Firm, admin, amounts_at, created, fake_keys, hire, hours, with_server, with_token }
 import ./main
 import ./money { Currency, Money }
 import ./pricing { Tax }
@@ -558,14 +558,14 @@ test "a line's documents can't move to another client or currency" {
 // ## Upgrading
 
 // An invoice, and a pending draft for it, as the build before these rules saved them.
-fn older_books() -> List<Sql> {
+fn older_books(invoice: Invoice = Invoice {}) -> List<Sql> {
   var statements: List<Sql> = [
     "insert into account (name, role) values ('ola', 'accountant'), ('piotr', 'manager')",
     "insert into client (name, address, currency) values ('Acme', 'Berlin', 'EUR')",
     "insert into project (name, client_id, manager_id) values ('Portal', 1, 3)",
   ]
   statements.append(
-    Invoice { document: DocumentRow { kind: "invoice", series: "FV" } }.statements()
+    Invoice { ..invoice, document: DocumentRow { kind: "invoice", series: "FV" } }.statements()
   )
   statements.push("insert into draft (client_id, reason, requested_by) values (1, 'Hours', 3)")
   statements.push("insert into draft_line values (1, 3, 1, 0, 50, 0, 'vat_23')")
@@ -583,6 +583,39 @@ test "an invoice from before the upgrade can be corrected, and can't grow" {
     correction = hire("ewa", "accountant").1.post("/drafts/1/issue", "")
     expect correction.text_at("number") == "KOR/2027/1"
     expect amounts_at(correction, "total.difference") == "-50.00 -11.50 -200.00 -46.00"
+  })
+}
+
+// Line 3 had a discount of 10, and has been cancelled. Draft 2 would bring it back without that.
+fn older_cancellation() -> List<Sql> {
+  discounted = StateRow { ..first_state, unit_price: 60, discount: 10 }
+  cancelled = StateRow { line_id: 3, quantity: 0, net: 0, vat: 0, net_pln: 0, vat_pln: 0 }
+  var statements = older_books(Invoice { states: [discounted] })
+  statements.append(
+    Correction { document: DocumentRow { id: 101 }, states: [cancelled] }.statements()
+  )
+  statements.push("insert into draft (client_id, reason, requested_by) values (1, 'Undo', 3)")
+  statements.push("insert into draft_line values (2, 3, 2, 1, 60, 0, 'vat_23')")
+  statements
+}
+
+// The people in `older_books`, with new tokens.
+fn older_firm() -> Firm {
+  staff = [2, 3].map(id => {
+    with_token("account {id}", admin().post("/accounts/{id}/token", "").text_at("token"))
+  })
+
+  Firm { accountant: staff[0], manager: staff[1], manager_id: 3, project_id: 1 }
+}
+
+test "a line cancelled before the upgrade gets its discount back, and an older draft stays as it is" {
+  test_db.run(main.main, Migrations.steps[..26], inserts: older_cancellation(), () => {
+    firm = older_firm()
+    draft = firm.request(`{'line_id':3,'quantity':1,'unit_price':60}`)
+    expect amounts_at(draft, "total.after") == "50.00 11.50 200.00 46.00"
+    for older in [firm.manager.get("/drafts/2"), firm.issue(2)] {
+      expect amounts_at(older, "total.after") == "60.00 13.80 240.00 55.20"
+    }
   })
 }
 

@@ -30,7 +30,12 @@ pub fn entries() -> sql.Rows<Entry> {
       line.invoice_id, line.position, line.description, line.unit,
       invoice.project_id, invoice.exchange_rate,
       original.client_id, original.currency, original.number as invoice_number,
-      state.document_id, source.number as document_number
+      state.document_id, source.number as document_number,
+      case when state.quantity > 0 and state.unit_price > 0 then 0 else coalesce((
+        select earlier.discount from {access.line_states()} earlier
+        where earlier.line_id = state.line_id and earlier.version < state.version
+          and earlier.quantity > 0 and earlier.unit_price > 0
+        order by earlier.version desc limit 1), 0) end as dropped_discount
     from {access.line_states()} state
     join {access.lines()} on line.id = state.line_id
     join {access.invoices()} on invoice.id = line.invoice_id
