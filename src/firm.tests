@@ -77,6 +77,28 @@ pub fn Firm.invoice(self, rate: Str, lines: [Text]) -> Reply {
   @accountant.post("/invoices", invoice_body(@project_id, rate, lines))
 }
 
+// An invoice for 10 hours at 100, whose defaults suit `firm_in_january`.
+pub data Sale {
+  project_id: Int = 1,
+  series: Text = "FV",
+  sold_on: Text = "2026-12-31",
+  rate: Text = "4.3215",
+  rate_date: Text = "2026-12-30",
+}
+
+pub fn Firm.sell(self, sale: Sale) -> Reply {
+  @accountant.post("/invoices", quoted("""
+    \{'project_id':{sale.project_id},'series':'{sale.series}','sold_on':'{sale.sold_on}',
+      'exchange_rate':{sale.rate},'rate_date':'{sale.rate_date}','lines':[{hours("10", "100")}]}
+    """))
+}
+
+// Turns the clock back from 2027-03-01 to 2027-01-07.
+pub fn firm_in_january() -> Firm {
+  scenarios.move_clock(scenarios.day * -53)
+  Firm()
+}
+
 // Net, VAT, net in złoty and VAT in złoty.
 pub fn amounts_at(reply: Reply, path: Str) -> Text {
   ["net", "vat", "net_pln", "vat_pln"].map(name => reply.json_at("{path}.{name}")).join(" ")

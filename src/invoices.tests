@@ -1,7 +1,10 @@
 import keys
 import tasks
-import server/scenarios { day, kill, start, wait }
-import ./firm { Firm, amounts_at, created, fake_keys, hours, invoice_body, refusal, with_server }
+import server/scenarios { Reply, day, kill, start, wait }
+import ./firm {
+  Firm, Sale, amounts_at, created, fake_keys, firm_in_january, hours, invoice_body, refusal,
+  with_server,
+}
 
 with scenarios, Keys, keys.KeyChecks = fake_keys()
 
@@ -96,5 +99,44 @@ test "an invoice's current state and a line's history follow the corrections" {
     ] == ["FV/2027/1", "KOR/2027/1", "KOR/2027/2"]
     expect firm.manager.get("/lines/9/history").status() == 404
     expect firm.manager.get("/invoices/2/current").status() == 404
+  })
+}
+
+// ## Dates
+
+// The invoice's number, or why it was refused.
+fn outcome(reply: Reply) -> Text {
+  if reply.status() == 201 { reply.text_at("number") } else { refusal(reply) }
+}
+
+test "a rate is dated on the day of sale or up to 10 days before, unless it's PLN's" {
+  with_server(() => {
+    firm = firm_in_january()
+    for (rate_date, expected) in [
+      ("2026-12-20", "422 wrong_rate_date"),
+      ("2026-12-21", "FV/2027/1"),
+      ("2027-01-01", "422 wrong_rate_date"),
+      ("2026-12-31", "FV/2027/2"),
+    ] {
+      expect outcome(firm.sell(Sale { rate_date })) == expected
+    }
+
+    project_id = firm.add_project(firm.add_client("PLN"))
+    at_home = firm.sell(Sale { project_id, rate: "1", rate_date: "2000-01-01" })
+    expect outcome(at_home) == "FV/2027/3"
+  })
+}
+
+test "a sale is dated up to 60 days ahead, and its rate then goes by the day of issue" {
+  with_server(() => {
+    firm = firm_in_january()
+    ahead = Sale { sold_on: "2027-03-08", rate_date: "2026-12-28" }
+    expect firm.sell(ahead).text_at("issued_on") == "2027-01-07"
+    expect outcome(firm.sell(Sale { ..ahead, rate_date: "2026-12-27" })) == "422 wrong_rate_date"
+    for sold_on in ["2027-03-09", "9999-01-01"] {
+      for rate_date in ["2026-12-28", "2026-12-27"] {
+        expect outcome(firm.sell(Sale { sold_on, rate_date })) == "422 wrong_sale_date"
+      }
+    }
   })
 }
