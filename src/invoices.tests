@@ -140,3 +140,36 @@ test "a sale is dated up to 60 days ahead, and its rate then goes by the day of 
     }
   })
 }
+
+fn days_from_january_7(days: Int) -> Text {
+  (Date { year: 2027, month: 1, day: 7 }.plus_days(days) else panic("that's a date")).text()
+}
+
+// Days count from today. Each limit is tried from both sides, against the sale and against today.
+test "an invoice takes the next number exactly when its dates are possible" {
+  sale = each(-9000, -11, -10, -1, 0, 1, 11, 60, 61, 2_000_000)
+  (currency, rate) = each(("EUR", "4.3"), ("PLN", "1"))
+  with_server(() => {
+    firm = firm_in_january()
+    scenarios.move_clock(-9h - 30m)  // It's half past midnight in Warsaw, and the 6th in UTC.
+    project_id = firm.add_project(firm.add_client(currency))
+    rate_days = List.filled_by(11, back => min(sale, 0) - back)
+
+    var issued = 0
+    for rate_day in [-365, -11, -10, -1, 0, 1].flat_map(days => [days, sale + days]) {
+      expected = if sale > 60 {
+        "422 wrong_sale_date"
+      } else if rate_days.has(rate_day) or (currency == "PLN" and rate_day <= 0) {
+        issued += 1
+        "FV/2027/{issued}"
+      } else {
+        "422 wrong_rate_date"
+      }
+
+      (sold_on, rate_date) = (days_from_january_7(sale), days_from_january_7(rate_day))
+      expect outcome(firm.sell(Sale { project_id, sold_on, rate, rate_date })) == expected
+    }
+
+    expect firm.manager.get("/invoices").int_at("items.size") == issued
+  })
+}
