@@ -2,6 +2,7 @@
 
 ## Open questions
 - **Should a pending draft from an older build still be able to lose a rebate?** One that corrects a cancelled line back was saved with a discount of 0, and a draft's terms never change. Reject it and request it again. A line that has already come back without its rebate needs a correction that names the `discount`.
+- **How long ago may a sale be?** Any day from 2000 on. So a wrong year gets through if it's in both the sale's date and the rate's, or the invoice is in PLN.
 
 ## Rules that must always hold
 1. Every correction of a line starts from exactly where the previous one ended.
@@ -12,6 +13,8 @@
 6. What has been issued never changes or grows. A draft is issued whole, as it was requested, and never twice.
 7. Only a project's manager requests a change to it, and only an accountant issues one.
 8. Cancelling a line, and correcting it back to the same quantity, price and tax without naming a discount, leaves it billing exactly what it did before, in both currencies.
+9. A refused invoice uses up no number.
+10. An invoice that has been issued can be shown, corrected and cancelled, whatever its dates and rate.
 
 ## Other rules
 - A number is like KOR/2027/1. Each series starts again from 1 every year, and is for invoices or for corrections. Ids, unlike numbers, may have gaps.
@@ -36,6 +39,7 @@
 - A write gets 401 if its token is revoked or replaced before its transaction begins, even if it was sent earlier.
 - Account 1 has ADMIN_TOKEN and no other token. Only changing that setting and restarting ends it.
 - Issuing an invoice or a correction is refused if the query or the body has a field that the route doesn't take. Other routes ignore a query's unknown fields.
-- A rate's date can't be in the future. A date that's sent is from the year 2000 on.
+- A sale is at most 60 days after the day of issue, in any currency. A rate is dated on the earlier of those two days, or one of the 10 before it. In PLN, its date only can't be in the future.
+- A date that's sent is from the year 2000 on.
 - Limits: 500 lines on an invoice, 5,000 lines in a draft, a quantity of 1,000,000, a line's value or a discount of 10,000,000,000, and a rate of 100. Drafts aren't limited in number.
 - `/healthz` says only that the server is running.

@@ -71,6 +71,7 @@ The numbers are those of the rules in NOTES.md.
 These hold of the calculations, for all inputs.
 - A line's net, VAT and złoty amounts are each rounded to the nearest coin, and none is negative. A line that has no net has nothing left in either currency. Terms are refused only for a value over the limit, or a discount that can't come off it.
 - A new invoice's lines have the terms that were sent, priced at the rate that was sent.
+- Given today's date and the currency, a new invoice's dates pass exactly when they're within the limits in NOTES.md. No rate that passes is from the future, or, unless it's PLN's, from after the sale.
 - A requested change gives its line the terms that were asked for, and keeps the rest. The exception is the discount, which a line drops while it has no hours or no price, and gets back once it has both.
 - (1, 2) Given some lines and a draft's proposals for them, the correction is refused as stale exactly when a line's version isn't the proposal's. Otherwise it's accepted, if its terms can be priced. Each step then starts from the given state, gets the next version and is priced at that line's rate. Before plus the difference is after.
 - (4) From any state, correcting a line's quantity or price to 0, with no new discount, can always be priced, and takes back exactly what stands billed, in both currencies.
@@ -94,6 +95,7 @@ Postgres can't tell whether the account that's named is the caller's, and isn't 
 
 ### Only tested
 - Finding each line's latest state, rate and dropped discount, and matching a request's changes to their lines.
+- (9, 10) That every new invoice is checked for typos, that a refused one takes no number, and that older ones still work.
 - Which lines get a discount's odd cents.
 - The VAT percentages, which the server, the database and the tests each have a copy of.
 - Documents' JSON, dates and buyers, acknowledgements, and both reports.

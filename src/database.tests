@@ -619,6 +619,23 @@ test "a line cancelled before the upgrade gets its discount back, and an older d
   })
 }
 
+test "an older invoice can be shown, corrected and cancelled, whatever its dates and rate" {
+  (sold_on, rate_date) = each(("9999-01-01", "2000-01-01"), ("2000-01-01", "2026-02-26"))
+  with_server(() => {
+    firm = Firm()
+    _ = created(firm.invoice("4.3", [hours("1", "100")]))
+    expect Import { sold_on, rate_date, rate: "43" }.save() == "saved"
+
+    for path in ["/invoices/9", "/invoices/9/current"] {
+      expect firm.manager.get(path).text_at("sold_on") == sold_on
+    }
+
+    for (change, left) in [("'unit_price':10", "430.00"), ("'quantity':0", "0.00")] {
+      expect firm.correct("\{'line_id':9,{change}}").json_at("total.after.gross_pln") == left
+    }
+  })
+}
+
 test "a second token for ADMIN_TOKEN's account ends with the upgrade" {
   stored: Sql = "update account set token_hash = sha256('a token from an older build')"
   test_db.run(main.main, Migrations.steps[..26], inserts: [stored], () => {

@@ -18,6 +18,7 @@ import ./lines { Entry, NewState }
 import ./money { Amount, Currency, Rate }
 import ./pricing { Quantity, Tax, Terms }
 import ./projects { Project }
+import ./typos
 
 pub fn add_routes(edit router: access.Router) {
   router.change_then("POST /invoices", issue, (_, tx, id) => Created(try find(edit tx, id)))
@@ -64,8 +65,9 @@ fn issue(accountant: Accountant, edit tx: Tx, request: http.Request, new: NewInv
     fail api.refusal("wrong_rate", "an invoice in PLN has a rate of 1")
   }
 
-  if new.rate_date > documents.today(edit tx) {
-    fail api.refusal("wrong_rate_date", "no rate is known yet for that day")
+  today = documents.today(edit tx)
+  typos.check_dates(today, new.sold_on, new.rate_date, client.currency) catch why {
+    fail date_refusal(why)
   }
 
   states = first_states(new, client.currency)
@@ -90,6 +92,17 @@ fn issue(accountant: Accountant, edit tx: Tx, request: http.Request, new: NewInv
   }))
 
   api.saved(id)
+}
+
+fn date_refusal(why: typos.DateError) -> error.Error {
+  match why {
+    :sale_too_far_ahead => api.refusal("wrong_sale_date", "the sale is over 60 days from today")
+    :future_rate => api.refusal("wrong_rate_date", "no rate is known yet for that day")
+    :rate_of_another_day => api.refusal(
+      "wrong_rate_date",
+      "the rate has to be from the earlier of the day of sale and today, or up to 10 days before",
+    )
+  }
 }
 
 fn first_states(new: NewInvoice, currency: Currency) -> List<State> {
