@@ -84,12 +84,15 @@ pub data Sale {
   sold_on: Text = "2026-12-31",
   rate: Text = "4.3215",
   rate_date: Text = "2026-12-30",
+  confirm_rate: Bool? = none,
 }
 
 pub fn Firm.sell(self, sale: Sale) -> Reply {
+  confirmation = if sale.confirm_rate is some(given) { ",'confirm_rate':{given}" } else { "" }
   @accountant.post("/invoices", quoted("""
     \{'project_id':{sale.project_id},'series':'{sale.series}','sold_on':'{sale.sold_on}',
-      'exchange_rate':{sale.rate},'rate_date':'{sale.rate_date}','lines':[{hours("10", "100")}]}
+      'exchange_rate':{sale.rate},'rate_date':'{sale.rate_date}','lines':[{hours("10", "100")}]
+      {confirmation}}
     """))
 }
 

@@ -173,3 +173,24 @@ test "an invoice takes the next number exactly when its dates are possible" {
     expect firm.manager.get("/invoices").int_at("items.size") == issued
   })
 }
+
+// ## Rates
+
+test "a rate that's over double or under half of the currency's last has to be confirmed" {
+  with_server(() => {
+    firm = firm_in_january()
+    expect outcome(firm.sell(Sale {})) == "FV/2027/1"
+    project_id = firm.add_project(firm.add_client("EUR"))
+    for rate in ["43.215", "8.6431", "2.1607"] {
+      reply = firm.sell(Sale { project_id, rate })
+      expect outcome(reply) == "422 unusual_rate"
+      expect reply.text_at("error").contains("4.3215")
+    }
+
+    expect outcome(firm.sell(Sale { project_id, rate: "8.643" })) == "FV/2027/2"
+    confirmed = Sale { project_id, rate: "43.215", confirm_rate: true }
+    expect outcome(firm.sell(confirmed)) == "FV/2027/3"
+    in_yen = Sale { project_id: firm.add_project(firm.add_client("JPY")), rate: "0.026" }
+    expect outcome(firm.sell(in_yen)) == "FV/2027/4"
+  })
+}
