@@ -194,3 +194,109 @@ test "a rate that's over double or under half of the currency's last has to be c
     expect outcome(firm.sell(in_yen)) == "FV/2027/4"
   })
 }
+
+// A new rate, from the last one in its currency.
+type RateChange = same | double | over_double | half | under_half | tenfold | tenth
+
+// Rates are in hundred-millionths.
+fn RateChange.applied_to(self, last: Int) -> Int {
+  match self {
+    :same => last
+    :double => last * 2
+    :over_double => last * 2 + 1
+    :half => last.ceil_div(2)
+    :under_half => last.ceil_div(2) - 1
+    :tenfold => last * 10
+    :tenth => last / 10
+  }
+}
+
+// Projects 1 and 2 are for two clients who pay in euros, and 3 is for one who pays in dollars.
+type ProjectId = Int where 1 <= it <= 3
+
+data Attempt {
+  project_id: ProjectId,
+  change: RateChange,
+  confirm_rate: Bool?,
+  is_export: Bool,  // It's then in another series, and for an earlier sale.
+  is_cancelled: Bool,
+}
+
+type Attempts = List<Attempt> where it.size <= 12
+
+test "no rate is far from the last one issued in its currency, unless it's confirmed" (
+  attempts: Attempts,
+) {
+  set_time_limit(2m)
+  with_server(() => {
+    firm = firm_in_january()
+    for currency in ["EUR", "USD"] { _ = firm.add_project(firm.add_client(currency)) }
+    expect firm.accountant.post("/series", `{"code":"EXP","kind":"invoice"}`).status() == 201
+
+    var last_rates = Map<Text, Int>(), issued = List<Text>()
+    for attempt in attempts {
+      Attempt { project_id, confirm_rate, .. } = attempt
+      currency = if project_id == 3 { "USD" } else { "EUR" }
+      last = last_rates.get(currency)
+      rate = attempt.change.applied_to(last else 43_215_001)
+      var sale = Sale {
+        project_id,
+        confirm_rate,
+        rate: "{rate / 100_000_000}.{(rate % 100_000_000).zero_pad(8)}",
+      }
+
+      if attempt.is_export {
+        sale = Sale { ..sale, series: "EXP", sold_on: "2026-06-30", rate_date: "2026-06-29" }
+      }
+
+      reply = firm.sell(sale)
+      is_far = last is some(usual) and max(rate, usual) > 2 * min(rate, usual)
+      if rate is not 1..=10_000_000_000 {
+        expect reply.status() == 400
+      } else if is_far and confirm_rate != true {
+        expect outcome(reply) == "422 unusual_rate"
+      } else {
+        issued.push(sale.series)
+        expect outcome(reply) == "{sale.series}/2027/{issued.count(each => each == sale.series)}"
+        last_rates[currency] = rate
+        if attempt.is_cancelled {
+          _ = created(firm.correct("\{'line_id':{issued.size},'quantity':0}"))
+        }
+      }
+    }
+  })
+}
+
+// They share no series and no client, so only their having read the last rate puts them in order.
+test "of two invoices at once whose rates are far apart, the later is refused" {
+  set_time_limit(2m)
+  is_first_in_euros = each(true, false)
+  with_server(() => {
+    firm = firm_in_january()
+    expect firm.accountant.post("/series", `{"code":"EXP","kind":"invoice"}`).status() == 201
+    project_id = firm.add_project(firm.add_client("EUR"))
+    if not is_first_in_euros { _ = created(firm.sell(Sale { rate: "4" })) }
+
+    sales = [Sale { rate: "2" }, Sale { project_id, series: "EXP", rate: "8" }]
+    statuses = simulate(only: [], () => tasks.map_index(2, at => firm.sell(sales[at]).status()))
+    expect statuses.sorted() == [201, 422]
+  })
+}
+
+test "dates are checked before the rate, and confirming it waives nothing else" {
+  with_server(() => {
+    firm = firm_in_january()
+    _ = created(firm.sell(Sale {}))
+    at_home = firm.add_project(firm.add_client("PLN"))
+    odd = Sale { rate: "43.215", confirm_rate: each(true, false) }
+    for (sale, expected) in [
+      (Sale { ..odd, rate_date: "2026-12-20" }, "422 wrong_rate_date"),
+      (Sale { ..odd, rate_date: "2027-01-01" }, "422 wrong_rate_date"),
+      (Sale { ..odd, sold_on: "2027-03-09" }, "422 wrong_sale_date"),
+      (Sale { ..odd, project_id: at_home }, "422 wrong_rate"),
+      (Sale {}, "FV/2027/2"),
+    ] {
+      expect outcome(firm.sell(sale)) == expected
+    }
+  })
+}
