@@ -40,6 +40,7 @@
 - Account 1 has ADMIN_TOKEN and no other token. Only changing that setting and restarting ends it.
 - Issuing an invoice or a correction is refused if the query or the body has a field that the route doesn't take. Other routes ignore a query's unknown fields.
 - A sale is at most 60 days after the day of issue, in any currency. A rate is dated on the earlier of those two days, or one of the 10 before it. In PLN, its date only can't be in the future.
+- Once its dates pass, an invoice is refused if its rate is over double or under half of the last one issued in its currency, unless it has `confirm_rate`, which waives nothing else. The last may be for any client, in any series, and even cancelled. A currency's first invoice isn't compared.
 - A date that's sent is from the year 2000 on.
 - Limits: 500 lines on an invoice, 5,000 lines in a draft, a quantity of 1,000,000, a line's value or a discount of 10,000,000,000, and a rate of 100. Drafts aren't limited in number.
 - `/healthz` says only that the server is running.

@@ -43,7 +43,7 @@ Every call but `GET /healthz` takes a bearer token. Anyone who has one may use e
 | `PUT /projects/:id/manager` | accountant | `manager_id` |
 | `POST /series` | accountant | `code`, `kind` (`invoice` or `correction`). FV and KOR exist already, and are the defaults |
 | `GET /accounts`, `/clients`, `/projects`, `/series` | | |
-| `POST /invoices` | accountant | `project_id`, `series?`, `sold_on`, `exchange_rate`, `rate_date`, `lines`. A line has `description`, `unit?`, `quantity`, `unit_price`, `discount?`, `tax` |
+| `POST /invoices` | accountant | `project_id`, `series?`, `sold_on`, `exchange_rate`, `rate_date`, `confirm_rate?`, `lines`. A line has `description`, `unit?`, `quantity`, `unit_price`, `discount?`, `tax` |
 | `GET /invoices` | | `project_id?` |
 | `GET /invoices/:id`, `/invoices/:id/current` | | As it was issued, and after its corrections |
 | `GET /lines/:id/history` | | |
@@ -60,6 +60,7 @@ Every call but `GET /healthz` takes a bearer token. Anyone who has one may use e
 
 - `tax` is `vat_23`, `vat_8`, `vat_5`, `vat_0`, `exempt`, `not_subject` or `reverse_charge`. src/money.stet lists the currencies.
 - Amounts are exact JSON numbers with 2 places, and a total may have more digits than a float holds. A quantity may have 3 places, and a rate, which is złoty for one unit, 8.
+- An invoice gets 422 `wrong_sale_date` or `wrong_rate_date` for a date outside the limits in NOTES.md. It gets `unusual_rate` for a rate that's over double or under half of the last invoice's in that currency, unless it has `"confirm_rate": true`. Smaller slips get through, such as 4.2315 for 4.3215, and so does any slip on a currency's first invoice.
 - A list or a report has up to `limit` (100) `items`. Pass its `next` as `after` for more.
 - An error has a message in `error`, and may have a `code` or a `field`. It's 400 for a malformed request, 422 for one that can't be done, and 409 for `stale` or `draft_closed`.
 - Send an `idempotency-key` header with a write, and a retry within a day won't repeat it.
@@ -72,6 +73,7 @@ These hold of the calculations, for all inputs.
 - A line's net, VAT and złoty amounts are each rounded to the nearest coin, and none is negative. A line that has no net has nothing left in either currency. Terms are refused only for a value over the limit, or a discount that can't come off it.
 - A new invoice's lines have the terms that were sent, priced at the rate that was sent.
 - Given today's date and the currency, a new invoice's dates pass exactly when they're within the limits in NOTES.md. No rate that passes is from the future, or, unless it's PLN's, from after the sale.
+- A rate counts as unusual exactly when it's over double or under half of the one that it's compared with. So a slipped decimal point in a usual rate always does. Finding the currency's last rate is only tested.
 - A requested change gives its line the terms that were asked for, and keeps the rest. The exception is the discount, which a line drops while it has no hours or no price, and gets back once it has both.
 - (1, 2) Given some lines and a draft's proposals for them, the correction is refused as stale exactly when a line's version isn't the proposal's. Otherwise it's accepted, if its terms can be priced. Each step then starts from the given state, gets the next version and is priced at that line's rate. Before plus the difference is after.
 - (4) From any state, correcting a line's quantity or price to 0, with no new discount, can always be priced, and takes back exactly what stands billed, in both currencies.

@@ -472,5 +472,12 @@ pub Migrations is db.Schema {
         ) not valid
         """,
     ),
+    db.step(
+      "index_invoices_by_currency",
+      """
+        create index concurrently if not exists invoice_by_currency
+        on document (currency, issued_on, id) where kind = 'invoice'
+        """,
+    ),
   ]
 }

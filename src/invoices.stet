@@ -51,6 +51,7 @@ data NewInvoice is Json {
   sold_on: Day,
   exchange_rate: Rate,
   rate_date: Day,
+  confirm_rate: Bool = false,
   lines: NewLines,
 }
 
@@ -68,6 +69,15 @@ fn issue(accountant: Accountant, edit tx: Tx, request: http.Request, new: NewInv
   today = documents.today(edit tx)
   typos.check_dates(today, new.sold_on, new.rate_date, client.currency) catch why {
     fail date_refusal(why)
+  }
+
+  if not new.confirm_rate
+      and last_rate(edit tx, client.currency) is some(last)
+      and typos.is_unusual(new.exchange_rate, last) {
+    fail api.refusal(
+      "unusual_rate",
+      "the last invoice in that currency has a rate of {last}, so this one needs confirm_rate",
+    )
   }
 
   states = first_states(new, client.currency)
@@ -103,6 +113,14 @@ fn date_refusal(why: typos.DateError) -> error.Error {
       "the rate has to be from the earlier of the day of sale and today, or up to 10 days before",
     )
   }
+}
+
+// The rate of the invoice that was most recently issued in this currency, to any client.
+fn last_rate(edit tx: Tx, currency: Currency) -> Rate? {
+  tx.one<Rate>("""
+    select exchange_rate from {access.documents()} join {access.invoices()} using (id)
+    where kind = 'invoice' and currency = {currency} order by issued_on desc, id desc limit 1
+    """)
 }
 
 fn first_states(new: NewInvoice, currency: Currency) -> List<State> {

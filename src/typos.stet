@@ -1,7 +1,7 @@
 // Slips in a new invoice, which would be on it for good. These rules apply only as it's issued, and
 // aren't in the types that read it back, since an older invoice may break them.
 import time { Date }
-import ./money { Currency }
+import ./money { Currency, Rate }
 
 pub type DateError = sale_too_far_ahead | future_rate | rate_of_another_day
 
@@ -24,4 +24,18 @@ pub fn check_dates(issued_on: Date, sold_on: Date, rate_date: Date, currency: Cu
 
   rate_age = time.days_between(rate_date, min(sold_on, issued_on))
   if currency != :pln and rate_age is not 0..=10 { fail DateError.rate_of_another_day }
+}
+
+pub fn is_unusual(rate: Rate, last: Rate) -> Bool {
+  claim result == (max(rate.units, last.units) > 2 * min(rate.units, last.units))
+
+  // A slipped decimal point is caught, whichever way it went, if the rate that was meant is usual.
+  claim every meant: Int {
+    if last.units <= 2 * meant <= 4 * last.units
+        and (rate.units >= 10 * meant or 10 * rate.units <= meant) {
+      result
+    }
+  }
+
+  rate.units > 2 * last.units or 2 * rate.units < last.units
 }

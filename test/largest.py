@@ -49,5 +49,5 @@ with service.running() as server:
 
     # One line more is refused.
     assert server.call(accountant, "POST", "/invoices", service.invoice(4, [LINE] * 501))[0] == 400
-    ids.append(server.create(accountant, "/invoices", service.invoice(4, [LINE]))["id"])
+    ids.append(server.create(accountant, "/invoices", service.invoice(99, [LINE]))["id"])
     assert server.call(manager, "POST", "/drafts/discount", rebate)[1]["code"] == "too_many_lines"
