@@ -1,7 +1,7 @@
 // These tests run the real server beside an empty database, on a simulated network and clock.
 import server/access_test { Customer }
 import server/request_search
-import server/scenarios { anonymous }
+import server/scenarios { Reply, anonymous }
 import ./firm { Firm, admin, created, fake_keys, hire, hours, with_server }
 
 with scenarios, Keys, KeyChecks = fake_keys()
@@ -91,4 +91,27 @@ test "no generated request breaks a rule of the database or gets a 500" {
   seed = request_search.Seed(each(0..8))
   admins_routes = ["POST /accounts", "POST /accounts/:id/token", "DELETE /accounts/:id/token"]
   request_search.run(with_server, seed, set_up_firm, except: admins_routes, requests: 250)
+}
+
+// ## Queries
+
+fn refused_field(reply: Reply) -> Text {
+  expect reply.status() == 400
+  reply.text_at("field")
+}
+
+test "a misspelt filter is refused by name" {
+  with_server(() => {
+    books = Firm()
+    _ = created(books.invoice("4.3", [hours("10", "100")]))
+    _ = created(books.request(`{'line_id':1,'quantity':8}`))
+
+    piotr = books.manager
+    expect refused_field(piotr.get("/reports/billing?form=2027-01-01")) == "form"
+    expect refused_field(piotr.get("/invoices?client_id=1")) == "client_id"
+    expect refused_field(piotr.post("/drafts/1/withdraw?x=1", "")) == "x"
+    expect piotr.get("/drafts/1").text_at("status") == "pending"
+    expect piotr.get("/reports/billing?from=2027-01-01&limit=1").status() == 200
+    expect anonymous().get("/healthz?x=1").status() == 200
+  })
 }
