@@ -2,6 +2,7 @@
 import server/access_test { Customer }
 import server/request_search
 import server/scenarios { Reply, anonymous }
+import server/test_db
 import ./firm { Firm, admin, created, fake_keys, hire, hours, with_server }
 
 with scenarios, Keys, KeyChecks = fake_keys()
@@ -113,5 +114,81 @@ test "a misspelt filter is refused by name" {
     expect piotr.get("/drafts/1").text_at("status") == "pending"
     expect piotr.get("/reports/billing?from=2027-01-01&limit=1").status() == 200
     expect anonymous().get("/healthz?x=1").status() == 200
+  })
+}
+
+// From README.md. Each list also takes `after` and `limit`.
+const list_filters: List<(Text, Text)> = [
+  ("/accounts", ""),
+  ("/clients", ""),
+  ("/projects", ""),
+  ("/series", ""),
+  ("/invoices", "project_id"),
+  ("/lines/:id/history", ""),
+  ("/drafts", "status"),
+  ("/corrections", "invoice_id draft_id"),
+  ("/reports/billing", "from to client_id"),
+  ("/reports/unacknowledged", "client_id"),
+]
+
+fn takes(method: Str, pattern: Str, field: Str) -> Bool {
+  if method != "GET" { return pattern == "/drafts/:id/issue" and field == "series" }
+  list_filters.any(list => list.0 == pattern and "{list.1} after limit".words().has(field))
+}
+
+fn all_rows() -> List<List<Text?>> {
+  test_db.rows("""
+    select query_to_xml(format('table %I', tablename), true, false, '')::text
+    from pg_tables where schemaname = current_schema() order by tablename
+    """)
+}
+
+// This finds each route by itself, including any that's added later.
+test "every route either reads a query's field, or refuses it and changes nothing" {
+  set_time_limit(2m)
+  fields = "x Limit id after limit project_id client_id invoice_id draft_id status from to series"
+  with_server(() => {
+    callers = set_up_firm("exp").people + [admin()]
+    before = all_rows()
+    for (method, pattern) in scenarios.served_routes() {
+      if pattern == "/healthz" { continue }
+      path = pattern.replace(":id", "3")  // An account, a correction and the pending draft.
+      for field in fields.words() {
+        // A field that's sent twice is refused when it's read, and so shows that it is.
+        is_taken = takes(method, pattern, field)
+        query = if is_taken { "{field}=1&{field}=2" } else { "{field}=1" }
+        replies = callers.map(caller => caller.call(method, "{path}?{query}", ""))
+
+        // A write is for one role, and the others still get 403.
+        admitted = replies.filter(reply => reply.status() != 403)
+        expect admitted.size == if method == "GET" { 3 } else { 1 }
+        for reply in admitted {
+          expect refused_field(reply) == field
+          expect reply.contains("unknown_name") != is_taken
+        }
+      }
+    }
+
+    expect all_rows() == before
+  })
+}
+
+test "an unknown field is found however the query is written, once the caller is known" {
+  with_server(() => {
+    ola = Firm().accountant
+    for query in ["form", "form=", "limit=1&form=1&too=2", "&&form=1", "%66orm=1"] {
+      expect refused_field(ola.get("/reports/billing?{query}")) == "form"
+      expect ola.call("HEAD", "/reports/billing?{query}", "").status() == 400
+    }
+
+    for query in ["", "&", "from=", "%6cimit=1"] {
+      expect ola.get("/reports/billing?{query}").status() == 200
+      expect ola.call("HEAD", "/reports/billing?{query}", "").status() == 200
+    }
+
+    expect ola.get("/accounts?%6cimit=1").int_at("items.size") == 1
+    expect anonymous().get("/reports/billing?form=1").status() == 401
+    expect ola.get("/reports/biling?form=1").status() == 404
+    expect ola.delete("/reports/billing?form=1").status() == 405
   })
 }
