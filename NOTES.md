@@ -38,7 +38,8 @@
 - An accountant records a client's acknowledgement. It's dated between its correction's date and today, and can be changed or removed.
 - A write gets 401 if its token is revoked or replaced before its transaction begins, even if it was sent earlier.
 - Account 1 has ADMIN_TOKEN and no other token. Only changing that setting and restarting ends it.
-- Issuing an invoice or a correction is refused if the query or the body has a field that the route doesn't take. Other routes ignore a query's unknown fields.
+- Every route but `/healthz` answers 400 to a query field that it doesn't take, and changes nothing. It names the first such in `field`. A 401 or a 403 for the caller's role comes first.
+- Issuing an invoice or a correction is also refused if the body has a field that the route doesn't take.
 - A sale is at most 60 days after the day of issue, in any currency. A rate is dated on the earlier of those two days, or one of the 10 before it. In PLN, its date only can't be in the future.
 - Once its dates pass, an invoice is refused if its rate is over double or under half of the last one issued in its currency, unless it has `confirm_rate`, which waives nothing else. The last may be for any client, in any series, and even cancelled. A currency's first invoice isn't compared.
 - A date that's sent is from the year 2000 on.

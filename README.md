@@ -62,7 +62,7 @@ Every call but `GET /healthz` takes a bearer token. Anyone who has one may use e
 - Amounts are exact JSON numbers with 2 places, and a total may have more digits than a float holds. A quantity may have 3 places, and a rate, which is złoty for one unit, 8.
 - An invoice gets 422 `wrong_sale_date` or `wrong_rate_date` for a date outside the limits in NOTES.md. It gets `unusual_rate` for a rate that's over double or under half of the last invoice's in that currency, unless it has `"confirm_rate": true`. Smaller slips get through, such as 4.2315 for 4.3215, and so does any slip on a currency's first invoice.
 - A list or a report has up to `limit` (100) `items`. Pass its `next` as `after` for more.
-- An error has a message in `error`, and may have a `code` or a `field`. It's 400 for a malformed request, 422 for one that can't be done, and 409 for `stale` or `draft_closed`.
+- An error has a message in `error`, and may have a `code` or a `field`. It's 400 for a malformed request, such as one with a query field that its route doesn't take, 422 for one that can't be done, and 409 for `stale` or `draft_closed`.
 - Send an `idempotency-key` header with a write, and a retry within a day won't repeat it.
 
 ## How the rules are checked

@@ -11,6 +11,7 @@ import server/db { Tx }
 import server/http { SignedIn, Staff }
 import server/tables
 import server/verbs
+import ./queries
 
 // ## Callers
 
@@ -49,14 +50,27 @@ pub fn sign_in(request: http.SignInRequest, admin_token: keys.Key) -> auth.SignI
   }, Bearer.name)
 }
 
-pub type Reader = SignedIn<Bearer>
+// Every route takes one of the callers below. Each checks the query once it has checked the role,
+// so that no handler has to.
+data Incoming { request: http.Request }
+
+pub check Reader {}
+
+pub Reader is verbs.Caller<Bearer> {
+  checks = []
+  fn admit(take _by: SignedIn<Bearer>, given: Incoming, edit _tx: verbs.NoDatabase) -> Reader {
+    queries.check_fields(given.request)
+    Reader {}
+  }
+}
 
 pub check Admin {}
 
 pub Admin is verbs.Caller<Bearer> {
   checks = ["admin"]
-  fn admit(take by: Staff<Bearer>, _given: (), edit tx: Tx) -> Admin {
+  fn admit(take by: Staff<Bearer>, given: Incoming, edit tx: Tx) -> Admin {
     check_token(edit tx, by.id)
+    queries.check_fields(given.request)
     Admin {}
   }
 }
@@ -65,8 +79,10 @@ pub check Accountant { pub readonly id: Int }
 
 pub Accountant is verbs.Caller<Bearer> {
   checks = ["accountant"]
-  fn admit(take by: SignedIn<Bearer>, _given: (), edit tx: Tx) -> Accountant {
-    Accountant { id: account_in_role(edit tx, by, :accountant) }
+  fn admit(take by: SignedIn<Bearer>, given: Incoming, edit tx: Tx) -> Accountant {
+    id = account_in_role(edit tx, by, :accountant)
+    queries.check_fields(given.request)
+    Accountant { id }
   }
 }
 
@@ -74,8 +90,10 @@ pub check Manager { pub readonly id: Int }
 
 pub Manager is verbs.Caller<Bearer> {
   checks = ["manager"]
-  fn admit(take by: SignedIn<Bearer>, _given: (), edit tx: Tx) -> Manager {
-    Manager { id: account_in_role(edit tx, by, :manager) }
+  fn admit(take by: SignedIn<Bearer>, given: Incoming, edit tx: Tx) -> Manager {
+    id = account_in_role(edit tx, by, :manager)
+    queries.check_fields(given.request)
+    Manager { id }
   }
 }
 

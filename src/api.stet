@@ -1,7 +1,6 @@
 // What the routes share.
 import error
 import time { Date }
-import url
 import server/db
 import server/http
 import server/owned
@@ -26,13 +25,4 @@ pub type Paging = owned.Wanted<100>
 // For a request that is well formed, but asks for something that can't be done.
 pub fn refusal(code: error.Sentence, reason: error.Sentence) -> error.Error {
   error.new(422, reason, code)
-}
-
-// The library ignores a query's unknown fields. That won't do for a route that uses up a number,
-// where a misplaced series would become the default one for good.
-pub fn check_query(request: http.Request, known: [Str]) {
-  query = request.target().cut('?').1 else return
-  if url.parse_query(query).any(field => not known.has(field.name)) {
-    fail error.bad_request("the query has a field that this route doesn't take")
-  }
 }

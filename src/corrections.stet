@@ -33,13 +33,11 @@ fn issue(
   accountant: Accountant,
   edit tx: Tx,
   id: Int,
-  request: http.Request,
   numbering: Numbering,
   body: http.Body,
   fields: http.Later<NoFields>,
 ) -> api.Saved {
-  // A series that's named anywhere else is refused, and not passed over for the default.
-  api.check_query(request, known: ["series"])
+  // A series that's named in the body is refused, and not passed over for the default.
   if not body.bytes.is_empty() { _ = fields.read() }
 
   draft = drafts.pending(edit tx, id)

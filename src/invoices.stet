@@ -57,8 +57,7 @@ data NewInvoice is Json {
 
 data LineRow is Row { invoice_id: Int, position: Int, description: Text, unit: Text }
 
-fn issue(accountant: Accountant, edit tx: Tx, request: http.Request, new: NewInvoice) -> api.Saved {
-  api.check_query(request, known: [])
+fn issue(accountant: Accountant, edit tx: Tx, new: NewInvoice) -> api.Saved {
   project = tx.find<Project>(access.projects(), new.project_id)
     else fail api.refusal("unknown_project", "there is no project {new.project_id}")
   client = row.required(tx.find<Client>(access.clients(), project.client_id))
