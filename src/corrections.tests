@@ -1,7 +1,10 @@
 import keys
 import tasks
 import server/scenarios { Reply, day, kill, start, wait }
-import ./firm { Firm, amounts_at, created, fake_keys, hire, hours, refusal, with_server }
+import ./firm {
+  Firm, Sale, amounts_at, created, fake_keys, firm_in_january, hire, hours, quoted, refusal,
+  with_server,
+}
 
 with scenarios, Keys, keys.KeyChecks = fake_keys()
 
@@ -192,5 +195,37 @@ test "whatever fails, a retry issues the correction once, and no number is lost"
     expect retrying.issue(id).text_at("number") == "KOR/2027/1"
     next = firm.correct(`{'line_id':1,'quantity':7}`)
     expect next.text_at("number") == "KOR/2027/2" and next.int_at("lines.0.before.version") == 2
+  })
+}
+
+test "a draft and its correction give the dates and rate of each invoice that they change" {
+  with_server(() => {
+    firm = firm_in_january()
+    for sale in [
+      Sale { sold_on: "2026-10-30", rate: "4.25", rate_date: "2026-10-29" },
+      Sale { sold_on: "2026-11-30", rate: "4.30", rate_date: "2026-11-27" },
+      Sale { sold_on: "2026-12-31", rate: "4.3215", rate_date: "2026-12-30" },
+    ] {
+      _ = created(firm.sell(sale))
+    }
+
+    _ = created(firm.correct(`{'line_id':2,'quantity':0}`))
+    expected = quoted("""
+      [\{'id':1,'number':'FV/2027/1','issued_on':'2027-01-07','sold_on':'2026-10-30',
+        'exchange_rate':4.25000000,'rate_date':'2026-10-29'},
+      \{'id':3,'number':'FV/2027/3','issued_on':'2027-01-07','sold_on':'2026-12-31',
+        'exchange_rate':4.32150000,'rate_date':'2026-12-30'}]
+      """)
+
+    draft = firm.request_discount("50", [3, 2, 1])
+    correction = firm.issue(created(draft))
+    for reply in [
+      draft,
+      correction,
+      firm.manager.get("/drafts/2"),
+      firm.manager.get("/corrections/5"),
+    ] {
+      expect reply.json_at("invoices") == expected.words().list().join("")
+    }
   })
 }
