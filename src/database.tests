@@ -2,7 +2,7 @@
 import keys
 import sql
 import server/db { Db }
-import server/scenarios
+import server/scenarios { Reply }
 import server/test_db
 import ./firm { Firm, admin, amounts_at, created, fake_keys, hire, hours, with_server, with_token }
 import ./main
@@ -619,6 +619,21 @@ test "a line cancelled before the upgrade gets its discount back, and an older d
   })
 }
 
+test "a correction or a draft from before the upgrade gives its invoice's dates" {
+  test_db.run(main.main, Migrations.steps[..26], inserts: older_cancellation(), () => {
+    for path in ["/corrections/101", "/drafts/1", "/drafts/2"] {
+      expect_refers_to(admin().get(path), admin().get("/invoices/100"))
+    }
+  })
+}
+
+fn expect_refers_to(document: Reply, invoice: Reply) {
+  expect document.int_at("invoices.size") == 1
+  for name in ["id", "number", "issued_on", "sold_on", "exchange_rate", "rate_date"] {
+    expect document.json_at("invoices.0.{name}") == invoice.json_at(name)
+  }
+}
+
 test "an older invoice can be shown, corrected and cancelled, whatever its dates and rate" {
   (sold_on, rate_date) = each(("9999-01-01", "2000-01-01"), ("2000-01-01", "2026-02-26"))
   with_server(() => {
@@ -631,7 +646,9 @@ test "an older invoice can be shown, corrected and cancelled, whatever its dates
     }
 
     for (change, left) in [("'unit_price':10", "430.00"), ("'quantity':0", "0.00")] {
-      expect firm.correct("\{'line_id':9,{change}}").json_at("total.after.gross_pln") == left
+      correction = firm.correct("\{'line_id':9,{change}}")
+      expect correction.json_at("total.after.gross_pln") == left
+      expect_refers_to(correction, firm.manager.get("/invoices/9"))
     }
   })
 }

@@ -65,10 +65,16 @@ pub fn hours(quantity: Str, unit_price: Str, tax: Str = "vat_23") -> Text {
   quoted("\{'description':'Work','quantity':{quantity},'unit_price':{unit_price},'tax':'{tax}'}")
 }
 
-pub fn invoice_body(project_id: Int, rate: Str, lines: [Text]) -> Text {
+pub fn invoice_body(
+  project_id: Int,
+  rate: Str,
+  lines: [Text],
+  sold_on: Str = "2027-02-28",
+  rate_date: Str = "2027-02-26",
+) -> Text {
   quoted("""
-    \{'project_id':{project_id},'sold_on':'2027-02-28','exchange_rate':{rate},
-      'rate_date':'2027-02-26','lines':[{lines.join(",")}]}
+    \{'project_id':{project_id},'sold_on':'{sold_on}','exchange_rate':{rate},
+      'rate_date':'{rate_date}','lines':[{lines.join(",")}]}
     """)
 }
 

@@ -2,7 +2,7 @@
 // calls none of the server's code.
 import keys
 import server/scenarios { Reply, TestClient }
-import ./firm { Firm, created, fake_keys, hire, hours, quoted, refusal, with_server }
+import ./firm { Firm, created, fake_keys, hire, hours, invoice_body, quoted, refusal, with_server }
 
 with scenarios, Keys, keys.KeyChecks = fake_keys()
 
@@ -69,6 +69,10 @@ const invoiced: List<ModelLine> = [
   ModelLine { invoice: 4, project: 3, rate: 265, quarter_hours: 1, price: 20_200, tax: :vat_5 },
 ]
 
+// Each invoice has days of its own.
+fn sold_on(invoice: Int) -> Text { "2027-02-2{invoice}" }
+fn rate_date(invoice: Int) -> Text { "2027-02-1{invoice}" }
+
 // `read` lists the lines that it was worked out from, and `age` is how many corrections there were.
 data ModelDraft { id: Int, manager: Int, read: List<Int>, wanted: List<ModelLine>, age: Int }
 
@@ -134,6 +138,20 @@ fn expect_totals(reply: Reply, path: Str, before: [ModelLine], after: [ModelLine
   expect cents_at(reply, "{path}.difference") == minus(total(after), total(before))
 }
 
+// Expects a row for each invoice that these lines are on, and no other.
+fn expect_invoices_of(reply: Reply, lines: [ModelLine]) {
+  firsts = [1, 2, 3, 4].filter_map(id => lines.first_where(line => line.invoice == id))
+  expect reply.int_at("invoices.size") == firsts.size
+  for row, line in firsts {
+    (id, path) = (line.invoice, "invoices.{row}")
+    expect reply.int_at("{path}.id") == id
+    expect cents(reply, "{path}.exchange_rate") == line.rate * 10_000
+    expect ["number", "issued_on", "sold_on", "rate_date"].map(
+      name => reply.text_at("{path}.{name}")
+    ) == ["FV/2027/{id}", "2027-03-01", sold_on(id), rate_date(id)]
+  }
+}
+
 // For a draft or a correction. Returns the lines that it changes.
 fn Books.expect_comparison(self, reply: Reply, draft: ModelDraft) -> List<Int> {
   changed = draft.read.filter(at => draft.wanted[at] != @lines[at])
@@ -152,6 +170,7 @@ fn Books.expect_comparison(self, reply: Reply, draft: ModelDraft) -> List<Int> {
   }
 
   expect_totals(reply, "total", before, after)
+  expect_invoices_of(reply, before)
   changed
 }
 
@@ -187,7 +206,8 @@ fn Books.new() -> Books {
     rate = "{lines[0].rate / 10_000}.{(lines[0].rate % 10_000).zero_pad(4)}"
     sent =
       lines.map(line => hours(decimal(line.quarter_hours * 25), decimal(line.price), line.tax.name))
-    reply = Firm { ..firm, project_id: lines[0].project }.invoice(rate, sent)
+    body = invoice_body(lines[0].project, rate, sent, sold_on(id), rate_date(id))
+    reply = firm.accountant.post("/invoices", body)
     expect_invoice(reply, lines)
     books.billed = plus(books.billed, cents_at(reply, "total"))
   }
