@@ -61,6 +61,7 @@ Every call but `GET /healthz` takes a bearer token. Anyone who has one may use e
 - `tax` is `vat_23`, `vat_8`, `vat_5`, `vat_0`, `exempt`, `not_subject` or `reverse_charge`. src/money.stet lists the currencies.
 - Amounts are exact JSON numbers with 2 places, and a total may have more digits than a float holds. A quantity may have 3 places, and a rate, which is złoty for one unit, 8.
 - An invoice gets 422 `wrong_sale_date` or `wrong_rate_date` for a date outside the limits in NOTES.md. It gets `unusual_rate` for a rate that's over double or under half of the last invoice's in that currency, unless it has `"confirm_rate": true`. Smaller slips get through, such as 4.2315 for 4.3215, and so does any slip on a currency's first invoice.
+- A draft or a correction that's shown with its lines has `invoices`: for each invoice with a changed line, in order of id, its `id`, `number`, `issued_on`, `sold_on`, `exchange_rate` and `rate_date`.
 - A list or a report has up to `limit` (100) `items`. Pass its `next` as `after` for more.
 - An error has a message in `error`, and may have a `code` or a `field`. It's 400 for a malformed request, such as one with a query field that its route doesn't take, 422 for one that can't be done, and 409 for `stale` or `draft_closed`.
 - Send an `idempotency-key` header with a write, and a retry within a day won't repeat it.
@@ -100,7 +101,7 @@ Postgres can't tell whether the account that's named is the caller's, and isn't 
 - (9, 10) That every new invoice is checked for typos, that a refused one takes no number, and that older ones still work.
 - Which lines get a discount's odd cents.
 - The VAT percentages, which the server, the database and the tests each have a copy of.
-- Documents' JSON, dates and buyers, acknowledgements, and both reports.
-- Signing in, ending a token, and which role may call each route.
+- Documents' JSON, dates, buyers and lists of `invoices`, acknowledgements, and both reports.
+- Signing in, ending a token, which role may call each route, and which query fields it takes.
 
 The tests compare the server with a plain model of the books, which has three projects, two managers, euros and yen, and every tax treatment. They also race callers and two real copies, crash it while it issues, upgrade an older database, and send it the largest requests.

@@ -27,6 +27,8 @@ data TaxTotals is Json { tax: Tax, totals: Flat<Totals> }
 // The totals cover only the lines that change.
 pub data Comparison is Json { lines: List<LineChange>, taxes: List<TaxTotals>, total: Totals }
 
+pub fn Comparison.invoice_ids(self) -> List<Int> { @lines.map(line => line.invoice_id) }
+
 spec fn LineChange.shows(self, step: Step) -> Bool {
   @line_id == step.line_id
     and @before.shows(step.before)

@@ -14,6 +14,7 @@ import ./chain { Step }
 import ./comparison { Comparison }
 import ./documents { Header, SeriesCode }
 import ./drafts
+import ./invoices
 import ./lines { NewState }
 
 pub fn add_routes(edit router: access.Router) {
@@ -91,7 +92,11 @@ fn list_corrections(_: Reader, filter: Filter, paging: Paging) -> Page<Summary> 
   db.page<Summary>(rows, "id", paging.page())
 }
 
-data Correction is Json { summary: Flat<Summary>, comparison: Flat<Comparison> }
+data Correction is Json {
+  summary: Flat<Summary>,
+  invoices: List<invoices.Reference>,
+  comparison: Flat<Comparison>,
+}
 
 // Both sides are read from the lines' stored chains, and nothing is priced again.
 fn find(edit tx: Tx, id: Int) -> Correction? {
@@ -105,7 +110,12 @@ fn find(edit tx: Tx, id: Int) -> Correction? {
     }
   })
 
-  Correction { summary: Flat(summary), comparison: Flat(Comparison.of(before, steps)) }
+  comparison = Comparison.of(before, steps)
+  Correction {
+    summary: Flat(summary),
+    invoices: invoices.references(edit tx, comparison.invoice_ids()),
+    comparison: Flat(comparison),
+  }
 }
 
 fn show_correction(_: Reader, edit tx: Tx, id: Int) -> Correction { error.found(find(edit tx, id)) }

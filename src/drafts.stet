@@ -12,6 +12,7 @@ import ./access { Accountant, Manager, Reader }
 import ./api { Paging, Sentence }
 import ./chain { Proposal, Step }
 import ./comparison { Comparison }
+import ./invoices
 import ./lines { Entry }
 import ./money { Currency }
 
@@ -146,14 +147,22 @@ fn list_drafts(_: Reader, filter: Filter, paging: Paging) -> Page<Summary> {
   db.page<Summary>(rows, "id", paging.page())
 }
 
-pub data Draft is Json { summary: Flat<Summary>, comparison: Flat<Comparison> }
+pub data Draft is Json {
+  summary: Flat<Summary>,
+  invoices: List<invoices.Reference>,
+  comparison: Flat<Comparison>,
+}
 
 // The draft as it was requested, even if its lines have moved on.
 pub fn find(edit tx: Tx, id: Int) -> Draft? {
   summary = try tx.find<Summary>(summaries(), id)
   basis = lines.basis_of(edit tx, id)
   comparison = Comparison.of(basis, steps(basis, proposals_of(edit tx, id)))
-  Draft { summary: Flat(summary), comparison: Flat(comparison) }
+  Draft {
+    summary: Flat(summary),
+    invoices: invoices.references(edit tx, comparison.invoice_ids()),
+    comparison: Flat(comparison),
+  }
 }
 
 fn show_draft(_: Reader, edit tx: Tx, id: Int) -> Draft { error.found(find(edit tx, id)) }

@@ -264,3 +264,18 @@ fn show_history(_: Reader, edit tx: Tx, id: Int, paging: Paging) -> Page<LineVie
   page = tx.page<Entry>(lines.entries().where("line_id = {id}"), "version", paging.page())
   Page { items: page.items.map(LineView.of), next: page.next }
 }
+
+// What a draft or a correction says about an invoice that it changes.
+pub data Reference is Json, Row {
+  id: Int,
+  number: Text,
+  issued_on: Date,
+  sold_on: Date,
+  exchange_rate: Rate,
+  rate_date: Date,
+}
+
+// Each of these invoices once, in order of their ids.
+pub fn references(edit tx: Tx, ids: [Int]) -> List<Reference> {
+  tx.all<Reference>("select * from {summaries()} summary where id = any({ids}) order by id")
+}
