@@ -174,6 +174,14 @@ test "a rebate that no longer fits is refused, and one that's given up stays gon
   })
 }
 
+test "a line that never had both hours and a price comes to life with no discount" {
+  with_server(() => {
+    firm = firm_with_rebate()
+    _ = created(firm.invoice("4.3215", [hours("0", "100")]))
+    expect firm.correct(`{'line_id':2,'quantity':10}`).json_at("total.after.net") == "1000.00"
+  })
+}
+
 type Few = Int where 1 <= it <= 9
 
 // Terms that leave a line with no hours or no price.

@@ -47,6 +47,14 @@ with service.running() as server:
     assert len(timed("unacknowledged", server.get, manager, "/reports/unacknowledged")["items"]) == 2
     assert timed("current", server.get, manager, f"/invoices/{ids[0]}/current")["total"]["gross"] == 0
 
+    # Corrected back, every line has its share of the discount again.
+    changes = [dict(change, quantity=LINE["quantity"]) for change in changes]
+    draft = timed("request", server.create, manager, "/drafts", {"reason": "Undo", "changes": changes})
+    restored = timed("issue", server.create, accountant, f"/drafts/{draft['id']}/issue")
+    assert [line["after"]["amounts"] for line in restored["lines"]] == [
+        line["after"]["amounts"] for line in discount["lines"]
+    ]
+
     # One line more is refused.
     assert server.call(accountant, "POST", "/invoices", service.invoice(4, [LINE] * 501))[0] == 400
     ids.append(server.create(accountant, "/invoices", service.invoice(99, [LINE]))["id"])
