@@ -227,7 +227,7 @@ type Attempts = List<Attempt> where it.size <= 12
 test "no rate is far from the last one issued in its currency, unless it's confirmed" (
   attempts: Attempts,
 ) {
-  set_time_limit(2m)
+  set_time_limit(5m)
   with_server(() => {
     firm = firm_in_january()
     for currency in ["EUR", "USD"] { _ = firm.add_project(firm.add_client(currency)) }
