@@ -40,7 +40,7 @@ fn list_clients(_: Reader, paging: Paging) -> Page<Client> {
   db.page<Client>(access.clients(), "id", paging.page())
 }
 
-data Details is Json { name: Name, address: Sentence, tax_id: Name? }
+pub data Details is Json { name: Name, address: Sentence, tax_id: Name? }
 
 fn set_details(accountant: Accountant, edit tx: Tx, id: Int, details: Details) {
   tx.must_change("""

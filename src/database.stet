@@ -479,5 +479,28 @@ pub Migrations is db.Schema {
         on document (currency, issued_on, id) where kind = 'invoice'
         """,
     ),
+
+    // An imported document is in no series, and brings its own number.
+    db.step(
+      "add_imported_documents",
+      """
+        alter table document
+          add column imported boolean not null default false,
+          alter column series drop not null,
+          alter column sequence drop not null,
+          alter column number drop expression,
+          add constraint imported_or_in_a_series check (
+            (series is null) = imported and (sequence is null) = imported) not valid;
+
+        create function spell_number() returns trigger language plpgsql as $$
+        begin
+          new.number := new.series || '/' || new.year::text || '/' || new.sequence::text;
+          return new;
+        end $$;
+
+        create trigger spell_number before insert on document
+          for each row when (not new.imported) execute function spell_number()
+        """,
+    ),
   ]
 }

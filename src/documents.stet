@@ -75,6 +75,22 @@ pub fn add(edit tx: Tx, accountant: Accountant, kind: Kind, series: Str, client_
     """))
 }
 
+// A document from before the service. It's in no series, and keeps its own number and date.
+pub data Paper { kind: Kind, number: Text, issued_on: Date }
+
+// Returns its id. `buyer` is the client, with the details that the paper gives.
+pub fn add_imported(edit tx: Tx, accountant: Accountant, paper: Paper, buyer: Client) -> Int {
+  row.required(tx.execute_one<Int>("""
+    insert into {access.documents_for(accountant)} (
+      kind, imported, number, year, issued_on, issued_by,
+      client_id, buyer_name, buyer_address, buyer_tax_id, currency)
+    values (
+      {paper.kind}, true, {paper.number}, {paper.issued_on.year}, {paper.issued_on}, {accountant.id},
+      {buyer.id}, {buyer.name}, {buyer.address}, {buyer.tax_id}, {buyer.currency})
+    returning id
+    """))
+}
+
 pub data Header is Json, Row {
   id: Int,
   number: Text,

@@ -102,6 +102,28 @@ pub fn Firm.sell(self, sale: Sale) -> Reply {
     """))
 }
 
+// An invoice from before the service. `extra` is more fields, with single quotes.
+pub data OldInvoice {
+  project_id: Int = 1,
+  number: Text = "FS 17/2026",
+  issued_on: Text = "2026-04-02",
+  sold_on: Text = "2026-03-31",
+  rate: Text = "4.3215",
+  rate_date: Text = "2026-03-30",
+  lines: List<Text> = [hours("10", "100")],
+  gross: Text = "1230",
+  extra: List<Text> = [],
+}
+
+pub fn Firm.bring_in(self, paper: OldInvoice) -> Reply {
+  @accountant.post("/invoices/import", quoted("""
+    \{'project_id':{paper.project_id},'number':{json.quote(paper.number)},
+      'issued_on':'{paper.issued_on}','sold_on':'{paper.sold_on}','exchange_rate':{paper.rate},
+      'rate_date':'{paper.rate_date}','lines':[{paper.lines.join(",")}],'gross':{paper.gross}
+      {paper.extra.map(field => ",{field}").join("")}}
+    """))
+}
+
 // Turns the clock back from 2027-03-01 to 2027-01-07.
 pub fn firm_in_january() -> Firm {
   scenarios.move_clock(scenarios.day * -53)

@@ -30,7 +30,7 @@ pub fn add_routes(edit router: access.Router) {
 
 // ## Issuing
 
-data NewLine is Json {
+pub data NewLine is Json {
   description: Sentence,
   unit: Name = "h",
   quantity: Quantity,
@@ -55,15 +55,10 @@ data NewInvoice is Json {
   lines: NewLines,
 }
 
-data LineRow is Row { invoice_id: Int, position: Int, description: Text, unit: Text }
-
 fn issue(accountant: Accountant, edit tx: Tx, new: NewInvoice) -> api.Saved {
-  project = tx.find<Project>(access.projects(), new.project_id)
-    else fail api.refusal("unknown_project", "there is no project {new.project_id}")
-  client = row.required(tx.find<Client>(access.clients(), project.client_id))
-  if client.currency == :pln and new.exchange_rate != 1 {
-    fail api.refusal("wrong_rate", "an invoice in PLN has a rate of 1")
-  }
+  NewInvoice { project_id, sold_on, exchange_rate, rate_date, .. } = new
+  details = Details { project_id, sold_on, exchange_rate, rate_date }
+  client = billed_client(edit tx, details)
 
   today = documents.today(edit tx)
   typos.check_dates(today, new.sold_on, new.rate_date, client.currency) catch why {
@@ -79,17 +74,45 @@ fn issue(accountant: Accountant, edit tx: Tx, new: NewInvoice) -> api.Saved {
     )
   }
 
-  states = first_states(new, client.currency)
+  states = first_states(new.lines, client.currency, exchange_rate)
   id = documents.add(edit tx, accountant, :invoice, new.series, client.id)
+  add(edit tx, accountant, id, details, new.lines, states)
+  api.saved(id)
+}
+
+// Fails unless the project exists, and the rate suits its client's currency.
+pub fn billed_client(edit tx: Tx, details: Details) -> Client {
+  project = tx.find<Project>(access.projects(), details.project_id)
+    else fail api.refusal("unknown_project", "there is no project {details.project_id}")
+  client = row.required(tx.find<Client>(access.clients(), project.client_id))
+  if client.currency == :pln and details.exchange_rate != 1 {
+    fail api.refusal("wrong_rate", "an invoice in PLN has a rate of 1")
+  }
+
+  client
+}
+
+data LineRow is Row { invoice_id: Int, position: Int, description: Text, unit: Text }
+
+// Saves the invoice that goes with a new document. Each line starts in the state at its position.
+pub fn add(
+  edit tx: Tx,
+  accountant: Accountant,
+  id: Int,
+  details: Details,
+  new_lines: [NewLine],
+  states: [State],
+) {
+  Details { project_id, sold_on, exchange_rate, rate_date } = details
   tx.execute("""
     insert into {access.invoices_for(accountant)} (id, project_id, sold_on, exchange_rate, rate_date)
-    values ({id}, {project.id}, {new.sold_on}, {new.exchange_rate}, {new.rate_date})
+    values ({id}, {project_id}, {sold_on}, {exchange_rate}, {rate_date})
     """)
 
   _ = tx.insert_all(
     access.lines_for(accountant),
-    List.filled_by(new.lines.size, at => {
-      line = new.lines[at]
+    List.filled_by(new_lines.size, at => {
+      line = new_lines[at]
       LineRow { invoice_id: id, position: at + 1, description: line.description, unit: line.unit }
     }),
   )
@@ -99,8 +122,6 @@ fn issue(accountant: Accountant, edit tx: Tx, new: NewInvoice) -> api.Saved {
   lines.add_states(edit tx, accountant, List.filled_by(states.size, at => {
     NewState { line_id: line_ids[at], document_id: id, state: states[at] }
   }))
-
-  api.saved(id)
 }
 
 fn date_refusal(why: typos.DateError) -> error.Error {
@@ -114,30 +135,31 @@ fn date_refusal(why: typos.DateError) -> error.Error {
   }
 }
 
-// The rate of the invoice that was most recently issued in this currency, to any client.
+// The rate of the invoice that the service most recently issued in this currency, to any client.
 fn last_rate(edit tx: Tx, currency: Currency) -> Rate? {
   tx.one<Rate>("""
     select exchange_rate from {access.documents()} join {access.invoices()} using (id)
-    where kind = 'invoice' and currency = {currency} order by issued_on desc, id desc limit 1
+    where kind = 'invoice' and currency = {currency} and not imported
+    order by issued_on desc, id desc limit 1
     """)
 }
 
-fn first_states(new: NewInvoice, currency: Currency) -> List<State> {
-  claim succeeds == every line in new.lines { pricing.has_price(line.terms(), currency) }
-  claim if succeeds { result.size == new.lines.size }
+pub fn first_states(new_lines: [NewLine], currency: Currency, rate: Rate) -> List<State> {
+  claim succeeds == every line in new_lines { pricing.has_price(line.terms(), currency) }
+  claim if succeeds { result.size == new_lines.size }
   claim if succeeds {
     every at in 0..result.size {
       result[at].version == 1
-        and result[at].terms == new.lines[at].terms()
-        and result[at].amounts == pricing.price(result[at].terms, currency, new.exchange_rate)
+        and result[at].terms == new_lines[at].terms()
+        and result[at].amounts == pricing.price(result[at].terms, currency, rate)
     }
   }
 
   var states = List<State>()
-  for at, line in new.lines {
+  for at, line in new_lines {
     NewLine { quantity, unit_price, discount, tax, .. } = line
     terms = Terms { quantity, unit_price, discount, tax }
-    amounts = pricing.price(terms, currency, new.exchange_rate) catch why {
+    amounts = pricing.price(terms, currency, rate) catch why {
       fail lines.price_refusal(at + 1, why)
     }
 
@@ -149,8 +171,14 @@ fn first_states(new: NewInvoice, currency: Currency) -> List<State> {
 
 // ## Showing
 
-data Details is Json, Row { project_id: Int, sold_on: Date, exchange_rate: Rate, rate_date: Date }
-data Summary is Json, Row { header: Flat<Header>, details: Flat<Details> }
+pub data Details is Json, Row {
+  project_id: Int,
+  sold_on: Date,
+  exchange_rate: Rate,
+  rate_date: Date,
+}
+
+data Summary is Json, Row { header: Flat<Header>, details: Flat<Details>, imported: Bool }
 
 fn summaries() -> sql.Rows<Summary> {
   "select * from {access.documents()} join {access.invoices()} using (id)"
@@ -197,7 +225,7 @@ fn LineView.of(entry: Entry) -> LineView {
 
 data TaxTotal is Json { tax: Tax, amounts: Figures }
 
-data Invoice is Json {
+pub data Invoice is Json {
   summary: Flat<Summary>,
   lines: List<LineView>,
   taxes: List<TaxTotal>,
@@ -246,7 +274,7 @@ fn Invoice.of(take summary: Summary, entries: [Entry]) -> Invoice {
 }
 
 // The invoice as it was issued, whatever has been corrected since.
-fn find(edit tx: Tx, id: Int) -> Invoice? {
+pub fn find(edit tx: Tx, id: Int) -> Invoice? {
   summary = try tx.find<Summary>(summaries(), id)
   Invoice.of(summary, lines.left_by(edit tx, id))
 }

@@ -16,6 +16,7 @@ import ./corrections
 import ./database
 import ./documents
 import ./drafts
+import ./imports
 import ./invoices
 import ./projects
 import ./reports
@@ -27,6 +28,7 @@ fn add_routes(edit router: access.Router) {
   projects.add_routes(edit router)
   documents.add_routes(edit router)
   invoices.add_routes(edit router)
+  imports.add_routes(edit router)
   drafts.add_routes(edit router)
   requests.add_routes(edit router)
   corrections.add_routes(edit router)

@@ -3,7 +3,7 @@ import server/access_test { Customer }
 import server/request_search
 import server/scenarios { Reply, anonymous }
 import server/test_db
-import ./firm { Firm, admin, created, fake_keys, hire, hours, with_server }
+import ./firm { Firm, OldInvoice, admin, created, fake_keys, hire, hours, with_server }
 
 with scenarios, Keys, KeyChecks = fake_keys()
 
@@ -65,6 +65,7 @@ fn set_up_firm(name: Str) -> Customer {
   rebate_id = created(books.request_discount("10", [invoice_id]))
   _ = created(accountant.post("/drafts/{rebate_id}/issue?series=KOR", ""))
   _ = created(books.request("\{'line_id':{line_id},'quantity':7}"))
+  _ = created(books.bring_in(OldInvoice { project_id, number: "FS {project_id}/2026" }))
 
   Customer {
     people: [accountant, manager],

@@ -1,0 +1,108 @@
+import keys
+import server/scenarios { Reply }
+import server/test_db
+import ./firm {
+  Firm, OldInvoice, Sale, created, fake_keys, firm_in_january, hours, refusal, with_server,
+}
+
+with scenarios, Keys, keys.KeyChecks = fake_keys()
+
+fn row_counts() -> List<List<Text?>> {
+  test_db.rows("""
+    select (select count(*) from document), (select count(*) from invoice),
+      (select count(*) from line), (select count(*) from line_state)
+    """)
+}
+
+// Returns the status, with the code of a 409 or a 422. A refused import has to save nothing.
+fn outcome(firm: Firm, paper: OldInvoice) -> Text {
+  before = row_counts()
+  reply = firm.bring_in(paper)
+  expect (row_counts() != before) == (reply.status() == 201)
+  if reply.status() is 409 | 422 { refusal(reply) } else { "{reply.status()}" }
+}
+
+fn texts_at(reply: Reply, paths: [Str]) -> Text {
+  paths.map(path => reply.text_at(path)).join(", ")
+}
+
+test "an accountant imports an invoice with its own number, dates and buyer" {
+  with_server(() => {
+    firm = firm_in_january()
+    paper = OldInvoice { extra: [`'buyer':{'name':'Acme AG','address':'Bonn'}`] }
+    expect outcome(Firm { ..firm, accountant: firm.manager }, paper) == "403"
+
+    invoice = firm.bring_in(paper)
+    expect texts_at(invoice, ["number", "issued_on", "sold_on", "rate_date"])
+      == "FS 17/2026, 2026-04-02, 2026-03-31, 2026-03-30"
+    expect texts_at(invoice, ["buyer_name", "buyer_address"]) == "Acme AG, Bonn"
+    expect invoice.json_at("imported") == "true"
+    expect firm.manager.get("/invoices/{created(invoice)}").body == invoice.body
+
+    next = firm.sell(Sale {})
+    expect texts_at(next, ["number", "buyer_name", "buyer_address"])
+      == "FV/2027/1, Acme, Main Street 1"
+    expect next.json_at("imported") == "false"
+
+    listed = firm.manager.get("/invoices")
+    expect [0, 1].map(row => listed.json_at("items.{row}.imported")) == ["true", "false"]
+  })
+}
+
+test "an import's buyer is all the client's details, or none of them" {
+  with_server(() => {
+    firm = firm_in_january()
+    details = `{"name":"Acme SE","address":"Bern","tax_id":"CHE-1"}`
+    expect firm.accountant.put("/clients/1/details", details).status() == 204
+    expect texts_at(firm.bring_in(OldInvoice {}), ["buyer_name", "buyer_address", "buyer_tax_id"])
+      == "Acme SE, Bern, CHE-1"
+
+    extra: List<Text> = [`'buyer':{'name':'Acme AG','address':'Bonn'}`]
+    named = firm.bring_in(OldInvoice { number: "FS 18/2026", extra })
+    expect named.status() == 201 and not named.contains("buyer_tax_id")
+  })
+}
+
+test "an import has a new invoice's limits, a date that has come, and the total of its lines" {
+  with_server(() => {
+    firm = firm_in_january()
+    at_home = firm.add_project(firm.add_client("PLN"))
+    for (paper, expected) in [
+      (OldInvoice { extra: ["'series':'FV'"] }, "400"),
+      (OldInvoice { extra: ["'confirm_rate':true"] }, "400"),
+      (OldInvoice { extra: [`'buyer':{'name':'Acme','address':'Bonn','vat_id':'1'}`] }, "400"),
+      (OldInvoice { number: "" }, "400"),
+      (OldInvoice { number: "ż".repeat(51) }, "400"),
+      (OldInvoice { issued_on: "1999-12-31" }, "400"),
+      (OldInvoice { rate: "100.01" }, "400"),
+      (OldInvoice { lines: [], gross: "0" }, "400"),
+      (OldInvoice { project_id: 9 }, "422 unknown_project"),
+      (OldInvoice { project_id: at_home }, "422 wrong_rate"),
+      (OldInvoice { lines: [hours("2", "10000000000")] }, "422 too_large"),
+      (OldInvoice { issued_on: "2027-01-08" }, "422 wrong_date"),
+      (OldInvoice { gross: "1230.01" }, "422 wrong_total"),
+      (OldInvoice { gross: "-1230" }, "422 wrong_total"),
+      (OldInvoice { number: "ż".repeat(50), issued_on: "2027-01-07" }, "201"),
+      (OldInvoice { sold_on: "2030-01-01", rate_date: "2031-01-01" }, "201"),
+    ] {
+      expect outcome(firm, paper) == expected
+    }
+  })
+}
+
+test "an import's rate is never unusual, and never its currency's last" {
+  with_server(() => {
+    firm = firm_in_january()
+    if each(true, false) { _ = created(firm.sell(Sale { rate: "4.25" })) }
+    paper = OldInvoice {
+      number: "FS 1/2027",
+      issued_on: "2027-01-07",
+      rate: "43.215",
+      rate_date: "2026-01-02",
+      lines: [hours("10", "100")],
+    }
+
+    expect outcome(firm, paper) == "201"
+    expect firm.sell(Sale { rate: "4.25" }).status() == 201
+  })
+}
