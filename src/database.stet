@@ -502,5 +502,42 @@ pub Migrations is db.Schema {
           for each row when (not new.imported) execute function spell_number()
         """,
     ),
+    db.step(
+      "index_imported_numbers",
+      "create index concurrently if not exists imported_number on document (number) where imported",
+    ),
+
+    // A series has no gaps, so its first number of a year stands for them all. An earlier
+    // correction that covered several invoices has a row for each, so that no saved document has to
+    // grow.
+    db.step(
+      "check_numbers",
+      """
+        create function check_number() returns trigger
+        language plpgsql set enable_seqscan = off as $$
+        begin
+          if new.imported then
+            perform require_rule('series_has_its_year_to_itself', not exists (
+              select 1 from document
+              where series = split_part(new.number, '/', 1) and sequence = 1
+                and year = substring(new.number from '^[^/]*/([0-9]\{4})/')::bigint));
+            perform require_rule('number_has_one_document', not exists (
+              select 1 from document
+              where imported and number = new.number and id <> new.id and not (
+                kind = 'correction' and new.kind = 'correction'
+                  and client_id = new.client_id and issued_on = new.issued_on)));
+          else
+            perform require_rule('series_has_its_year_to_itself', not exists (
+              select 1 from document
+              where imported and starts_with(number, new.series || '/' || new.year::text || '/')));
+          end if;
+
+          return null;
+        end $$;
+
+        create constraint trigger check_number after insert on document initially deferred
+          for each row when (new.imported or new.sequence = 1) execute function check_number()
+        """,
+    ),
   ]
 }

@@ -4,7 +4,9 @@ import sql
 import server/db { Db }
 import server/scenarios { Reply }
 import server/test_db
-import ./firm { Firm, admin, amounts_at, created, fake_keys, hire, hours, with_server, with_token }
+import ./firm {
+  Firm, OldInvoice, admin, amounts_at, created, fake_keys, hire, hours, with_server, with_token,
+}
 import ./main
 import ./money { Currency, Money }
 import ./pricing { Tax }
@@ -47,15 +49,28 @@ data DocumentRow {
   issued_by: Int = 2,
   client_id: Int = 1,
   currency: Text = "EUR",
+  issued_on: Text = "2027-03-01",
+  imported_as: Text? = none,  // It then has this number, and no series.
 }
 
 fn DocumentRow.insert(self) -> Sql {
+  if @imported_as is some(number) {
+    return """
+      insert into document (
+        id, kind, imported, number, year, issued_on, issued_by,
+        client_id, buyer_name, buyer_address, currency)
+      values (
+        {@id}, {@kind}, true, {number}, 2027, {@issued_on}::text::date, {@issued_by},
+        {@client_id}, 'Acme', 'Berlin', {@currency})
+      """
+  }
+
   """
     insert into document (
       id, kind, series, year, sequence, issued_on, issued_by,
       client_id, buyer_name, buyer_address, currency)
     values (
-      {@id}, {@kind}, {@series}, 2027, {@sequence}, '2027-03-01', {@issued_by},
+      {@id}, {@kind}, {@series}, 2027, {@sequence}, {@issued_on}::text::date, {@issued_by},
       {@client_id}, 'Acme', 'Berlin', {@currency})
     """
 }
@@ -172,6 +187,27 @@ test "a number isn't used up without a whole invoice or correction behind it" {
     expect outcome(
       "insert into invoice select id, 1, issued_on, 4, issued_on from document where kind = 'correction'"
     ).contains("comes_with_its_number")
+  })
+}
+
+fn imported(number: Str) -> Invoice {
+  Invoice { document: DocumentRow { kind: "invoice", imported_as: number } }
+}
+
+test "an imported number is no other document's, and shares no year with a series" {
+  with_server(() => {
+    firm = Firm()
+    _ = created(firm.invoice("4", [hours("1", "100")]))
+    _ = created(firm.bring_in(OldInvoice {}))
+    _ = created(firm.request(`{'line_id':1,'unit_price':50}`))
+    expect imported("FS 17/2026").save().contains("number_has_one_document")
+    for number in ["FV/2027/1", "FV/2027/7"] {
+      expect imported(number).save().contains("series_has_its_year_to_itself")
+    }
+
+    expect imported("KOR/2027/3").save() == "saved"
+    expect Correction { document: DocumentRow { id: 101 } }.save()
+      .contains("series_has_its_year_to_itself")
   })
 }
 

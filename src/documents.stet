@@ -64,6 +64,14 @@ pub fn add(edit tx: Tx, accountant: Accountant, kind: Kind, series: Str, client_
     where series = {series} and year = {issued_on.year}
     """))
 
+  // Once a series has issued in a year, imports are kept out of it.
+  if taken == 0 and has_imports_under(edit tx, "{series}/{issued_on.year}/") {
+    fail error.conflict(
+      "that series has imported numbers this year, so use another",
+      code: "series_in_use",
+    )
+  }
+
   row.required(tx.execute_one<Int>("""
     insert into {access.documents_for(accountant)} (
       kind, series, year, sequence, issued_on, issued_by,
@@ -75,8 +83,44 @@ pub fn add(edit tx: Tx, accountant: Accountant, kind: Kind, series: Str, client_
     """))
 }
 
+fn has_imports_under(edit tx: Tx, prefix: Str) -> Bool {
+  tx.one<Int>(
+    "select id from {access.documents()} where imported and starts_with(number, {prefix}) limit 1"
+  ) is not none
+}
+
 // A document from before the service. It's in no series, and keeps its own number and date.
-pub data Paper { kind: Kind, number: Text, issued_on: Date }
+pub data Paper is Row { kind: Kind, number: Text, issued_on: Date }
+
+data Imported is Row { paper: Paper, client_id: Int }
+
+// Fails unless the documents of one import, for this client, may have their numbers.
+pub fn check_numbers(edit tx: Tx, papers: [Paper], client_id: Int) {
+  numbers = papers.map(paper => paper.number)
+  in_use = tx.one<Int>("""
+    select year from unnest({numbers}::text[]) sent (number)
+    join {access.documents()} on series = split_part(sent.number, '/', 1) and sequence = 1
+      and year = substring(sent.number from '^[^/]*/([0-9]\{4})/')::bigint
+    limit 1
+    """)
+  if in_use is some(year) {
+    fail error.conflict("a number's series has issued in {year}", code: "series_in_use")
+  }
+
+  // That has ruled out every number that the service gave. An earlier correction may have covered
+  // several invoices, and then comes with each of them.
+  known = tx.all<Imported>("""
+    select distinct kind, number, issued_on, client_id from {access.documents()}
+    where imported and number = any({numbers})
+    """)
+  are_the_same = known.all(other => {
+    other.paper.kind == :correction and other.client_id == client_id and papers.has(other.paper)
+  })
+
+  if not are_the_same or Set.of(numbers).size < numbers.size {
+    fail error.conflict("another document has one of those numbers", code: "number_exists")
+  }
+}
 
 // Returns its id. `buyer` is the client, with the details that the paper gives.
 pub fn add_imported(edit tx: Tx, accountant: Accountant, paper: Paper, buyer: Client) -> Int {

@@ -46,6 +46,7 @@ fn import_invoice(accountant: Accountant, edit tx: Tx, sent: Import) -> api.Save
     fail api.refusal("wrong_total", "the lines' gross comes to {gross}")
   }
 
+  documents.check_numbers(edit tx, [paper], buyer.id)
   id = documents.add_imported(edit tx, accountant, paper, buyer)
   invoices.add(edit tx, accountant, id, details, sent.lines, states)
   api.saved(id)

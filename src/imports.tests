@@ -1,4 +1,5 @@
 import keys
+import tasks
 import server/scenarios { Reply }
 import server/test_db
 import ./firm {
@@ -104,5 +105,74 @@ test "an import's rate is never unusual, and never its currency's last" {
 
     expect outcome(firm, paper) == "201"
     expect firm.sell(Sale { rate: "4.25" }).status() == 201
+  })
+}
+
+// ## Numbers
+
+test "a number is imported once, and is kept and compared exactly as it was sent" {
+  with_server(() => {
+    firm = firm_in_january()
+    for number in [
+      "FS 17/2026",
+      "fs 17/2026",
+      "FS 17/2026 ",
+      "FS  17/2026",
+      " ",
+      "NULL",
+      `{"\,%}`,
+    ] {
+      expect firm.bring_in(OldInvoice { number }).text_at("number") == number
+      expect outcome(firm, OldInvoice { number }) == "409 number_exists"
+    }
+
+    project_id = firm.add_project(firm.add_client("EUR"))
+    expect outcome(firm, OldInvoice { project_id, issued_on: "2025-01-01" }) == "409 number_exists"
+  })
+}
+
+test "whichever of a series and an import comes first has the year, even if the series is new" {
+  (number, clashes) = each(
+    ("EXP/2027/1", true),
+    ("EXP/2027/7", true),
+    ("EXP/2027/", true),
+    ("EXP/2027/01/A", true),
+    ("EXP/2026/1", false),
+    ("EXP/2027", false),
+    ("EXP/02027/1", false),
+    ("EXP/20270/1", false),
+    ("exp/2027/1", false),
+    ("XEXP/2027/1", false),
+    ("EXP/X/2027/1", false),
+  )
+  is_import_first = each(true, false)
+  with_server(() => {
+    firm = firm_in_january()
+    if is_import_first { _ = created(firm.bring_in(OldInvoice { number })) }
+    expect firm.accountant.post("/series", `{"code":"EXP","kind":"invoice"}`).status() == 201
+    var last = firm.sell(Sale { series: "EXP" })
+    if not is_import_first { last = firm.bring_in(OldInvoice { number }) }
+
+    if clashes { expect refusal(last) == "409 series_in_use" } else { _ = created(last) }
+    expect firm.sell(Sale {}).text_at("number") == "FV/2027/1"
+  })
+}
+
+test "of an import and another document that want one number at once, only one is saved" {
+  set_time_limit(2m)
+  is_rival_imported = each(true, false)
+  with_server(() => {
+    firm = firm_in_january()
+    replies = simulate(only: [], () => tasks.map_index(2, at => {
+      if at == 0 or is_rival_imported {
+        firm.bring_in(OldInvoice { number: "FV/2027/1" })
+      } else {
+        firm.sell(Sale {})
+      }
+    }))
+
+    expect replies.filter(reply => reply.status() != 201).map(refusal)
+      == [if is_rival_imported { "409 number_exists" } else { "409 series_in_use" }]
+    expect firm.manager.get("/invoices").int_at("items.size") == 1
   })
 }
