@@ -144,6 +144,17 @@ fn Line.step_to(self, terms: Terms) -> Step {
   }
 }
 
+// For a chain that isn't stored yet. lines.entries finds the same for one that is.
+pub fn Line.move_to(edit self, state: State) {
+  if not is_cancelled(state.terms.quantity, state.terms.unit_price) {
+    @dropped_discount = 0
+  } else if not is_cancelled(@state.terms.quantity, @state.terms.unit_price) {
+    @dropped_discount = @state.terms.discount
+  }
+
+  @state = state
+}
+
 // Whatever state a line is in, correcting its hours or its price to 0 is accepted, and takes back
 // exactly what stands billed, in both currencies.
 pub fn cancels_exactly(line: Line, change: Change) -> Bool {

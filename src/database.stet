@@ -539,5 +539,86 @@ pub Migrations is db.Schema {
           for each row when (new.imported or new.sequence = 1) execute function check_number()
         """,
     ),
+
+    // An earlier correction has no draft, and so no row in `correction`. It's saved with its
+    // invoice.
+    db.step(
+      "check_earlier_corrections",
+      """
+        create function check_amounts(saved document) returns void language plpgsql as $$
+        begin
+          perform require_rule('amounts_follow_their_terms', (
+            select every(is_priced(line_state, saved.currency) is true)
+            from line_state where document_id = saved.id));
+        end $$;
+
+        create or replace function check_new_document() returns trigger
+        language plpgsql set enable_seqscan = off as $$
+        declare
+          billed project;  -- of an invoice
+          issued draft;    -- of a correction
+        begin
+          select project.* into billed
+          from invoice join project on project.id = invoice.project_id where invoice.id = new.id;
+          select draft.* into issued
+          from correction join draft on draft.id = correction.draft_id where correction.id = new.id;
+
+          perform require_rule('document_is_whole',
+            (billed.id is not null) = (new.kind = 'invoice')
+              and (issued.id is not null) = (new.kind = 'correction' and not new.imported)
+              and exists (select 1 from line_state where document_id = new.id)
+              and not exists (
+                select 1 from line
+                where invoice_id = new.id and new.id is distinct from (
+                  select document_id from line_state where line_id = line.id and version = 1)));
+
+          perform require_rule('issued_by_an_accountant',
+            (select role from account where id = new.issued_by) = 'accountant');
+
+          perform require_rule('document_is_for_its_client',
+            new.client_id = coalesce(billed.client_id, issued.client_id, new.client_id)
+              and new.currency = (select currency from client where id = new.client_id));
+
+          perform check_amounts(new);
+
+          if new.kind = 'correction' and new.imported then
+            perform require_rule('earlier_correction_follows_its_import', not exists (
+              select 1 from line_state state
+              where document_id = new.id and (
+                select imported and saved_in = new.saved_in
+                  and client_id = new.client_id and issued_on <= new.issued_on
+                from document where id = (
+                  select document_id from line_state
+                  where line_id = state.line_id and version = state.previous_version)
+              ) is not true));
+          elsif new.kind = 'correction' then
+            perform require_rule('correction_closes_its_draft', issued.status = 'issued');
+            perform require_rule('states_are_as_requested', not exists (
+              select 1 from line_state state
+              where document_id = new.id and (quantity, unit_price, discount, tax) not in (
+                select asked.quantity, asked.unit_price, asked.discount, asked.tax
+                from draft_line asked
+                where asked.draft_id = issued.id and asked.line_id = state.line_id)));
+          end if;
+
+          return null;
+        end $$
+        """,
+    ),
+    db_rules.on_insert(
+      "state_follows_its_draft_or_is_imported",
+      "line_state",
+      """
+        new.version = 1 or exists (
+          select 1 from correction join draft_line on draft_line.draft_id = correction.draft_id
+          where correction.id = new.document_id
+            and draft_line.line_id = new.line_id
+            and draft_line.base_version = new.version - 1)
+        or exists (
+          select 1 from document
+          where document.id = new.document_id and document.imported and document.kind = 'correction')
+        """,
+    ),
+    db_rules.drop("state_follows_its_draft"),
   ]
 }

@@ -249,6 +249,38 @@ test "a corrected line has the terms that its draft asked for" {
   })
 }
 
+// The statements of a correction that's imported, and gives this line its second state.
+fn earlier_correction(document: DocumentRow, state: StateRow) -> List<Sql> {
+  [document.insert(), state.insert(document.id)]
+}
+
+const earlier_document = DocumentRow { id: 101, imported_as: "KFS 1" }
+
+test "a correction has no draft only if it's imported with its invoice, for the same client" {
+  with_server(() => {
+    client_id = firm_with_draft().add_client("EUR")
+    (invoice, state) = (imported("FS 1").statements(), StateRow { line_id: 3 })
+    correction = earlier_correction(earlier_document, state)
+    for statements in [
+      Invoice {}.statements() + correction,
+      invoice + earlier_correction(earlier_document, StateRow { line_id: 1 }),
+      invoice + earlier_correction(DocumentRow { ..earlier_document, client_id }, state),
+      invoice
+        + earlier_correction(DocumentRow { ..earlier_document, issued_on: "2027-02-28" }, state),
+    ] {
+      expect outcome_of_all(statements).contains("earlier_correction_follows_its_import")
+    }
+
+    expect outcome_of_all(invoice + [StateRow {}.insert(100)]).contains("state_follows_its_draft")
+    expect outcome_of_all(invoice + correction[..1]).contains("document_is_whole")
+    expect outcome_of_all(invoice + correction) == "saved"
+
+    late = DocumentRow { id: 102, imported_as: "KFS 2" }
+    expect outcome_of_all(earlier_correction(late, StateRow { ..state, version: 3 }))
+      .contains("earlier_correction_follows_its_import")
+  })
+}
+
 // ## Drafts
 
 test "a draft can't be issued in part" {

@@ -112,15 +112,26 @@ pub data OldInvoice {
   rate_date: Text = "2026-03-30",
   lines: List<Text> = [hours("10", "100")],
   gross: Text = "1230",
+  corrections: List<Text> = [],
   extra: List<Text> = [],
 }
 
+// One of an OldInvoice's corrections. `changes` is like "{'position':1,'quantity':8}".
+pub fn earlier(number: Str, issued_on: Str, changes: Str) -> Text {
+  "\{'number':'{number}','issued_on':'{issued_on}','changes':[{changes}]}"
+}
+
 pub fn Firm.bring_in(self, paper: OldInvoice) -> Reply {
+  var optional = copy paper.extra
+  if not paper.corrections.is_empty() {
+    optional.push("'corrections':[{paper.corrections.join(",")}]")
+  }
+
   @accountant.post("/invoices/import", quoted("""
     \{'project_id':{paper.project_id},'number':{json.quote(paper.number)},
       'issued_on':'{paper.issued_on}','sold_on':'{paper.sold_on}','exchange_rate':{paper.rate},
       'rate_date':'{paper.rate_date}','lines':[{paper.lines.join(",")}],'gross':{paper.gross}
-      {paper.extra.map(field => ",{field}").join("")}}
+      {optional.map(field => ",{field}").join("")}}
     """))
 }
 

@@ -1,5 +1,6 @@
 // Bringing in an invoice from before the service, as it is on paper.
 import json { Json }
+import time { Date }
 import server/db { Tx }
 import server/http { Created }
 import server/verbs { Verbs }
@@ -9,7 +10,9 @@ import ./clients { Client }
 import ./documents { Paper }
 import ./figures { Figures }
 import ./invoices { Details, NewLine }
+import ./lines { NewState }
 import ./money { Money, Rate }
+import ./replay { EarlierChange }
 
 pub fn add_routes(edit router: access.Router) {
   router.change_then("POST /invoices/import", import_invoice, show_imported)
@@ -18,6 +21,14 @@ pub fn add_routes(edit router: access.Router) {
 type Number = Text where 1 <= it.char_count() <= 50, "must be 1 to 50 characters"
 
 type PaperLines = List<NewLine> where 1 <= it.size <= 500, "must have 1 to 500 lines"
+
+type Changes = List<EarlierChange> where not it.is_empty(), "must have a change"
+
+data EarlierCorrection is Json { number: Number, issued_on: Day, changes: Changes }
+
+type EarlierCorrections = List<EarlierCorrection>
+  where it.size <= 100 and it.sum(earlier => earlier.changes.size) <= 5000,
+    "must have up to 100 corrections, with up to 5,000 changes in all"
 
 data Import is Json {
   project_id: Int,
@@ -29,26 +40,38 @@ data Import is Json {
   rate_date: Day,
   lines: PaperLines,
   gross: Money,
+  corrections: EarlierCorrections = [],
 }
 
 fn import_invoice(accountant: Accountant, edit tx: Tx, sent: Import) -> api.Saved {
   Import { project_id, sold_on, exchange_rate, rate_date, .. } = sent
   details = Details { project_id, sold_on, exchange_rate, rate_date }
   buyer = sent.buyer_for(invoices.billed_client(edit tx, details))
-  paper = Paper { kind: :invoice, number: sent.number, issued_on: sent.issued_on }
-  if paper.issued_on > documents.today(edit tx) {
-    fail api.refusal("wrong_date", "a document can't have been issued in the future")
+  papers = sent.papers()
+  if not are_in_order(papers, documents.today(edit tx)) {
+    fail api.refusal("wrong_date", "a document is dated in the future, or before the preceding one")
   }
 
-  states = invoices.first_states(sent.lines, buyer.currency, exchange_rate)
+  invoiced = replay.invoice(sent.lines, buyer.currency, exchange_rate)
+  states = invoiced.map(line => line.state)
   gross = Figures.of(figures.total(states)).gross
   if gross != sent.gross {
     fail api.refusal("wrong_total", "the lines' gross comes to {gross}")
   }
 
-  documents.check_numbers(edit tx, [paper], buyer.id)
-  id = documents.add_imported(edit tx, accountant, paper, buyer)
-  invoices.add(edit tx, accountant, id, details, sent.lines, states)
+  var current = copy invoiced
+  corrected = sent.corrections.map(earlier => replay.correction(edit current, earlier.changes))
+  documents.check_numbers(edit tx, papers, buyer.id)
+
+  id = documents.add_imported(edit tx, accountant, papers[0], buyer)
+  line_ids = invoices.add(edit tx, accountant, id, details, sent.lines, states)
+  for at, changed in corrected {
+    document_id = documents.add_imported(edit tx, accountant, papers[at + 1], buyer)
+    lines.add_states(edit tx, accountant, changed.map(line => {
+      NewState { line_id: line_ids[line.line_id - 1], document_id, state: line.state }
+    }))
+  }
+
   api.saved(id)
 }
 
@@ -59,4 +82,18 @@ fn show_imported(_: Accountant, edit tx: Tx, id: Int) -> Created<invoices.Invoic
 fn Import.buyer_for(self, take client: Client) -> Client {
   named = @buyer else return client
   Client { ..client, name: named.name, address: named.address, tax_id: named.tax_id }
+}
+
+// The invoice, and then its corrections.
+fn Import.papers(self) -> List<Paper> {
+  var papers: List<Paper> = [Paper { kind: :invoice, number: @number, issued_on: @issued_on }]
+  for earlier in @corrections {
+    papers.push(Paper { kind: :correction, number: earlier.number, issued_on: earlier.issued_on })
+  }
+
+  papers
+}
+
+fn are_in_order(papers: [Paper], today: Date) -> Bool {
+  (papers.map(paper => paper.issued_on) + [today]).is_sorted()
 }

@@ -3,7 +3,8 @@ import tasks
 import server/scenarios { Reply }
 import server/test_db
 import ./firm {
-  Firm, OldInvoice, Sale, created, fake_keys, firm_in_january, hours, refusal, with_server,
+  Firm, OldInvoice, Sale, amounts_at, created, earlier, fake_keys, firm_in_january, hours, refusal,
+  with_server,
 }
 
 with scenarios, Keys, keys.KeyChecks = fake_keys()
@@ -174,5 +175,152 @@ test "of an import and another document that want one number at once, only one i
     expect replies.filter(reply => reply.status() != 201).map(refusal)
       == [if is_rival_imported { "409 number_exists" } else { "409 series_in_use" }]
     expect firm.manager.get("/invoices").int_at("items.size") == 1
+  })
+}
+
+// ## Earlier corrections
+
+const to_8_hours: Str = `{'position':1,'quantity':8}`
+const to_7_hours: Str = `{'position':1,'quantity':7}`
+
+fn in_june(changes: Str) -> Text { earlier("KFS 2/2026", "2026-06-15", changes) }
+fn in_september(changes: Str) -> Text { earlier("KFS 5/2026", "2026-09-01", changes) }
+
+test "an earlier correction is in its lines' chains and the billing, and nowhere else" {
+  with_server(() => {
+    firm = firm_in_january()
+    invoice = firm.bring_in(OldInvoice {
+      rate: "4",
+      lines: [hours("10", "50"), hours("5", "100")],
+      corrections: [
+        in_june("\{'position':2,'tax':'exempt'},{to_8_hours}"),
+        in_september(`{'position':2,'unit_price':80}`),
+      ],
+    })
+
+    expect amounts_at(invoice, "total") == "1000.00 230.00 4000.00 920.00"
+
+    piotr = firm.manager
+    current = piotr.get("/invoices/1/current")
+    expect texts_at(current, ["lines.0.as_of", "lines.1.as_of"]) == "KFS 2/2026, KFS 5/2026"
+    expect amounts_at(current, "total") == "800.00 92.00 3200.00 368.00"
+    for (period, net) in [
+      ("to=2026-04-01", "0.00"),
+      ("to=2026-06-14", "1000.00"),
+      ("from=2026-06-15&to=2026-06-15", "-100.00"),
+      ("from=2026-06-15", "-200.00"),
+    ] {
+      expect piotr.get("/reports/billing?{period}").json_at("items.0.net") == net
+    }
+
+    for path in ["/corrections", "/corrections?invoice_id=1", "/reports/unacknowledged"] {
+      expect piotr.get(path).int_at("items.size") == 0
+    }
+
+    expect piotr.get("/corrections/2").status() == 404 and piotr.get("/invoices/2").status() == 404
+    acknowledgement = `{"acknowledged_on":"2027-01-07"}`
+    expect firm.accountant.put("/corrections/2/acknowledgement", acknowledgement).status() == 404
+  })
+}
+
+test "an earlier change follows the rules of a manager's" {
+  with_server(() => {
+    firm = firm_in_january()
+    for (changes, expected) in [
+      ("", "400"),
+      (`{'line_id':1,'position':1,'quantity':8}`, "400"),
+      (`{'position':1,'quantity':-1}`, "400"),
+      (`{'position':1,'quantity':10}`, "422 no_change"),
+      (`{'position':2,'quantity':8}`, "422 unknown_line"),
+      ("\{'position':0,'quantity':8},{to_8_hours}", "422 unknown_line"),
+      ("{to_8_hours},{to_7_hours}", "422 repeated_line"),
+      (`{'position':1,'discount':1000.01}`, "422 discount_too_large"),
+      (`{'position':1,'unit_price':10000000000}`, "422 too_large"),
+      (`{'position':1,'version':2,'quantity':8}`, "409 stale"),
+      (`{'position':1,'version':1,'quantity':8}`, "201"),
+    ] {
+      expect outcome(firm, OldInvoice { corrections: [in_june(changes)] }) == expected
+    }
+  })
+}
+
+test "a line that earlier corrections cancel and bring back has its discount again" {
+  with_server(() => {
+    firm = firm_in_january()
+    changes: List<Str> = [
+      "'discount':100", "'quantity':0", "'unit_price':0", "'quantity':5", "'unit_price':90",
+    ]
+    corrections = List.filled_by(changes.size, at => {
+      earlier("KFS {at}", "2026-06-15", "\{'position':1,{changes[at]}}")
+    })
+
+    _ = created(firm.bring_in(OldInvoice { corrections }))
+    history = firm.manager.get("/lines/1/history")
+    expect List.filled_by(6, at => history.json_at("items.{at}.discount"))
+      == ["0.00", "100.00", "0.00", "0.00", "0.00", "100.00"]
+  })
+}
+
+test "each document of an import has a number of its own, and is dated in order" {
+  with_server(() => {
+    firm = firm_in_january()
+    too_early = earlier("KFS 2/2026", "2026-04-01", to_8_hours)
+    expect outcome(firm, OldInvoice { corrections: [too_early] }) == "422 wrong_date"
+    for (number, issued_on, expected) in [
+      ("KFS 5/2026", "2026-06-14", "422 wrong_date"),
+      ("KFS 5/2026", "2027-01-08", "422 wrong_date"),
+      ("KFS 2/2026", "2026-06-15", "409 number_exists"),
+      ("FS 17/2026", "2026-06-15", "409 number_exists"),
+      ("KFS 5/2026", "2026-06-15", "201"),
+    ] {
+      second = earlier(number, issued_on, to_7_hours)
+      expect outcome(firm, OldInvoice { corrections: [in_june(to_8_hours), second] }) == expected
+    }
+  })
+}
+
+test "an earlier correction comes again only with its own client and date" {
+  with_server(() => {
+    firm = firm_in_january()
+    first = OldInvoice { corrections: [in_june(to_8_hours), in_september(to_7_hours)] }
+    _ = created(firm.bring_in(first))
+    (same_client, other_client) = (firm.add_project(1), firm.add_project(firm.add_client("EUR")))
+    for (project_id, number, issued_on, expected) in [
+      (1, "KFS 2/2026", "2026-06-16", "409 number_exists"),
+      (other_client, "KFS 2/2026", "2026-06-15", "409 number_exists"),
+      (1, "FS 17/2026", "2026-04-02", "409 number_exists"),
+      (same_client, "KFS 2/2026", "2026-06-15", "201"),
+    ] {
+      correction = earlier(number, issued_on, to_8_hours)
+      paper = OldInvoice { project_id, number: "FS 18/2026", corrections: [correction] }
+      expect outcome(firm, paper) == expected
+    }
+
+    expect outcome(firm, OldInvoice { ..first, number: "FS 19/2026" }) == "201"
+    expect outcome(firm, OldInvoice { number: "KFS 2/2026", issued_on: "2026-06-15" })
+      == "409 number_exists"
+  })
+}
+
+test "a series that has imported numbers this year waits for the next, and another stands in" {
+  with_server(() => {
+    firm = firm_in_january()
+    expect outcome(firm, OldInvoice { number: "FV/2026/9" }) == "201"
+    expect firm.sell(Sale {}).text_at("number") == "FV/2027/1"
+    for number in ["FV/2027/1", "FV/2027/7"] {
+      expect outcome(firm, OldInvoice { number }) == "409 series_in_use"
+      expect outcome(firm, OldInvoice { corrections: [earlier(number, "2027-01-04", to_8_hours)] })
+        == "409 series_in_use"
+    }
+
+    paper = OldInvoice { corrections: [earlier("KOR/2027/3", "2027-01-04", to_8_hours)] }
+    expect outcome(firm, paper) == "201"
+    expect refusal(firm.correct(`{'line_id':1,'quantity':8}`)) == "409 series_in_use"
+    expect firm.manager.get("/drafts/1").text_at("status") == "pending"
+    expect firm.accountant.post("/series", `{"code":"K2","kind":"correction"}`).status() == 201
+    expect firm.accountant.post("/drafts/1/issue?series=K2", "").text_at("number") == "K2/2027/1"
+
+    scenarios.move_clock(scenarios.day * 365)
+    expect firm.correct(`{'line_id':1,'quantity':7}`).text_at("number") == "KOR/2028/1"
   })
 }

@@ -76,7 +76,7 @@ fn issue(accountant: Accountant, edit tx: Tx, new: NewInvoice) -> api.Saved {
 
   states = first_states(new.lines, client.currency, exchange_rate)
   id = documents.add(edit tx, accountant, :invoice, new.series, client.id)
-  add(edit tx, accountant, id, details, new.lines, states)
+  _ = add(edit tx, accountant, id, details, new.lines, states)
   api.saved(id)
 }
 
@@ -95,6 +95,7 @@ pub fn billed_client(edit tx: Tx, details: Details) -> Client {
 data LineRow is Row { invoice_id: Int, position: Int, description: Text, unit: Text }
 
 // Saves the invoice that goes with a new document. Each line starts in the state at its position.
+// Returns the lines' ids.
 pub fn add(
   edit tx: Tx,
   accountant: Accountant,
@@ -102,7 +103,7 @@ pub fn add(
   details: Details,
   new_lines: [NewLine],
   states: [State],
-) {
+) -> List<Int> {
   Details { project_id, sold_on, exchange_rate, rate_date } = details
   tx.execute("""
     insert into {access.invoices_for(accountant)} (id, project_id, sold_on, exchange_rate, rate_date)
@@ -122,6 +123,8 @@ pub fn add(
   lines.add_states(edit tx, accountant, List.filled_by(states.size, at => {
     NewState { line_id: line_ids[at], document_id: id, state: states[at] }
   }))
+
+  line_ids
 }
 
 fn date_refusal(why: typos.DateError) -> error.Error {

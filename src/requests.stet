@@ -6,10 +6,10 @@ import server/row
 import server/verbs { Verbs }
 import ./access { Manager }
 import ./api { Sentence }
-import ./chain { Change, Proposal }
+import ./chain { Change, Line, Proposal }
 import ./discount as discounts
 import ./drafts { Draft }
-import ./lines { Entry }
+import ./lines
 import ./money { Amount }
 import ./pricing { Quantity, Tax }
 
@@ -26,7 +26,7 @@ fn show_requested(_: Manager, edit tx: Tx, id: Int) -> Created<Draft>? {
 
 // ## Changes to lines
 
-data LineChange is Json {
+pub data LineChange is Json {
   line_id: Int,
   version: Int?,  // The one that the manager was looking at.
   quantity: Quantity?,
@@ -40,28 +40,35 @@ type LineChanges = List<LineChange> where 1 <= it.size <= max_lines, "must have 
 data ChangeRequest is Json { reason: Sentence, changes: LineChanges }
 
 fn request_changes(manager: Manager, edit tx: Tx, request: ChangeRequest) -> api.Saved {
-  changes = request.changes.sorted_by(change => change.line_id)
+  basis = lines.latest(edit tx, request.changes.map(change => change.line_id))
+  proposals = propose_all(basis.map(entry => entry.line), request.changes)
+  api.saved(drafts.add(edit tx, manager, request.reason, basis, proposals))
+}
+
+// `found` has those of the changes' lines that exist, in order of their ids. Returns a proposal for
+// each of them.
+pub fn propose_all(found: [Line], requested: [LineChange]) -> List<Proposal> {
+  changes = requested.sorted_by(change => change.line_id)
   for at in 1..changes.size {
     if changes[at].line_id == changes[at - 1].line_id {
       fail api.refusal("repeated_line", "line {changes[at].line_id} is named twice")
     }
   }
 
-  basis = lines.latest(edit tx, changes.map(change => change.line_id))
   var proposals = List<Proposal>()
   for at, change in changes {
     // Both lists are in order, so they first differ at a line that wasn't found.
-    if basis.get(at)?.line.line_id != change.line_id {
+    if found.get(at)?.line_id != change.line_id {
       fail api.refusal("unknown_line", "there is no line {change.line_id}")
     }
 
-    proposals.push(propose(basis[at], change))
+    proposals.push(propose(found[at], change))
   }
 
-  api.saved(drafts.add(edit tx, manager, request.reason, basis, proposals))
+  proposals
 }
 
-fn propose(latest: Entry, change: LineChange) -> Proposal {
+fn propose(latest: Line, change: LineChange) -> Proposal {
   spec asked = Change {
     quantity: change.quantity,
     unit_price: change.unit_price,
@@ -69,18 +76,18 @@ fn propose(latest: Entry, change: LineChange) -> Proposal {
     tax: change.tax,
   }
 
-  spec state = latest.line.state
+  spec state = latest.state
 
-  claim if succeeds { result == latest.line.propose(asked) }
+  claim if succeeds { result == latest.propose(asked) }
   claim succeeds
     == ((change.version else state.version) == state.version
-      and latest.line.propose(asked).terms != state.terms)
+      and latest.propose(asked).terms != state.terms)
 
   LineChange { line_id, version, quantity, unit_price, discount, tax } = change
-  if version is some(seen) and seen != latest.line.state.version { fail drafts.stale(line_id) }
+  if version is some(seen) and seen != latest.state.version { fail drafts.stale(line_id) }
 
-  proposal = latest.line.propose(Change { quantity, unit_price, discount, tax })
-  if proposal.terms == latest.line.state.terms {
+  proposal = latest.propose(Change { quantity, unit_price, discount, tax })
+  if proposal.terms == latest.state.terms {
     fail api.refusal("no_change", "line {line_id} has those terms already")
   }
 
