@@ -2,6 +2,7 @@
 import sql { Row }
 import ./money { Amount, Currency, Rate }
 import ./pricing { Amounts, PriceError, Quantity, Tax, Terms, nothing }
+import ./printed { OddCoins }
 
 // Versions count from 1.
 pub data State is Row { version: Int, terms: Terms, amounts: Amounts }
@@ -16,6 +17,12 @@ pub data Line is Row {
   // If that state has no quantity or no price, the discount of the last one before it that had
   // both. Otherwise, or if none had, it's 0.
   dropped_discount: Amount,
+  odd_coins: OddCoins,  // Only an imported line has any, and they never change.
+}
+
+// What the line bills if the service gives it these terms.
+pub fn Line.price(self, terms: Terms) -> Amounts {
+  @odd_coins.added_to(pricing.price(terms, @currency, @exchange_rate), terms.tax)
 }
 
 // ## Proposing
@@ -115,11 +122,13 @@ pub fn correct(lines: [Line], proposals: [Proposal]) -> List<Step> {
       and every at in 0..lines.size { follows(result[at], lines[at], proposals[at]) }
   }
 
-  // Each is priced at its own invoice's rate.
+  // Each is priced at its own invoice's rate, and has its own odd coins.
   claim if succeeds {
     every at in 0..lines.size {
-      result[at].after.amounts
-        == pricing.price(proposals[at].terms, lines[at].currency, lines[at].exchange_rate)
+      result[at].after.amounts == lines[at].odd_coins.added_to(
+        pricing.price(proposals[at].terms, lines[at].currency, lines[at].exchange_rate),
+        proposals[at].terms.tax,
+      )
     }
   }
 
@@ -133,9 +142,7 @@ pub fn correct(lines: [Line], proposals: [Proposal]) -> List<Step> {
 }
 
 fn Line.step_to(self, terms: Terms) -> Step {
-  amounts = pricing.price(terms, @currency, @exchange_rate) catch why {
-    fail Refusal.unpriced(@line_id, why)
-  }
+  amounts = @price(terms) catch why { fail Refusal.unpriced(@line_id, why) }
 
   Step {
     line_id: @line_id,
@@ -173,7 +180,7 @@ pub fn comes_back_exactly(line: Line, earlier: State) -> Bool {
   proved require earlier.terms.quantity > 0 and earlier.terms.unit_price > 0
   proved require line.dropped_discount == earlier.terms.discount
   proved require pricing.has_price(earlier.terms, line.currency)
-    and earlier.amounts == pricing.price(earlier.terms, line.currency, line.exchange_rate)
+    and earlier.amounts == line.price(earlier.terms)
 
   claim succeeds and result
 

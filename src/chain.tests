@@ -1,7 +1,14 @@
 fn invoiced(line_id: Int, quantity: Quantity, unit_price: Amount, discount: Amount = 0) -> Line {
   terms = Terms { quantity, unit_price, discount, tax: :vat_23 }
   state = State { version: 1, terms, amounts: pricing.price(terms, :eur, 4.3215) }
-  Line { line_id, currency: :eur, exchange_rate: 4.3215, state, dropped_discount: 0 }
+  Line {
+    line_id,
+    currency: :eur,
+    exchange_rate: 4.3215,
+    state,
+    dropped_discount: 0,
+    odd_coins: printed.no_odd_coins,
+  }
 }
 
 fn Line.take_step(edit self, change: Change) -> Step {
@@ -45,4 +52,14 @@ test "the invoice and its corrections add up to nothing once it's cancelled" (
   documents.push(line.take_step(Change { quantity: 0 }).difference())
   expect documents.sum(each => each.net) == 0 and documents.sum(each => each.vat) == 0
   expect documents.sum(each => each.net_pln) == 0 and documents.sum(each => each.vat_pln) == 0
+}
+
+test "each state has the line's odd coins, and those of VAT only under their own treatment" {
+  var line = invoiced(1, 10, 100)
+  line.odd_coins = OddCoins { tax: :vat_23, vat: 0.03, net_pln: -0.02, vat_pln: 0.01 }
+  expect line.take_step(Change { quantity: 8 }).after.amounts
+    == Amounts { net: 800, vat: 184.03, net_pln: 3457.18, vat_pln: 795.17 }
+  expect line.take_step(Change { quantity: 0 }).after.amounts == nothing
+  expect line.take_step(Change { quantity: 10, tax: :vat_8 }).after.amounts
+    == Amounts { net: 1000, vat: 80, net_pln: 4321.48, vat_pln: 345.72 }
 }

@@ -620,5 +620,17 @@ pub Migrations is db.Schema {
         """,
     ),
     db_rules.drop("state_follows_its_draft"),
+    db.step(
+      "add_odd_coins",
+      """
+        alter table line
+          add column odd_tax text,
+          add column odd_vat numeric(4, 2) not null default 0,
+          add column odd_net_pln numeric(4, 2) not null default 0,
+          add column odd_vat_pln numeric(4, 2) not null default 0,
+          add constraint odd_coins_have_a_tax check (
+            odd_tax is not null or (odd_vat = 0 and odd_net_pln = 0 and odd_vat_pln = 0)) not valid
+        """,
+    ),
   ]
 }

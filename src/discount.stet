@@ -1,6 +1,6 @@
 // Spreading one discount over many lines, in proportion to what each is worth now.
 import ./chain { Change, Line, Proposal, Step }
-import ./money { Amount, Currency, Money, Rate }
+import ./money { Amount, Currency, Money }
 import ./pricing { Terms }
 
 pub type SpreadError = more_than_billed | fraction_of_coin
@@ -168,15 +168,15 @@ proof fn nets_fall_by_the_shares(lines: [Line], proposals: [Proposal], steps: [S
 }
 
 // A larger discount comes off the net cent for cent, and never raises what's owed in złoty.
-pub fn comes_off_the_net(terms: Terms, discount: Amount, currency: Currency, rate: Rate) -> Bool {
+pub fn comes_off_the_net(line: Line, terms: Terms, discount: Amount) -> Bool {
   require discount >= terms.discount
 
   claim succeeds
-    == (pricing.has_price(terms, currency)
-      and pricing.has_price(Terms { ..terms, discount }, currency))
+    == (pricing.has_price(terms, line.currency)
+      and pricing.has_price(Terms { ..terms, discount }, line.currency))
   claim if succeeds { result }
 
-  was = pricing.price(terms, currency, rate)
-  now = pricing.price(Terms { ..terms, discount }, currency, rate)
+  was = line.price(terms)
+  now = line.price(Terms { ..terms, discount })
   was.net - now.net == discount - terms.discount and now.net_pln <= was.net_pln
 }

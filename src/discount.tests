@@ -1,11 +1,19 @@
 import ./chain { State }
 import ./pricing
+import ./printed
 
 fn lines_worth(nets: [Amount], currency: Currency = :eur) -> List<Line> {
   List.filled_by(nets.size, at => {
     terms = Terms { quantity: 1, unit_price: nets[at], discount: 0, tax: :vat_23 }
     state = State { version: 1, terms, amounts: pricing.price(terms, currency, 4.3215) }
-    Line { line_id: at + 1, currency, exchange_rate: 4.3215, state, dropped_discount: 0 }
+    Line {
+      line_id: at + 1,
+      currency,
+      exchange_rate: 4.3215,
+      state,
+      dropped_discount: 0,
+      odd_coins: printed.no_odd_coins,
+    }
   })
 }
 

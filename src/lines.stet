@@ -28,6 +28,7 @@ pub fn entries() -> sql.Rows<Entry> {
       state.line_id, state.version, state.quantity, state.unit_price, state.discount, state.tax,
       state.net, state.vat, state.net_pln, state.vat_pln,
       line.invoice_id, line.position, line.description, line.unit,
+      line.odd_tax, line.odd_vat, line.odd_net_pln, line.odd_vat_pln,
       invoice.project_id, invoice.exchange_rate,
       original.client_id, original.currency, original.number as invoice_number,
       state.document_id, source.number as document_number,

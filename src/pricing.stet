@@ -1,5 +1,5 @@
-// What a line comes to, in both currencies. That follows from its terms and its invoice's rate
-// alone, and never from its history, so rounding can't build up along a chain of corrections.
+// What a line usually comes to, in both currencies. That follows from its terms and its invoice's
+// rate alone, and never from its history, so rounding can't build up along a chain of corrections.
 import json { Json }
 import sql { Row }
 import ./money { Amount, Currency, Money, Rate }

@@ -6,6 +6,7 @@ import ./invoices { NewLine }
 import ./lines
 import ./money { Amount, Currency, Rate }
 import ./pricing { Quantity, Tax }
+import ./printed
 import ./requests { LineChange }
 
 pub data EarlierChange is Json {
@@ -26,7 +27,14 @@ fn EarlierChange.as_requested(self) -> LineChange {
 pub fn invoice(sent: [NewLine], currency: Currency, exchange_rate: Rate) -> List<Line> {
   states = invoices.first_states(sent, currency, exchange_rate)
   List.filled_by(states.size, at => {
-    Line { line_id: at + 1, currency, exchange_rate, state: states[at], dropped_discount: 0 }
+    Line {
+      line_id: at + 1,
+      currency,
+      exchange_rate,
+      state: states[at],
+      dropped_discount: 0,
+      odd_coins: printed.no_odd_coins,
+    }
   })
 }
 
