@@ -280,8 +280,7 @@ pub Migrations is db.Schema {
         """,
     ),
 
-    // This repeats pricing.price. A new tax treatment, or a new currency that has no cents, needs a
-    // step that replaces it.
+    // check_printed_amounts replaces this.
     db.step(
       "create_is_priced",
       """
@@ -632,5 +631,89 @@ pub Migrations is db.Schema {
             odd_tax is not null or (odd_vat = 0 and odd_net_pln = 0 and odd_vat_pln = 0)) not valid
         """,
     ),
+
+    // This repeats pricing.price and printed.stet. A new tax treatment, or a new currency that has
+    // no cents, needs a step that replaces it.
+    db.step(
+      "check_printed_amounts",
+      """
+        create function is_due(
+          amount numeric, usual numeric, odd numeric, coin numeric, imported boolean
+        ) returns boolean language sql immutable as $$
+          select case
+            when usual is null then false
+            when usual = 0 then amount = 0
+            when not imported then amount = greatest(usual + odd, 0)
+            else amount >= 0 and amount % coin = 0 and abs(amount - usual) <= 10 * coin
+          end
+        $$;
+
+        create or replace function check_amounts(saved document) returns void
+        language plpgsql set enable_seqscan = off as $$
+        declare
+          places int := case when saved.currency in ('ISK', 'JPY', 'KRW') then 0 else 2 end;
+          coin numeric := case when places = 0 then 1 else 0.01 end;
+          state line_state;
+          its_line record;
+          share numeric;
+          usual_vat numeric;
+          usual_net_pln numeric;
+          usual_vat_pln numeric;
+        begin
+          for state in select * from line_state where document_id = saved.id loop
+            select odd_tax, odd_vat, odd_net_pln, odd_vat_pln,
+              case when odd_tax = state.tax then odd_vat else 0 end as carried_vat,
+              case when odd_tax = state.tax then odd_vat_pln else 0 end as carried_vat_pln,
+              (select exchange_rate from invoice where id = line.invoice_id) as rate
+            into its_line from line where id = state.line_id;
+
+            share := case
+              when state.tax = 'vat_23' then 0.23
+              when state.tax = 'vat_8' then 0.08
+              when state.tax = 'vat_5' then 0.05
+              when state.tax in ('vat_0', 'exempt', 'not_subject', 'reverse_charge') then 0
+            end;
+            usual_vat := round(state.net * share, places);
+            usual_net_pln := round(state.net * its_line.rate, 2);
+            usual_vat_pln := round(usual_net_pln * share, 2);
+
+            perform
+              require_rule('state_keeps_original_rate',
+                is_due(state.net_pln, usual_net_pln, its_line.odd_net_pln, 0.01, saved.imported)),
+              require_rule('amounts_follow_their_terms',
+                state.quantity >= 0 and state.unit_price >= 0 and state.discount >= 0
+                  and state.discount = round(state.discount, places)
+                  and state.net = round(state.quantity * state.unit_price, places) - state.discount
+                  and is_due(state.vat, usual_vat, its_line.carried_vat, coin, saved.imported)
+                  and is_due(
+                    state.vat_pln, usual_vat_pln, its_line.carried_vat_pln, 0.01, saved.imported));
+            continue when not saved.imported and state.version > 1;
+
+            perform require_rule('printed_zloty_agree',
+              not saved.imported or saved.currency <> 'PLN'
+                or (state.net_pln, state.vat_pln) = (state.net, state.vat));
+
+            -- They come from the line's last imported state that has a quantity and a price.
+            perform require_rule('odd_coins_are_as_printed', case
+              when source is null then its_line.odd_tax is null
+              when source <> state.version then true
+              else its_line.odd_tax = state.tax
+                and its_line.odd_vat = state.vat - usual_vat
+                and its_line.odd_net_pln = state.net_pln - usual_net_pln
+                and its_line.odd_vat_pln = state.vat_pln - usual_vat_pln
+            end)
+            from (
+              select max(version) as source from (
+                select version from line_state
+                where saved.imported and line_id = state.line_id and quantity > 0 and unit_price > 0
+                  and (select imported from document where id = document_id)
+                order by version desc limit 1) latest) found;
+          end loop;
+        end $$;
+
+        drop function is_priced
+        """,
+    ),
+    db_rules.drop("state_keeps_original_rate"),
   ]
 }

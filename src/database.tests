@@ -10,6 +10,7 @@ import ./firm {
 import ./main
 import ./money { Currency, Money }
 import ./pricing { Tax }
+import ./printed { OddCoins }
 
 with scenarios, Keys, keys.KeyChecks = fake_keys()
 
@@ -123,15 +124,24 @@ data Invoice {
   document: DocumentRow = DocumentRow { kind: "invoice", series: "FV", sequence: 2 },
   project_id: Int = 1,
   states: List<StateRow> = [first_state],
+  odd_coins: OddCoins? = none,
 }
 
 const first_state = StateRow { line_id: 3, version: 1 }
+
+fn Invoice.insert_line(self) -> Sql {
+  odd = @odd_coins else return "insert into line values (3, {@document.id}, 1, 'Work', 'h')"
+  """
+    insert into line
+    values (3, {@document.id}, 1, 'Work', 'h', {odd.tax}, {odd.vat}, {odd.net_pln}, {odd.vat_pln})
+    """
+}
 
 fn Invoice.statements(self) -> List<Sql> {
   var statements: List<Sql> = [
     @document.insert(),
     "insert into invoice values ({@document.id}, {@project_id}, '2027-02-28', 4, '2027-02-26')",
-    "insert into line values (3, {@document.id}, 1, 'Work', 'h')",
+    @insert_line(),
   ]
   for state in @states { statements.push(state.insert(@document.id)) }
   statements
@@ -190,8 +200,10 @@ test "a number isn't used up without a whole invoice or correction behind it" {
   })
 }
 
+const as_usual = OddCoins { tax: :vat_23, vat: 0, net_pln: 0, vat_pln: 0 }
+
 fn imported(number: Str) -> Invoice {
-  Invoice { document: DocumentRow { kind: "invoice", imported_as: number } }
+  Invoice { document: DocumentRow { kind: "invoice", imported_as: number }, odd_coins: as_usual }
 }
 
 test "an imported number is no other document's, and shares no year with a series" {
@@ -249,7 +261,6 @@ test "a corrected line has the terms that its draft asked for" {
   })
 }
 
-// The statements of a correction that's imported, and gives this line its second state.
 fn earlier_correction(document: DocumentRow, state: StateRow) -> List<Sql> {
   [document.insert(), state.insert(document.id)]
 }
@@ -259,11 +270,12 @@ const earlier_document = DocumentRow { id: 101, imported_as: "KFS 1" }
 test "a correction has no draft only if it's imported with its invoice, for the same client" {
   with_server(() => {
     client_id = firm_with_draft().add_client("EUR")
-    (invoice, state) = (imported("FS 1").statements(), StateRow { line_id: 3 })
+    invoice = imported("FS 1").statements()
+    state = StateRow { line_id: 3, quantity: 0, net: 0, vat: 0, net_pln: 0, vat_pln: 0 }
     correction = earlier_correction(earlier_document, state)
     for statements in [
       Invoice {}.statements() + correction,
-      invoice + earlier_correction(earlier_document, StateRow { line_id: 1 }),
+      invoice + earlier_correction(earlier_document, StateRow { ..state, line_id: 1 }),
       invoice + earlier_correction(DocumentRow { ..earlier_document, client_id }, state),
       invoice
         + earlier_correction(DocumentRow { ..earlier_document, issued_on: "2027-02-28" }, state),
@@ -271,7 +283,8 @@ test "a correction has no draft only if it's imported with its invoice, for the 
       expect outcome_of_all(statements).contains("earlier_correction_follows_its_import")
     }
 
-    expect outcome_of_all(invoice + [StateRow {}.insert(100)]).contains("state_follows_its_draft")
+    expect outcome_of_all(invoice + [StateRow { ..state, line_id: 1 }.insert(100)])
+      .contains("state_follows_its_draft")
     expect outcome_of_all(invoice + correction[..1]).contains("document_is_whole")
     expect outcome_of_all(invoice + correction) == "saved"
 
@@ -378,6 +391,50 @@ test "a line in yen has no cents" {
       (whole, "saved"),
     ] {
       expect Invoice { document, project_id, states: [state] }.save().contains(expected)
+    }
+  })
+}
+
+const odd_state = StateRow { ..first_state, vat: 11.6, net_pln: 199.9, vat_pln: 46.01 }
+const odd_coins = OddCoins { tax: :vat_23, vat: 0.1, net_pln: -0.1, vat_pln: 0.01 }
+
+test "only an import has printed amounts, which are near the usual ones and give its odd coins" {
+  with_server(() => {
+    _ = firm_with_draft()
+    paper = Invoice { ..imported("FS 1"), states: [odd_state], odd_coins }
+    for (state, expected) in [
+      (StateRow { ..odd_state, net_pln: 199.89 }, "state_keeps_original_rate"),
+      (StateRow { ..odd_state, vat: 11.61 }, "amounts_follow_their_terms"),
+      (StateRow { ..odd_state, vat_pln: 45.89 }, "amounts_follow_their_terms"),
+      (
+        StateRow { ..odd_state, tax: "exempt", vat: 0.01, vat_pln: 0 },
+        "amounts_follow_their_terms",
+      ),
+      (StateRow { ..odd_state, vat_pln: 46 }, "odd_coins_are_as_printed"),
+    ] {
+      expect Invoice { ..paper, states: [state] }.save().contains(expected)
+    }
+
+    expect Invoice { ..paper, odd_coins: none }.save().contains("odd_coins_are_as_printed")
+    expect Invoice { states: [odd_state], odd_coins }.save().contains("odd_coins_are_as_printed")
+    expect paper.save() == "saved"
+  })
+}
+
+test "a correction of an imported line has exactly the odd coins that apply" {
+  with_server(() => {
+    firm = firm_with_draft()
+    expect Invoice { ..imported("FS 1"), states: [odd_state], odd_coins }.save() == "saved"
+    draft_id = created(firm.request(`{'line_id':3,'tax':'vat_8'}`))
+    due = StateRow { line_id: 3, tax: "vat_8", vat: 4, net_pln: 199.9, vat_pln: 16 }
+    for (state, expected) in [
+      (StateRow { ..due, net_pln: 200 }, "state_keeps_original_rate"),
+      (StateRow { ..due, vat: 4.1 }, "amounts_follow_their_terms"),
+      (StateRow { ..due, vat_pln: 16.01 }, "amounts_follow_their_terms"),
+      (due, "saved"),
+    ] {
+      correction = Correction { document: DocumentRow { id: 101 }, draft_id, states: [state] }
+      expect correction.save().contains(expected)
     }
   })
 }

@@ -102,6 +102,12 @@ pub fn Firm.sell(self, sale: Sale) -> Reply {
     """))
 }
 
+// Adds its VAT, net in złoty and VAT in złoty to a line or a change, as in "23 400 92".
+pub fn printed_as(object: Str, amounts: Str) -> Text {
+  [vat, net_pln, vat_pln] = amounts.words().list() else panic("there are three")
+  "{object[..object.size - 1]},'printed':\{'vat':{vat},'net_pln':{net_pln},'vat_pln':{vat_pln}}}"
+}
+
 // An invoice from before the service. `extra` is more fields, with single quotes.
 pub data OldInvoice {
   project_id: Int = 1,
@@ -110,7 +116,7 @@ pub data OldInvoice {
   sold_on: Text = "2026-03-31",
   rate: Text = "4.3215",
   rate_date: Text = "2026-03-30",
-  lines: List<Text> = [hours("10", "100")],
+  lines: List<Text> = [printed_as(hours("10", "100"), "230 4321.48 993.96")],
   gross: Text = "1230",
   corrections: List<Text> = [],
   extra: List<Text> = [],

@@ -9,10 +9,10 @@ import ./api { Day }
 import ./clients { Client }
 import ./documents { Paper }
 import ./figures { Figures }
-import ./invoices { Details, NewLine }
+import ./invoices { Details }
 import ./lines { NewState }
 import ./money { Money, Rate }
-import ./replay { EarlierChange }
+import ./replay { EarlierChange, PaperLine }
 
 pub fn add_routes(edit router: access.Router) {
   router.change_then("POST /invoices/import", import_invoice, show_imported)
@@ -20,7 +20,7 @@ pub fn add_routes(edit router: access.Router) {
 
 type Number = Text where 1 <= it.char_count() <= 50, "must be 1 to 50 characters"
 
-type PaperLines = List<NewLine> where 1 <= it.size <= 500, "must have 1 to 500 lines"
+type PaperLines = List<PaperLine> where 1 <= it.size <= 500, "must have 1 to 500 lines"
 
 type Changes = List<EarlierChange> where not it.is_empty(), "must have a change"
 
@@ -64,7 +64,9 @@ fn import_invoice(accountant: Accountant, edit tx: Tx, sent: Import) -> api.Save
   documents.check_numbers(edit tx, papers, buyer.id)
 
   id = documents.add_imported(edit tx, accountant, papers[0], buyer)
-  line_ids = invoices.add(edit tx, accountant, id, details, sent.lines, states)
+  new_lines = sent.lines.map(each => each.line.value)
+  odd_coins = current.map(line => line.odd_coins)
+  line_ids = invoices.add(edit tx, accountant, id, details, new_lines, states, odd_coins)
   for at, changed in corrected {
     document_id = documents.add_imported(edit tx, accountant, papers[at + 1], buyer)
     lines.add_states(edit tx, accountant, changed.map(line => {

@@ -3,8 +3,8 @@ import tasks
 import server/scenarios { Reply }
 import server/test_db
 import ./firm {
-  Firm, OldInvoice, Sale, amounts_at, created, earlier, fake_keys, firm_in_january, hours, refusal,
-  with_server,
+  Firm, OldInvoice, Sale, amounts_at, created, earlier, fake_keys, firm_in_january, hours,
+  printed_as, quoted, refusal, with_server,
 }
 
 with scenarios, Keys, keys.KeyChecks = fake_keys()
@@ -38,7 +38,7 @@ test "an accountant imports an invoice with its own number, dates and buyer" {
     expect texts_at(invoice, ["number", "issued_on", "sold_on", "rate_date"])
       == "FS 17/2026, 2026-04-02, 2026-03-31, 2026-03-30"
     expect texts_at(invoice, ["buyer_name", "buyer_address"]) == "Acme AG, Bonn"
-    expect invoice.json_at("imported") == "true"
+    expect invoice.json_at("imported") == "true" and invoice.json_at("total.gross_pln") == "5315.44"
     expect firm.manager.get("/invoices/{created(invoice)}").body == invoice.body
 
     next = firm.sell(Sale {})
@@ -322,5 +322,136 @@ test "a series that has imported numbers this year waits for the next, and anoth
 
     scenarios.move_clock(scenarios.day * 365)
     expect firm.correct(`{'line_id':1,'quantity':7}`).text_at("number") == "KOR/2028/1"
+  })
+}
+
+// ## Printed amounts
+
+test "printed amounts are close to the usual ones, and the total is theirs" {
+  with_server(() => {
+    firm = firm_in_january()
+    for (tax, amounts, gross, expected) in [
+      ("vat_23", "230 4321.39 993.96", "1230", "422 wrong_amounts"),
+      ("not_subject", "0.01 4321.48 0", "1000.01", "422 wrong_amounts"),
+      ("vat_23", "90000000000000000 -90000000000000000 993.96", "1230", "422 wrong_amounts"),
+      ("vat_23", "230.001 4321.48 993.96", "1230", "400"),
+      ("vat_23", "230 4321.48 993.96", "1230.01", "422 wrong_total"),
+      ("vat_23", "230.01 4321.40 993.96", "1230", "422 wrong_total"),
+      ("vat_23", "230.01 4321.40 993.96", "1230.01", "201"),
+    ] {
+      line = printed_as(hours("10", "100", tax), amounts)
+      expect outcome(firm, OldInvoice { lines: [line], gross }) == expected
+    }
+  })
+}
+
+test "in PLN the printed złoty are the net and the VAT, and are never negative" {
+  with_server(() => {
+    firm = firm_in_january()
+    project_id = firm.add_project(firm.add_client("PLN"))
+    paper = OldInvoice { project_id, rate: "1", lines: [hours("10", "100")] }
+    for (amounts, expected) in [
+      ("0.02 0.11 0.02", "422 wrong_amounts"),
+      ("0.03 0.10 0.02", "422 wrong_amounts"),
+      ("-0.01 0.10 -0.01", "422 wrong_amounts"),
+      ("0 0.10 0", "201"),
+    ] {
+      change = printed_as(`{'position':1,'unit_price':0.01}`, amounts)
+      expect outcome(firm, OldInvoice { ..paper, corrections: [in_june(change)] }) == expected
+    }
+
+    expect amounts_at(firm.correct(`{'line_id':1,'unit_price':10}`), "total.after")
+      == "100.00 22.98 100.00 22.98"
+  })
+}
+
+test "only an import's line takes printed amounts, and it takes no other new field" {
+  with_server(() => {
+    firm = Firm()
+    line = quoted(printed_as(hours("10", "100"), "230 4321.48 993.96"))
+    expect firm.invoice("4.3215", [line]).status() == 400
+    for (right, wrong) in [("printed", "print"), (`"vat":230,`, ""), (`"vat":`, `"net":1,"vat":`)] {
+      expect outcome(firm, OldInvoice { lines: [line.replace(right, wrong)] }) == "400"
+    }
+  })
+}
+
+// ## Later corrections
+
+// The net and the VAT.
+fn zloty_at(reply: Reply, path: Str) -> Text {
+  "{reply.json_at("{path}.net_pln")} {reply.json_at("{path}.vat_pln")}"
+}
+
+test "a correction starts from what was printed, and the line keeps its odd coins" {
+  with_server(() => {
+    firm = firm_in_january()
+    _ = created(firm.bring_in(OldInvoice {}))
+    first = firm.correct(`{'line_id':1,'quantity':8}`)
+    expect texts_at(first, ["number", "lines.0.follows"]) == "KOR/2027/1, FS 17/2026"
+    expect zloty_at(first, "total.before") == "4321.48 993.96"
+    expect zloty_at(first, "total.after") == "3457.18 795.17"
+    expect zloty_at(firm.correct(`{'line_id':1,'quantity':0}`), "total.difference")
+      == "-3457.18 -795.17"
+    expect zloty_at(firm.correct(`{'line_id':1,'quantity':10}`), "total.after") == "4321.48 993.96"
+  })
+}
+
+test "the odd coins of VAT leave with their tax treatment, and come back with it" {
+  with_server(() => {
+    firm = firm_in_january()
+    _ = created(firm.bring_in(OldInvoice {}))
+    for (tax, vat_pln) in [("vat_8", "345.72"), ("not_subject", "0.00"), ("vat_23", "993.96")] {
+      expect zloty_at(firm.correct("\{'line_id':1,'tax':'{tax}'}"), "total.after")
+        == "4321.48 {vat_pln}"
+    }
+
+    rebate = firm.issue(created(firm.request_discount("0.01", [1])))
+    expect zloty_at(rebate, "total.after") == "4321.44 993.95"
+  })
+}
+
+test "a line that was cancelled on paper comes back as it was last printed" {
+  with_server(() => {
+    firm = firm_in_january()
+    rebate = printed_as(`{'position':1,'discount':100}`, "207 3889.36 894.55")
+    corrections: List<Text> = [in_june(rebate), in_september(`{'position':1,'quantity':0}`)]
+    _ = created(firm.bring_in(OldInvoice { corrections }))
+
+    history = firm.manager.get("/lines/1/history")
+    expect List.filled_by(history.int_at("items.size"), at => history.text_at("items.{at}.as_of"))
+      == ["FS 17/2026", "KFS 2/2026", "KFS 5/2026"]
+    billing = firm.manager.get("/reports/billing?to=2026-06-30")
+    columns: List<Str> = ["invoiced", "corrected", "invoiced_pln", "corrected_pln"]
+    expect columns.map(name => billing.json_at("items.0.{name}"))
+      == ["1000.00", "-100.00", "4321.48", "-432.12"]
+
+    back = firm.correct(`{'line_id':1,'quantity':10}`)
+    expect texts_at(back, ["number", "lines.0.follows"]) == "KOR/2027/1, KFS 5/2026"
+    expect back.int_at("lines.0.after.version") == 4
+    expect back.json_at("lines.0.after.discount") == "100.00"
+    expect zloty_at(back, "total.after") == "3889.36 894.55"
+  })
+}
+
+test "an earlier change that has no printed amounts leaves its line no odd coins" {
+  with_server(() => {
+    firm = firm_in_january()
+    _ = created(firm.bring_in(OldInvoice { corrections: [in_june(to_8_hours)] }))
+    back = firm.correct(`{'line_id':1,'quantity':10}`)
+    expect zloty_at(back, "total.before") == "3457.20 795.16"
+    expect zloty_at(back, "total.after") == "4321.50 993.95"
+  })
+}
+
+test "one discount covers an imported invoice and a new one" {
+  with_server(() => {
+    firm = firm_in_january()
+    ids = [firm.bring_in(OldInvoice {}), firm.sell(Sale { rate: "4.25" })].map(created)
+    rebate = firm.issue(created(firm.request_discount("100", ids)))
+    for row, net_pln in ["-216.07", "-212.50"] {
+      expect rebate.json_at("lines.{row}.difference.net") == "-50.00"
+      expect rebate.json_at("lines.{row}.difference.net_pln") == net_pln
+    }
   })
 }

@@ -17,6 +17,7 @@ import ./figures { Column, Figures, StateView }
 import ./lines { Entry, NewState }
 import ./money { Amount, Currency, Rate }
 import ./pricing { Quantity, Tax, Terms }
+import ./printed { OddCoins }
 import ./projects { Project }
 import ./typos
 
@@ -76,7 +77,8 @@ fn issue(accountant: Accountant, edit tx: Tx, new: NewInvoice) -> api.Saved {
 
   states = first_states(new.lines, client.currency, exchange_rate)
   id = documents.add(edit tx, accountant, :invoice, new.series, client.id)
-  _ = add(edit tx, accountant, id, details, new.lines, states)
+  odd_coins = List.filled(states.size, printed.no_odd_coins)
+  _ = add(edit tx, accountant, id, details, new.lines, states, odd_coins)
   api.saved(id)
 }
 
@@ -92,9 +94,15 @@ pub fn billed_client(edit tx: Tx, details: Details) -> Client {
   client
 }
 
-data LineRow is Row { invoice_id: Int, position: Int, description: Text, unit: Text }
+data LineRow is Row {
+  invoice_id: Int,
+  position: Int,
+  description: Text,
+  unit: Text,
+  odd_coins: OddCoins,
+}
 
-// Saves the invoice that goes with a new document. Each line starts in the state at its position.
+// Saves the invoice that goes with a new document. The three lists have an item for each line.
 // Returns the lines' ids.
 pub fn add(
   edit tx: Tx,
@@ -103,6 +111,7 @@ pub fn add(
   details: Details,
   new_lines: [NewLine],
   states: [State],
+  odd_coins: [OddCoins],
 ) -> List<Int> {
   Details { project_id, sold_on, exchange_rate, rate_date } = details
   tx.execute("""
@@ -114,7 +123,13 @@ pub fn add(
     access.lines_for(accountant),
     List.filled_by(new_lines.size, at => {
       line = new_lines[at]
-      LineRow { invoice_id: id, position: at + 1, description: line.description, unit: line.unit }
+      LineRow {
+        invoice_id: id,
+        position: at + 1,
+        description: line.description,
+        unit: line.unit,
+        odd_coins: odd_coins[at],
+      }
     }),
   )
 

@@ -65,7 +65,11 @@ fn set_up_firm(name: Str) -> Customer {
   rebate_id = created(books.request_discount("10", [invoice_id]))
   _ = created(accountant.post("/drafts/{rebate_id}/issue?series=KOR", ""))
   _ = created(books.request("\{'line_id':{line_id},'quantity':7}"))
-  _ = created(books.bring_in(OldInvoice { project_id, number: "FS {project_id}/2026" }))
+  _ = created(books.bring_in(OldInvoice {
+    project_id,
+    number: "FS {project_id}/2026",
+    lines: [hours("10", "100")],
+  }))
 
   Customer {
     people: [accountant, manager],
@@ -87,9 +91,9 @@ test "each route refuses the roles that it isn't for" {
   ])
 }
 
-// Each seed takes some 20 seconds, so this tries 8 of the 128.
+// Each seed takes a minute or two, so this tries 8 of the 128.
 test "no generated request breaks a rule of the database or gets a 500" {
-  set_time_limit(5m)
+  set_time_limit(10m)
   seed = request_search.Seed(each(0..8))
   admins_routes = ["POST /accounts", "POST /accounts/:id/token", "DELETE /accounts/:id/token"]
   request_search.run(with_server, seed, set_up_firm, except: admins_routes, requests: 250)

@@ -1,13 +1,17 @@
 // Working out the states that an imported invoice's lines went through on paper. They have no ids
 // yet, so each line goes by its position.
+import format { Flat }
 import json { Json }
 import ./chain { Line, State }
 import ./invoices { NewLine }
 import ./lines
 import ./money { Amount, Currency, Rate }
 import ./pricing { Quantity, Tax }
-import ./printed
+import ./printed { OddCoins, Printed, no_odd_coins }
 import ./requests { LineChange }
+import ./api
+
+pub data PaperLine is Json { line: Flat<NewLine>, printed: Printed? }
 
 pub data EarlierChange is Json {
   position: Int,
@@ -16,31 +20,37 @@ pub data EarlierChange is Json {
   unit_price: Amount?,
   discount: Amount?,
   tax: Tax?,
+  printed: Printed?,
 }
 
 fn EarlierChange.as_requested(self) -> LineChange {
-  EarlierChange { position, version, quantity, unit_price, discount, tax } = self
+  EarlierChange { position, version, quantity, unit_price, discount, tax, .. } = self
   LineChange { line_id: position, version, quantity, unit_price, discount, tax }
 }
 
 // The lines as the invoice left them.
-pub fn invoice(sent: [NewLine], currency: Currency, exchange_rate: Rate) -> List<Line> {
-  states = invoices.first_states(sent, currency, exchange_rate)
-  List.filled_by(states.size, at => {
-    Line {
+pub fn invoice(sent: [PaperLine], currency: Currency, exchange_rate: Rate) -> List<Line> {
+  states = invoices.first_states(sent.map(each => each.line.value), currency, exchange_rate)
+  var invoiced = List<Line>()
+  for at, state in states {
+    line = Line {
       line_id: at + 1,
       currency,
       exchange_rate,
-      state: states[at],
+      state,
       dropped_discount: 0,
-      odd_coins: printed.no_odd_coins,
+      odd_coins: no_odd_coins,
     }
-  })
+
+    invoiced.push(as_printed(line, state, sent[at].printed))
+  }
+
+  invoiced
 }
 
 // Moves the lines on by one correction. Returns those that it changed, as it left them.
 pub fn correction(edit current: List<Line>, changes: [EarlierChange]) -> List<Line> {
-  named = Set.of(changes.map(change => change.position))
+  named = Map.of(changes, change => (change.position, change))
   proposals = requests.propose_all(
     current.filter(line => named.has(line.line_id)),
     changes.map(change => change.as_requested()),
@@ -52,8 +62,28 @@ pub fn correction(edit current: List<Line>, changes: [EarlierChange]) -> List<Li
       fail lines.price_refusal(line.line_id, why)
     }
 
-    line.move_to(State { version: line.state.version + 1, terms: proposal.terms, amounts })
+    usual = State { version: line.state.version + 1, terms: proposal.terms, amounts }
+    line = as_printed(line, usual, named[line.line_id].printed)
   }
 
   current.filter(line => named.has(line.line_id))
+}
+
+// The line in its next state, which has the usual amounts unless others were printed.
+fn as_printed(line: Line, usual: State, shown: Printed?) -> Line {
+  var state = usual
+  if shown is some(given) {
+    state.amounts = given.in_place_of(usual.amounts, line.currency) else fail api.refusal(
+      "wrong_amounts",
+      "rounding doesn't explain what's printed for version {usual.version} of line {line.line_id}",
+    )
+  }
+
+  var next = line
+  next.move_to(state)
+  if state.terms.quantity > 0 and state.terms.unit_price > 0 {
+    next.odd_coins = OddCoins.of(state.amounts, usual.amounts, state.terms.tax)
+  }
+
+  next
 }
