@@ -132,6 +132,14 @@ pub fn correct(lines: [Line], proposals: [Proposal]) -> List<Step> {
     }
   }
 
+  // Those never touch the net.
+  claim if succeeds {
+    every at in 0..lines.size {
+      result[at].after.amounts.net.units + proposals[at].terms.discount.units
+        == pricing.rounded_value(proposals[at].terms, lines[at].currency)
+    }
+  }
+
   for at, line in lines {
     if line.state.version != proposals[at].base_version { fail Refusal.stale(line.line_id) }
   }

@@ -40,7 +40,7 @@ pub data NewLine is Json {
   tax: Tax,
 }
 
-spec fn NewLine.terms(self) -> Terms {
+pub spec fn NewLine.terms(self) -> Terms {
   Terms { quantity: @quantity, unit_price: @unit_price, discount: @discount, tax: @tax }
 }
 
