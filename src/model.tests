@@ -2,7 +2,10 @@
 // calls none of the server's code.
 import keys
 import server/scenarios { Reply, TestClient }
-import ./firm { Firm, created, fake_keys, hire, hours, invoice_body, quoted, refusal, with_server }
+import ./firm {
+  Firm, OldInvoice, created, earlier, fake_keys, hire, hours, invoice_body, printed_as, quoted,
+  refusal, with_server,
+}
 
 with scenarios, Keys, keys.KeyChecks = fake_keys()
 
@@ -28,6 +31,8 @@ data ModelLine {
   price: Int,
   discount: Int = 0,
   tax: Treatment = :vat_23,
+  odd_coins: List<Int> = [0, 0, 0],
+  odd_tax: Treatment = :vat_23,
 }
 
 // Projects 1 and 2 are for client 1, who pays in euros. Project 3 is for client 2, who pays in yen.
@@ -47,10 +52,22 @@ fn ModelLine.net(self) -> Int { rounded(@quarter_hours * @price, 4, @coin()) - @
 
 const columns: List<Text> = ["net", "vat", "gross", "net_pln", "vat_pln", "gross_pln"]
 
+// The VAT, and the net and the VAT in złoty, as a new line would have them.
+fn ModelLine.usual(self) -> List<Int> {
+  net_pln = rounded(@net() * @rate, 10_000)
+  [rounded(@net() * @tax.percent, 100, @coin()), net_pln, rounded(net_pln * @tax.percent, 100)]
+}
+
+fn ModelLine.with_odd_coins(self) -> List<Int> {
+  List.filled_by(3, at => {
+    odd = if at == 1 or @tax == @odd_tax { @odd_coins[at] } else { 0 }
+    if @usual()[at] == 0 { 0 } else { max(0, @usual()[at] + odd) }
+  })
+}
+
 fn ModelLine.amounts(self) -> List<Int> {
-  (net, net_pln) = (@net(), rounded(@net() * @rate, 10_000))
-  (vat, vat_pln) = (rounded(net * @tax.percent, 100, @coin()), rounded(net_pln * @tax.percent, 100))
-  [net, vat, net + vat, net_pln, vat_pln, net_pln + vat_pln]
+  [vat, net_pln, vat_pln] = @with_odd_coins() else panic("there are three")
+  [@net(), vat, @net() + vat, net_pln, vat_pln, net_pln + vat_pln]
 }
 
 fn total(lines: [ModelLine]) -> List<Int> {
@@ -67,7 +84,35 @@ const invoiced: List<ModelLine> = [
   ModelLine { invoice: 3, project: 2, rate: 42_507, quarter_hours: 13, price: 3333, tax: :exempt },
   ModelLine { invoice: 4, project: 3, rate: 265, quarter_hours: 7, price: 833_300, tax: :vat_8 },
   ModelLine { invoice: 4, project: 3, rate: 265, quarter_hours: 1, price: 20_200, tax: :vat_5 },
+
+  // These two are imported.
+  ModelLine {
+    invoice: 5,
+    project: 3,
+    rate: 271,
+    quarter_hours: 9,
+    price: 50_000,
+    odd_coins: [-1000, 10, -3],
+  },
+  ModelLine {
+    invoice: 6,
+    project: 1,
+    rate: 43_001,
+    quarter_hours: 8,
+    price: 999,
+    odd_coins: [4, -10, 1],
+  },
 ]
+
+const last_import = 7  // This line may have earlier corrections.
+
+fn number(invoice: Int) -> Text {
+  if invoice <= 4 { "FV/2027/{invoice}" } else { "FS {invoice}" }
+}
+
+fn issued_on(invoice: Int) -> Text {
+  if invoice <= 4 { "2027-03-01" } else { "2027-02-27" }
+}
 
 // Each invoice has days of its own.
 fn sold_on(invoice: Int) -> Text { "2027-02-2{invoice}" }
@@ -140,7 +185,7 @@ fn expect_totals(reply: Reply, path: Str, before: [ModelLine], after: [ModelLine
 
 // Expects a row for each invoice that these lines are on, and no other.
 fn expect_invoices_of(reply: Reply, lines: [ModelLine]) {
-  firsts = [1, 2, 3, 4].filter_map(id => lines.first_where(line => line.invoice == id))
+  firsts = [1, 2, 3, 4, 5, 6].filter_map(id => lines.first_where(line => line.invoice == id))
   expect reply.int_at("invoices.size") == firsts.size
   for row, line in firsts {
     (id, path) = (line.invoice, "invoices.{row}")
@@ -148,7 +193,7 @@ fn expect_invoices_of(reply: Reply, lines: [ModelLine]) {
     expect cents(reply, "{path}.exchange_rate") == line.rate * 10_000
     expect ["number", "issued_on", "sold_on", "rate_date"].map(
       name => reply.text_at("{path}.{name}")
-    ) == ["FV/2027/{id}", "2027-03-01", sold_on(id), rate_date(id)]
+    ) == [number(id), issued_on(id), sold_on(id), rate_date(id)]
   }
 }
 
@@ -176,12 +221,12 @@ fn Books.expect_comparison(self, reply: Reply, draft: ModelDraft) -> List<Int> {
 
 // ## Actions
 
-type Place = Int where 0 <= it <= 5
+type Place = Int where 0 <= it <= 7
 type Small = Int where 0 <= it <= 45
 type Coins = Int where 1 <= it <= 150_000
 type Project = Int where 1 <= it <= 3
 type Edit = set_hours(Small) | set_price(Small) | set_discount(Small) | set_tax(Treatment)
-type Scope = one_project | two_projects | in_yen | two_clients
+type Scope = one_project | two_projects | in_yen | two_clients | with_import | with_import_in_yen
 type Request = change(Place, Edit) | change_two(Place, Place, Edit) | rebate(Scope, Coins)
 
 type Action =
@@ -195,24 +240,75 @@ type Action =
 
 type Actions = List<Action> where it.size <= 20
 
-fn Books.new() -> Books {
+// A change on paper. If it has printed amounts, they're up to this many coins from the usual ones.
+type Slip = Int where -10 <= it <= 10
+data EarlierChange { change: Edit, slips: [Slip; 3]? = none }
+type EarlierChanges = List<EarlierChange> where it.size <= 6
+
+fn Books.new(on_paper: [EarlierChange]) -> Books {
   firm = Firm()
   var books = Books { firm, managers: [(firm.manager_id, firm.manager), hire("ewa", "manager")] }
   _ = Firm { ..firm, manager_id: books.managers[1].0 }.add_project(client_id: 1)
   _ = firm.add_project(firm.add_client("JPY"))
 
-  for id in 1..=4 {
+  for id in 1..=6 {
     lines = invoiced.filter(line => line.invoice == id)
     rate = "{lines[0].rate / 10_000}.{(lines[0].rate % 10_000).zero_pad(4)}"
     sent =
       lines.map(line => hours(decimal(line.quarter_hours * 25), decimal(line.price), line.tax.name))
-    body = invoice_body(lines[0].project, rate, sent, sold_on(id), rate_date(id))
-    reply = firm.accountant.post("/invoices", body)
+    reply = if id <= 4 {
+      body = invoice_body(lines[0].project, rate, sent, sold_on(id), rate_date(id))
+      firm.accountant.post("/invoices", body)
+    } else {
+      firm.bring_in(OldInvoice {
+        project_id: lines[0].project,
+        number: number(id),
+        issued_on: issued_on(id),
+        sold_on: sold_on(id),
+        rate,
+        rate_date: rate_date(id),
+        lines: [lines[0].printed_on(sent[0])],
+        gross: decimal(total(lines)[2]),
+        corrections: if id == 6 { books.correct_on_paper(on_paper) } else { [] },
+      })
+    }
+
     expect_invoice(reply, lines)
     books.billed = plus(books.billed, cents_at(reply, "total"))
   }
 
   books
+}
+
+fn ModelLine.printed_on(self, object: Str) -> Text {
+  printed_as(object, @with_odd_coins().map(decimal).join(" "))
+}
+
+// Makes those of the changes that a manager could have, and returns a correction for each.
+fn Books.correct_on_paper(edit self, changes: [EarlierChange]) -> List<Text> {
+  var corrections = List<Text>()
+  for at, wanted in changes {
+    was = @lines[last_import]
+    var now = copy was
+    field = now.apply(wanted.change, @history.map(lines => lines[last_import]))
+    if now == was or now.net() < 0 { continue }
+
+    if now.has_both() {
+      slips = wanted.slips else [0, 0, 0]
+      paper = ModelLine { ..now, odd_tax: now.tax, odd_coins: slips.map(slip => Int(slip)) }
+      now.odd_tax = now.tax
+      now.odd_coins = List.filled_by(3, kind => paper.with_odd_coins()[kind] - paper.usual()[kind])
+    }
+
+    var sent = "\{'position':1,{field}}"
+    if wanted.slips is not none { sent = now.printed_on(sent) }
+    corrections.push(earlier("KFS {at}", "2027-02-28", sent))
+    @billed = plus(@billed, minus(now.amounts(), was.amounts()))
+    @lines[last_import] = now
+    @history.push(@lines)
+  }
+
+  corrections
 }
 
 fn ModelLine.has_both(self) -> Bool { @quarter_hours * @price > 0 }
@@ -249,6 +345,8 @@ fn Scope.invoices(self) -> List<Int> {
     :two_projects => [3, 1, 2]
     :in_yen => [4]
     :two_clients => [2, 4]
+    :with_import => [6, 1]
+    :with_import_in_yen => [4, 5]
   }
 }
 
@@ -260,7 +358,8 @@ fn Request.places(self) -> List<Int> {
     } else {
       [min(one, other), max(one, other)]
     }
-    :rebate(scope, _) => [0, 1, 2, 3, 4, 5].filter(at => scope.invoices().has(invoiced[at].invoice))
+    :rebate(scope, _) =>
+      [0, 1, 2, 3, 4, 5, 6, 7].filter(at => scope.invoices().has(invoiced[at].invoice))
   }
 }
 
@@ -445,7 +544,7 @@ fn Books.expect_unacknowledged(self) {
 fn Books.expect_all(self) {
   @expect_billing()
   @expect_unacknowledged()
-  for id in 1..=4 {
+  for id in 1..=6 {
     expect_invoice(@firm.manager.get("/invoices/{id}"), invoiced.filter(line => line.invoice == id))
     expect_invoice(
       @firm.manager.get("/invoices/{id}/current"),
@@ -454,13 +553,13 @@ fn Books.expect_all(self) {
   }
 }
 
-fn play(actions: [Action]) {
+fn play(actions: [Action], on_paper: [EarlierChange] = []) {
   with_server(() => {
-    var books = Books()
+    var books = Books(on_paper)
     for action in actions { books.perform(action) }
     books.expect_all()
 
-    for at in 0..6 { books.perform(:draft_and_issue(:change(at, :set_hours(0)))) }
+    for at in 0..invoiced.size { books.perform(:draft_and_issue(:change(at, :set_hours(0)))) }
     expect books.billed == [0, 0, 0, 0, 0, 0]
     books.expect_all()
   })
@@ -468,9 +567,10 @@ fn play(actions: [Action]) {
 
 test "the server agrees with the model, and cancelling every line leaves nothing" (
   actions: Actions,
+  on_paper: EarlierChanges,
 ) {
   set_time_limit(5m)
-  play(actions)
+  play(actions, on_paper)
 }
 
 // Generated runs are short, and may miss these.
@@ -502,4 +602,26 @@ test "the server agrees with the model on drafts that meet handovers, rebates an
     :switch_acknowledgement(1),
     :switch_acknowledgement(0),
   ])
+}
+
+test "the server agrees with the model on imported lines that shrink below their odd coins" {
+  on_paper: List<EarlierChange> = [
+    EarlierChange { change: :set_discount(2) },
+    EarlierChange { change: :set_tax(:vat_5), slips: [-10, -10, 10] },
+    EarlierChange { change: :set_hours(0), slips: [0, 0, 0] },
+    EarlierChange { change: :set_tax(:vat_8) },
+  ]
+
+  actions: List<Action> = [
+    :draft_and_issue(:change(7, :set_hours(1))),
+    :draft_and_issue(:change(7, :set_tax(:vat_5))),
+    :draft_and_issue(:rebate(:with_import, 999)),
+    :draft_and_issue(:change(7, :set_price(1))),
+    :draft_and_issue(:change(7, :set_discount(11))),
+    :draft_and_issue(:change(6, :set_price(2))),
+    :draft_and_issue(:rebate(:with_import_in_yen, 14_000)),
+    :draft_and_issue(:change(6, :set_tax(:exempt))),
+  ]
+
+  play(actions, on_paper)
 }
