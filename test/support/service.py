@@ -27,7 +27,7 @@ class Server:
         except urllib.error.HTTPError as refusal:
             reply = refusal
         with reply:
-            return reply.status, json.loads(reply.read(), parse_float=decimal.Decimal)
+            return reply.status, json.loads(reply.read() or "null", parse_float=decimal.Decimal)
 
     def get(self, token, path):
         status, reply = self.call(token, "GET", path)
@@ -81,3 +81,7 @@ def invoice(rate, lines):
         "rate_date": "2020-01-30",
         "lines": lines,
     }
+
+
+def old_invoice(number, rate, lines, gross):
+    return dict(invoice(rate, lines), number=number, issued_on="2020-02-03", gross=gross)
