@@ -15,7 +15,10 @@ import ./money { Money, Rate }
 import ./replay { EarlierChange, PaperLine }
 
 pub fn add_routes(edit router: access.Router) {
-  router.change_then("POST /invoices/import", import_invoice, show_imported)
+  // The largest import is under 3 MB, or under 6 if its text is all escapes.
+  router.with(http.Options { max_body: 8_000_000 }, group => {
+    group.change_then("POST /invoices/import", import_invoice, show_imported)
+  })
 }
 
 type Number = Text where 1 <= it.char_count() <= 50, "must be 1 to 50 characters"
