@@ -659,6 +659,7 @@ pub Migrations is db.Schema {
           usual_vat numeric;
           usual_net_pln numeric;
           usual_vat_pln numeric;
+          last_printed bigint;  -- the version that gives a line its odd coins
         begin
           for state in select * from line_state where document_id = saved.id loop
             select odd_tax, odd_vat, odd_net_pln, odd_vat_pln,
@@ -687,27 +688,24 @@ pub Migrations is db.Schema {
                   and is_due(state.vat, usual_vat, its_line.carried_vat, coin, saved.imported)
                   and is_due(
                     state.vat_pln, usual_vat_pln, its_line.carried_vat_pln, 0.01, saved.imported));
-            continue when not saved.imported and state.version > 1;
+            continue when not saved.imported and (state.version > 1 or its_line.odd_tax is null);
 
             perform require_rule('printed_zloty_agree',
-              not saved.imported or saved.currency <> 'PLN'
-                or (state.net_pln, state.vat_pln) = (state.net, state.vat));
+              saved.currency <> 'PLN' or (state.net_pln, state.vat_pln) = (state.net, state.vat));
 
-            -- They come from the line's last imported state that has a quantity and a price.
+            select version into last_printed from line_state
+            where line_id = state.line_id and quantity > 0 and unit_price > 0
+              and (select imported from document where id = document_id)
+            order by version desc limit 1;
+
             perform require_rule('odd_coins_are_as_printed', case
-              when source is null then its_line.odd_tax is null
-              when source <> state.version then true
+              when last_printed is null then its_line.odd_tax is null
+              when last_printed <> state.version then true
               else its_line.odd_tax = state.tax
                 and its_line.odd_vat = state.vat - usual_vat
                 and its_line.odd_net_pln = state.net_pln - usual_net_pln
                 and its_line.odd_vat_pln = state.vat_pln - usual_vat_pln
-            end)
-            from (
-              select max(version) as source from (
-                select version from line_state
-                where saved.imported and line_id = state.line_id and quantity > 0 and unit_price > 0
-                  and (select imported from document where id = document_id)
-                order by version desc limit 1) latest) found;
+            end);
           end loop;
         end $$;
 

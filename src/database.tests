@@ -123,6 +123,7 @@ fn correct_to(state: StateRow) -> Text { Correction { states: [state] }.save() }
 data Invoice {
   document: DocumentRow = DocumentRow { kind: "invoice", series: "FV", sequence: 2 },
   project_id: Int = 1,
+  rate: Int = 4,
   states: List<StateRow> = [first_state],
   odd_coins: OddCoins? = none,
 }
@@ -140,7 +141,7 @@ fn Invoice.insert_line(self) -> Sql {
 fn Invoice.statements(self) -> List<Sql> {
   var statements: List<Sql> = [
     @document.insert(),
-    "insert into invoice values ({@document.id}, {@project_id}, '2027-02-28', 4, '2027-02-26')",
+    "insert into invoice values ({@document.id}, {@project_id}, '2027-02-28', {@rate}, '2027-02-26')",
     @insert_line(),
   ]
   for state in @states { statements.push(state.insert(@document.id)) }
@@ -418,6 +419,26 @@ test "only an import has printed amounts, which are near the usual ones and give
     expect Invoice { ..paper, odd_coins: none }.save().contains("odd_coins_are_as_printed")
     expect Invoice { states: [odd_state], odd_coins }.save().contains("odd_coins_are_as_printed")
     expect paper.save() == "saved"
+  })
+}
+
+test "an import in PLN has the same amounts in both columns" {
+  with_server(() => {
+    firm = firm_with_draft()
+    project_id = firm.add_project(firm.add_client("PLN"))
+    document = DocumentRow { ..imported("FS 1").document, client_id: 2, currency: "PLN" }
+    odd_vats: List<(Money, Str)> = [(0, "printed_zloty_agree"), (0.01, "saved")]
+    for (vat, expected) in odd_vats {
+      expect Invoice {
+        document,
+        project_id,
+        rate: 1,
+        states: [
+          StateRow { ..first_state, vat: first_state.vat + vat, net_pln: 50, vat_pln: 11.51 },
+        ],
+        odd_coins: OddCoins { ..as_usual, vat, vat_pln: 0.01 },
+      }.save().contains(expected)
+    }
   })
 }
 
