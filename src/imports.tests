@@ -78,6 +78,8 @@ test "an import has a new invoice's limits, a date that has come, and the total 
       (OldInvoice { issued_on: "1999-12-31" }, "400"),
       (OldInvoice { rate: "100.01" }, "400"),
       (OldInvoice { lines: [], gross: "0" }, "400"),
+      (OldInvoice { lines: [hours("10", "100").replace("Work", " ")] }, "400"),
+      (OldInvoice { number: "FS{Char(u8(0))}" }, "400"),
       (OldInvoice { project_id: 9 }, "422 unknown_project"),
       (OldInvoice { project_id: at_home }, "422 wrong_rate"),
       (OldInvoice { lines: [hours("2", "10000000000")] }, "422 too_large"),
@@ -322,6 +324,19 @@ test "a series that has imported numbers this year waits for the next, and anoth
 
     scenarios.move_clock(scenarios.day * 365)
     expect firm.correct(`{'line_id':1,'quantity':7}`).text_at("number") == "KOR/2028/1"
+  })
+}
+
+test "whatever fails, a retry imports the invoice and its correction once" {
+  set_time_limit(5m)
+  with_server(() => {
+    firm = Firm()
+    paper = OldInvoice { corrections: [in_june(to_8_hours)] }
+    retrying = Firm { ..firm, accountant: firm.accountant.with_header("idempotency-key", "k") }
+    _ = simulate(() => retrying.bring_in(paper))
+
+    _ = created(retrying.bring_in(paper))
+    expect firm.manager.get("/reports/billing").json_at("items.0.net") == "800.00"
   })
 }
 

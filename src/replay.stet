@@ -2,6 +2,7 @@
 // yet, so each line goes by its position.
 import format { Flat }
 import json { Json }
+import ./api
 import ./chain { Line, State }
 import ./invoices { NewLine }
 import ./lines
@@ -9,7 +10,6 @@ import ./money { Amount, Currency, Rate }
 import ./pricing { Amounts, Quantity, Tax }
 import ./printed { OddCoins, Printed, no_odd_coins }
 import ./requests { LineChange }
-import ./api
 
 pub data PaperLine is Json { line: Flat<NewLine>, printed: Printed? }
 
