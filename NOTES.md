@@ -1,12 +1,11 @@
 # Notes
 
 ## Open questions
-- **Does rule 8 bind the paper too?** It's taken to be about what the service issues. If an import's own corrections cancel a line and bring it back, it has what the last of them printed, or else the usual amounts, even if that's a few coins from what it billed before.
-- **How is a mistyped import mended?** It's final, so its lines can only be corrected to nothing. Its numbers stay taken, and one such as FV/2028/1 closes FV for that year.
+- **How is a mistyped import mended once the service has corrected it?** Removing it gets 409 `corrected_since`, even if it has been cancelled or corrected back. That correction has to stay (rules 3 and 6), and so does what it started from (rules 1 and 11). So its lines can only be corrected, and its numbers stay taken.
 
 ## Rules that must always hold
 1. Every correction of a line starts from exactly where the previous one ended.
-2. A draft is refused if any line that it was worked out from has been corrected since.
+2. A draft is refused if any line that it was worked out from has been corrected or removed since.
 3. Each numbering series has no gaps or repeats, and each number has an invoice or a correction behind it.
 4. Correcting a line down to nothing cancels it exactly, in both currencies. Every correction uses the line's original rate.
 5. A discount is spread to the last cent, and takes no line below nothing.
@@ -18,6 +17,8 @@
 11. An imported invoice shows exactly what was printed. Once its lines are cancelled, it and all of its corrections add up to nothing, in both currencies.
 12. No two documents share a number, whether imported or issued, even when they're sent at once.
 13. A refused import saves nothing.
+14. Importing an invoice and removing it straight away leaves every list and report as it was, and the same numbers free.
+15. A removal that's refused, or that fails partway, changes nothing.
 
 ## Other rules
 - A number that the service gives is like KOR/2027/1. Each series starts again from 1 every year, and is for invoices or for corrections. Ids, unlike numbers, may have gaps.
@@ -51,7 +52,7 @@
 - `/healthz` says only that the server is running.
 
 ### Imports
-- An imported invoice is final, and is listed, shown, corrected and discounted like any other.
+- An imported invoice can't be edited, and is listed, shown, corrected and discounted like any other.
 - Its `buyer` replaces all of the client's details, so one without a `tax_id` has none.
 - No `issued_on` is in the future, or before that of the preceding document in the import. The limits on a new invoice's sale date, rate date and unusual rate don't apply. All others do.
 - An earlier change follows the rules of a manager's change, including `version`. One that changes only `printed` is no change.
@@ -60,6 +61,13 @@
 - `printed` has all three of its amounts. Each is in whole coins, not negative, within 10 of its currency's smallest coins of the usual one, and 0 where that's 0. In PLN, the złoty amounts equal the net and the VAT. Like any amount, one with over 2 places gets 400.
 - The lines' gross, before any correction, totals `gross`.
 - A line's odd coins are its printed amounts less the usual ones, in its last imported state that has both a quantity and a price. Each state that the service issues has the usual amounts plus those, never below 0, and 0 where the usual amount is 0. The odd coins of VAT apply only under the tax treatment that they came with.
+- Rule 8 doesn't bind the paper. A line that an import's own corrections cancel and bring back has what the paper says.
 - A number is kept and compared exactly as sent, with its case and spaces. An earlier correction's may come again with another invoice of the same client, with the same date, and is then the same document.
 - A series can't share a year with imported numbers, of either kind of document, even if it's added later. Once an imported number begins `FV/2027/`, FV can't issue in 2027. Once it has, no such number can be imported.
 - Numbers are checked last, and `series_in_use` comes before `number_exists`.
+
+### Removing an import
+- An accountant can remove an import, unless a correction that the service issued has changed one of its lines. A discount that gave it no share doesn't count. Removal is the one exception to rules 6 and 10, and an invoice that the service issued is never removed.
+- Its lines and earlier corrections go with it. They leave every list and report, for every period, and a new request that names one is answered as if it had never existed. Their ids are never given again.
+- Their numbers are free again, and a series can issue in a year once the last imported number in it has gone. An earlier correction that also came with another invoice stays with that one, and keeps its number and date.
+- A draft doesn't prevent a removal, and is still listed and shown as it was requested. If it's pending, and was worked out from a removed line, it's stale for good, even once the paper is imported again.
