@@ -713,5 +713,95 @@ pub Migrations is db.Schema {
         """,
     ),
     db_rules.drop("state_keeps_original_rate"),
+
+    // A removed import keeps its rows, since drafts may have been worked out from them. Its invoice
+    // and each of its earlier corrections get a row here. An older build would show them again.
+    db.step(
+      "create_removal",
+      """
+        create table removal (
+          document_id bigint primary key references document,
+          removed_by bigint not null references account)
+        """,
+    ).block_rollback(),
+    db_rules.on_update("removal_is_final", "removal", "false"),
+    db_rules.on_delete("removal_is_kept", "removal", "false"),
+
+    // A link of a chain is only removed with those on either side of it. So an import goes whole,
+    // and can't go once the service has corrected it. These are plain triggers because steps from
+    // db_rules would make all writers of lines take turns.
+    db.step(
+      "check_removals",
+      """
+        create function check_removal() returns trigger
+        language plpgsql set enable_seqscan = off as $$
+        begin
+          perform require_rule('only_imports_are_removed',
+            (select imported from document where id = new.document_id));
+
+          perform require_rule('removed_by_an_accountant',
+            (select role from account where id = new.removed_by) = 'accountant');
+
+          perform require_rule('removal_takes_whole_chains', not exists (
+            select 1 from line_state own
+            where document_id = new.document_id and not (
+              select every(exists (select 1 from removal where document_id = beside.document_id))
+              from line_state beside
+              where line_id = own.line_id and version in (own.version - 1, own.version + 1))));
+
+          return null;
+        end $$;
+
+        create constraint trigger check_removal after insert on removal
+          initially deferred for each row execute function check_removal()
+        """,
+    ),
+    db.step(
+      "check_removed_lines",
+      """
+        create function refuse_removed_lines() returns trigger
+        language plpgsql set enable_seqscan = off as $$
+        begin
+          perform require_rule('issued_draft_has_no_removed_line', not exists (
+            select 1 from removal where document_id = any(array(
+              select (select invoice_id from line where id = asked.line_id)
+              from draft_line asked where draft_id = new.draft_id))));
+
+          return null;
+        end $$;
+
+        create constraint trigger refuse_removed_lines after insert on correction
+          initially deferred for each row execute function refuse_removed_lines()
+        """,
+    ),
+    db.step(
+      "free_removed_numbers",
+      """
+        create or replace function check_number() returns trigger
+        language plpgsql set enable_seqscan = off as $$
+        begin
+          if new.imported then
+            perform require_rule('series_has_its_year_to_itself', not exists (
+              select 1 from document
+              where series = split_part(new.number, '/', 1) and sequence = 1
+                and year = substring(new.number from '^[^/]*/([0-9]\{4})/')::bigint));
+            perform require_rule('number_has_one_document', not exists (
+              select 1 from document
+              where imported and number = new.number and id <> new.id
+                and not exists (select 1 from removal where document_id = document.id)
+                and not (
+                  kind = 'correction' and new.kind = 'correction'
+                    and client_id = new.client_id and issued_on = new.issued_on)));
+          else
+            perform require_rule('series_has_its_year_to_itself', not exists (
+              select 1 from document
+              where imported and starts_with(number, new.series || '/' || new.year::text || '/')
+                and not exists (select 1 from removal where document_id = document.id)));
+          end if;
+
+          return null;
+        end $$
+        """,
+    ),
   ]
 }

@@ -5,7 +5,8 @@ import server/db { Db }
 import server/scenarios { Reply }
 import server/test_db
 import ./firm {
-  Firm, OldInvoice, admin, amounts_at, created, fake_keys, hire, hours, with_server, with_token,
+  Firm, OldInvoice, admin, amounts_at, created, earlier, fake_keys, hire, hours, with_server,
+  with_token,
 }
 import ./main
 import ./money { Currency, Money }
@@ -647,6 +648,70 @@ test "a draft can't gain a line or change hands, and a correction can't gain a s
     }
 
     expect outcome(unchanged.insert(id)).contains("state_comes_with_its_document")
+  })
+}
+
+// ## Removals
+
+fn remove(ids: [Int], removed_by: Int = 2) -> Text {
+  outcome("insert into removal select id, {removed_by} from document where id = any({ids})")
+}
+
+// After one invoice, this is documents 2, 3 and 4.
+fn corrected_twice() -> OldInvoice {
+  corrections = [8, 7].map(quantity => {
+    earlier("KOR/2027/{quantity}", "2027-01-04", "\{'position':1,'quantity':{quantity}}")
+  })
+
+  OldInvoice { corrections }
+}
+
+test "only an import is removed, by an accountant, whole and for good" {
+  with_server(() => {
+    _ = created(firm_with_draft().bring_in(corrected_twice()))
+    expect remove([1]).contains("only_imports_are_removed")
+    expect remove([2, 3, 4], removed_by: 3).contains("removed_by_an_accountant")
+    parts: List<List<Int>> = [[2], [3], [4], [2, 3], [2, 4], [3, 4]]
+    for ids in parts { expect remove(ids).contains("removal_takes_whole_chains") }
+
+    expect remove([2, 3, 4]) == "saved"
+    expect outcome("update removal set removed_by = 3").contains("removal_is_final")
+    expect outcome("delete from removal").contains("removal_is_kept")
+  })
+}
+
+test "an import that the service has corrected can't be removed, even with that correction" {
+  with_server(() => {
+    firm = Firm()
+    ids = [firm.bring_in(OldInvoice {}), firm.correct(`{'line_id':1,'quantity':0}`)].map(created)
+    expect remove(ids[..1]).contains("removal_takes_whole_chains")
+    expect remove(ids).contains("only_imports_are_removed")
+  })
+}
+
+test "a draft can't be issued once one of its lines has been removed" {
+  with_server(() => {
+    firm = Firm()
+    _ = created(firm.bring_in(OldInvoice { rate: "4", lines: [hours("10", "100")] }))
+    _ = created(firm.request(`{'line_id':1,'quantity':1,'unit_price':50}`))
+    is_removed = each(false, true)
+    if is_removed { expect remove([1]) == "saved" }
+
+    expect Correction {}.save()
+      .contains(if is_removed { "issued_draft_has_no_removed_line" } else { "saved" })
+  })
+}
+
+test "a removed document holds neither its number nor its series' year" {
+  with_server(() => {
+    firm = Firm()
+    _ = created(firm.invoice("4", [hours("1", "100")]))
+    _ = created(firm.request(`{'line_id':1,'unit_price':50}`))
+    _ = created(firm.bring_in(corrected_twice()))
+    expect remove([2, 3, 4]) == "saved"
+
+    expect imported("FS 17/2026").save() == "saved"
+    expect Correction { document: DocumentRow { id: 101 } }.save() == "saved"
   })
 }
 
