@@ -155,8 +155,21 @@ pub fn series_for(_: Accountant) -> Writable<Series> { Series.rows() }
 pub type Documents {}
 Documents is tables.Shared { name = "document" }
 
-pub fn documents() -> sql.Rows<Documents> { Documents.rows().read_only() }
+// A removed import's rows stay, for the drafts that were worked out from them. This and `lines`
+// leave them out, so reach an invoice or a state through one of those.
+pub fn documents() -> sql.Rows<Documents> {
+  documents_with_removed()
+    .where("not exists (select 1 from {removals()} where removal.document_id = document.id)")
+}
+
+pub fn documents_with_removed() -> sql.Rows<Documents> { Documents.rows().read_only() }
 pub fn documents_for(_: Accountant) -> Writable<Documents> { Documents.rows() }
+
+pub type Removals {}
+Removals is tables.Shared { name = "removal" }
+
+pub fn removals() -> sql.Rows<Removals> { Removals.rows().read_only() }
+pub fn removals_for(_: Accountant) -> Writable<Removals> { Removals.rows() }
 
 pub type Invoices {}
 Invoices is tables.Shared { name = "invoice" }
@@ -167,7 +180,12 @@ pub fn invoices_for(_: Accountant) -> Writable<Invoices> { Invoices.rows() }
 pub type Lines {}
 Lines is tables.Shared { name = "line" }
 
-pub fn lines() -> sql.Rows<Lines> { Lines.rows().read_only() }
+pub fn lines() -> sql.Rows<Lines> {
+  lines_with_removed()
+    .where("not exists (select 1 from {removals()} where removal.document_id = line.invoice_id)")
+}
+
+pub fn lines_with_removed() -> sql.Rows<Lines> { Lines.rows().read_only() }
 pub fn lines_for(_: Accountant) -> Writable<Lines> { Lines.rows() }
 
 pub type LineStates {}

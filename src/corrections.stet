@@ -44,6 +44,10 @@ fn issue(
   draft = drafts.pending(edit tx, id)
   proposals = drafts.proposals_of(edit tx, id)
   latest = lines.latest(edit tx, proposals.map(proposal => proposal.line_id))
+  if latest.size < proposals.size {
+    fail error.conflict("an invoice has been removed since, so request this again", code: "stale")
+  }
+
   changes = drafts.steps(latest, proposals).filter(step => step.is_change())
 
   document_id = documents.add(edit tx, accountant, :correction, numbering.series, draft.client_id)

@@ -60,7 +60,7 @@ pub fn add(edit tx: Tx, accountant: Accountant, kind: Kind, series: Str, client_
   client = row.required(tx.find<Client>(access.clients(), client_id))
   issued_on = today(edit tx)
   taken = row.required(tx.one<Int>("""
-    select coalesce(max(sequence), 0) from {access.documents()}
+    select coalesce(max(sequence), 0) from {access.documents_with_removed()}
     where series = {series} and year = {issued_on.year}
     """))
 

@@ -127,14 +127,20 @@ pub data Summary is Json, Row {
   rejection_reason: Text?,
 }
 
+// A pending draft is stale once one of its lines has been corrected or removed. The array keeps
+// Postgres from scanning every line for each draft, as it does for a join.
 fn summaries() -> sql.Rows<Summary> {
   """
-    select draft.*, client.currency, draft.status = 'pending' and exists (
+    select draft.*, client.currency, draft.status = 'pending' and (exists (
       select 1 from {access.draft_lines()}
       join {access.line_states()} later
         on later.line_id = draft_line.line_id and later.version = draft_line.base_version + 1
       where draft_line.draft_id = draft.id
-    ) as is_stale
+    ) or exists (
+      select 1 from {access.lines_with_removed()}
+      join {access.removals()} on removal.document_id = line.invoice_id
+      where line.id = any(array(select line_id from {access.draft_lines()} where draft_id = draft.id))
+    )) as is_stale
     from {access.drafts()} join {access.clients()} on client.id = draft.client_id
     """
 }

@@ -141,6 +141,8 @@ pub fn Firm.bring_in(self, paper: OldInvoice) -> Reply {
     """))
 }
 
+pub fn Firm.remove(self, invoice_id: Int) -> Reply { @accountant.delete("/invoices/{invoice_id}") }
+
 // Turns the clock back from 2027-03-01 to 2027-01-07.
 pub fn firm_in_january() -> Firm {
   scenarios.move_clock(scenarios.day * -53)

@@ -1,5 +1,7 @@
-// Bringing in an invoice from before the service, as it is on paper.
+// Bringing in an invoice from before the service, as it is on paper, and removing a mistyped one.
+import error
 import json { Json }
+import sql { Row }
 import time { Date }
 import server/db { Tx }
 import server/http { Created }
@@ -19,7 +21,11 @@ pub fn add_routes(edit router: access.Router) {
   router.with(http.Options { max_body: 8_000_000 }, group => {
     group.change_then("POST /invoices/import", import_invoice, show_imported)
   })
+
+  router.change("DELETE /invoices/:id", remove)
 }
+
+// ## Importing
 
 type Number = Text where 1 <= it.char_count() <= 50, "must be 1 to 50 characters"
 
@@ -101,4 +107,34 @@ fn Import.papers(self) -> List<Paper> {
 
 fn are_in_order(papers: [Paper], today: Date) -> Bool {
   (papers.map(paper => paper.issued_on) + [today]).is_sorted()
+}
+
+// ## Removing
+
+data Removal is Row { document_id: Int, removed_by: Int }
+
+fn remove(accountant: Accountant, edit tx: Tx, id: Int) {
+  is_imported = error.found(tx.one<Bool>("""
+    select imported from {access.documents()} where id = {id} and kind = 'invoice'
+    """))
+  if not is_imported {
+    fail api.refusal("not_imported", "the service issued that invoice, so it can only be corrected")
+  }
+
+  // The invoice, and every correction that has changed one of its lines.
+  document_ids =
+    tx.all<Int>("select distinct document_id from {lines.entries()} entry where invoice_id = {id}")
+
+  // A correction that the service issued is there for good, and so is what it started from.
+  issued =
+    tx.one<Int>("select id from {access.corrections()} where id = any({document_ids}) limit 1")
+  if issued is not none {
+    fail error.conflict(
+      "the service has issued a correction of that invoice",
+      code: "corrected_since",
+    )
+  }
+
+  rows = document_ids.map(document_id => Removal { document_id, removed_by: accountant.id })
+  _ = tx.insert_all(access.removals_for(accountant), rows)
 }

@@ -321,7 +321,10 @@ pub data Reference is Json, Row {
   rate_date: Date,
 }
 
-// Each of these invoices once, in order of their ids.
+// Each of these invoices once, in order of their ids. A draft's may have been removed.
 pub fn references(edit tx: Tx, ids: [Int]) -> List<Reference> {
-  tx.all<Reference>("select * from {summaries()} summary where id = any({ids}) order by id")
+  tx.all<Reference>("""
+    select * from {access.documents_with_removed()} join {access.invoices()} using (id)
+    where id = any({ids}) order by id
+    """)
 }

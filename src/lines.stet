@@ -22,7 +22,9 @@ pub data Entry is Row {
 }
 
 // Every state of every line.
-pub fn entries() -> sql.Rows<Entry> {
+pub fn entries() -> sql.Rows<Entry> { entries_of(access.lines()) }
+
+fn entries_of(lines: sql.Rows<access.Lines>) -> sql.Rows<Entry> {
   """
     select
       state.line_id, state.version, state.quantity, state.unit_price, state.discount, state.tax,
@@ -38,10 +40,10 @@ pub fn entries() -> sql.Rows<Entry> {
           and earlier.quantity > 0 and earlier.unit_price > 0
         order by earlier.version desc limit 1), 0) end as dropped_discount
     from {access.line_states()} state
-    join {access.lines()} on line.id = state.line_id
+    join {lines} on line.id = state.line_id
     join {access.invoices()} on invoice.id = line.invoice_id
-    join {access.documents()} original on original.id = line.invoice_id
-    join {access.documents()} source on source.id = state.document_id
+    join {access.documents_with_removed()} original on original.id = line.invoice_id
+    join {access.documents_with_removed()} source on source.id = state.document_id
     """
 }
 
@@ -84,10 +86,11 @@ pub fn latest_on(edit tx: Tx, invoice_ids: [Int]) -> List<Entry> {
   )
 }
 
-// The lines as they stood when this draft was requested, in order of their ids.
+// The lines as they stood when this draft was requested, in order of their ids. That includes any
+// that have since been removed.
 pub fn basis_of(edit tx: Tx, draft_id: Int) -> List<Entry> {
   tx.all<Entry>("""
-    select entry.* from {entries()} entry
+    select entry.* from {entries_of(access.lines_with_removed())} entry
     join {access.draft_lines()}
       on draft_line.line_id = entry.line_id and draft_line.base_version = entry.version
     where draft_line.draft_id = {draft_id} order by entry.line_id

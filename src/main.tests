@@ -65,11 +65,9 @@ fn set_up_firm(name: Str) -> Customer {
   rebate_id = created(books.request_discount("10", [invoice_id]))
   _ = created(accountant.post("/drafts/{rebate_id}/issue?series=KOR", ""))
   _ = created(books.request("\{'line_id':{line_id},'quantity':7}"))
-  _ = created(books.bring_in(OldInvoice {
-    project_id,
-    number: "FS {project_id}/2026",
-    lines: [hours("10", "100")],
-  }))
+  paper = OldInvoice { project_id, number: "FS {project_id}/2026", lines: [hours("10", "100")] }
+  expect books.remove(created(books.bring_in(paper))).status() == 204
+  _ = created(books.bring_in(paper))
 
   Customer {
     people: [accountant, manager],

@@ -48,7 +48,7 @@ fn billing(_: Reader, filter: BillingFilter, paging: Paging) -> Page<Billing> {
     fail api.refusal("wrong_date", "the period ends before it begins")
   }
 
-  var in_period = access.documents()
+  var in_period = access.documents_with_removed()  // `access.lines` leaves out the removed ones.
   if filter.from is some(from) { in_period = in_period.where("issued_on >= {from}") }
   if filter.to is some(to) { in_period = in_period.where("issued_on <= {to}") }
 
