@@ -1,6 +1,7 @@
 // Removing a mistyped import.
 import keys
-import server/scenarios { anonymous }
+import tasks
+import server/scenarios { Reply, anonymous }
 import ./firm {
   Firm, OldInvoice, Sale, admin, created, earlier, fake_keys, firm_in_january, hours, refusal,
   with_server,
@@ -224,5 +225,66 @@ test "an issued discount holds an import only if it gave it a share, and never c
     expect firm.remove(2).status() == status
     expect firm.manager.get("/corrections/{created(correction)}").body == correction.body
     expect firm.manager.get("/drafts/1").body == draft.body
+  })
+}
+
+// ## Races, failures and repeats
+
+fn outcome(reply: Reply) -> Text {
+  if reply.status() is 409 | 422 { refusal(reply) } else { "{reply.status()}" }
+}
+
+test "of eight removals at once, one removes the import" {
+  with_server(() => {
+    firm = firm_in_january()
+    id = created(firm.bring_in(each(paper(), discounted())))
+    expect tasks.map_index(8, _ => firm.remove(id).status()).sorted()
+      == [204, 404, 404, 404, 404, 404, 404, 404]
+  })
+}
+
+test "an import that's removed as its correction is issued ends up as just one of those" {
+  set_time_limit(2m)
+  with_server(() => {
+    firm = firm_with_discount("100")
+    ends = simulate(only: [], () => tasks.map_index(2, at => {
+      outcome(if at == 0 { firm.remove(2) } else { firm.issue(1) })
+    }))
+
+    if ends[0] == "204" {
+      expect ends[1] == "409 stale"
+      expect billing(firm) == "1000.00 0.00 1000.00 4321.50 0.00 4321.50"
+    } else {
+      expect ends == ["409 corrected_since", "201"]
+      expect billing(firm) == "2000.00 -100.00 1900.00 8643.00 -432.14 8210.86"
+    }
+  })
+}
+
+test "whatever fails, a removal takes all of its import or nothing, and a retry finishes it" {
+  set_time_limit(5m)
+  with_server(() => {
+    firm = Firm()
+    without_it = lists_and_reports(firm)
+    id = created(firm.bring_in(discounted()))
+    with_it = lists_and_reports(firm)
+    retrying = Firm { ..firm, accountant: firm.accountant.with_header("idempotency-key", "k") }
+    first = simulate(() => retrying.remove(id))
+
+    left = lists_and_reports(firm)
+    expect left == without_it or (left == with_it and first.end is not :status(204))
+    expect retrying.remove(id).status() == 204
+    expect lists_and_reports(firm) == without_it
+    expect firm.bring_in(discounted(on: "2026-06-16")).status() == 201
+  })
+}
+
+test "a late repeat of a removed import doesn't bring it back" {
+  with_server(() => {
+    firm = firm_in_january()
+    retrying = Firm { ..firm, accountant: firm.accountant.with_header("idempotency-key", "k") }
+    expect firm.remove(created(retrying.bring_in(paper()))).status() == 204
+    expect refusal(retrying.bring_in(paper())) == "409 already_done"
+    expect firm.manager.get("/invoices").int_at("items.size") == 0
   })
 }

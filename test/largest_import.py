@@ -41,6 +41,13 @@ with service.running() as server:
         assert server.call(accountant, "POST", "/invoices/import", paper("Over", too_many))[0] == 400
 
     for name, sizes in [("Long", [50] * 100), ("Wide", [500] * 10)]:
+        billing = server.get(manager, "/reports/billing")
+        mistyped = server.create(accountant, "/invoices/import", paper(name, sizes))
+        started = time.monotonic()
+        assert server.call(accountant, "DELETE", f"/invoices/{mistyped['id']}")[0] == 204
+        print(f"{name}, removed: {time.monotonic() - started:.2f} s")
+        assert server.get(manager, "/reports/billing") == billing
+
         started = time.monotonic()
         invoice = server.create(accountant, "/invoices/import", paper(name, sizes))
         print(f"{name}: {time.monotonic() - started:.2f} s")
