@@ -137,6 +137,7 @@ data Books {
   history: List<List<ModelLine>> = [invoiced],  // The lines, at first and after each correction.
   pending: List<ModelDraft> = [],
   corrections: List<ModelCorrection> = [],
+  removed: List<Int> = [],                 // invoices
   billed: List<Int> = [0, 0, 0, 0, 0, 0],  // What the server's own documents add up to.
 }
 
@@ -225,6 +226,7 @@ type Place = Int where 0 <= it <= 7
 type Small = Int where 0 <= it <= 45
 type Coins = Int where 1 <= it <= 150_000
 type Project = Int where 1 <= it <= 3
+type InvoiceId = Int where 1 <= it <= 6
 type Edit = set_hours(Small) | set_price(Small) | set_discount(Small) | set_tax(Treatment)
 type Scope = one_project | two_projects | in_yen | two_clients | with_import | with_import_in_yen
 type Request = change(Place, Edit) | change_two(Place, Place, Edit) | rebate(Scope, Coins)
@@ -237,6 +239,7 @@ type Action =
   | close_oldest(Bool)  // Whether it's rejected, and not withdrawn.
   | hand_over(Project)
   | switch_acknowledgement(Small)
+  | remove(InvoiceId)
 
 type Actions = List<Action> where it.size <= 20
 
@@ -382,11 +385,18 @@ fn Books.request(edit self, request: Request, by_the_other: Bool = false) -> Boo
         fields.push("\{'line_id':{at + 1},{field}}")
       }
 
+      // Of two lines that can't be changed, the reply is about the first.
+      unusable = read.first_where(at => @is_removed(at) or wanted[at] == @lines[at])
+      is_unknown = unusable is some(at) and @is_removed(at)
       is_idle = read.any(at => wanted[at] == @lines[at])
       is_negative = read.any(at => wanted[at].net() < 0)
       (
         sender.request(fields.join(",")),
-        change_outcome(is_idle, is_forbidden, is_mixed, is_negative),
+        if is_unknown {
+          "422 unknown_line"
+        } else {
+          change_outcome(is_idle, is_forbidden, is_mixed, is_negative)
+        },
       )
     }
     :rebate(scope, coins) => {
@@ -394,7 +404,7 @@ fn Books.request(edit self, request: Request, by_the_other: Bool = false) -> Boo
       amount = decimal(coins * @lines[read[0]].coin())
       (
         sender.request_discount(amount, scope.invoices()),
-        rebate_outcome(is_mixed, fits, is_forbidden),
+        rebate_outcome(read.any(at => @is_removed(at)), is_mixed, fits, is_forbidden),
       )
     }
   }
@@ -420,11 +430,12 @@ table change_outcome(is_idle: Bool, is_forbidden: Bool, is_mixed: Bool, is_negat
   _    | _    | _    | _    => "201"
 }
 
-table rebate_outcome(is_mixed: Bool, fits: Bool, is_forbidden: Bool) -> Str {
-  true | _     | _    => "422 several_clients"
-  _    | false | _    => "422 discount_too_large"
-  _    | _     | true => "403"
-  _    | _     | _    => "201"
+table rebate_outcome(is_unknown: Bool, is_mixed: Bool, fits: Bool, is_forbidden: Bool) -> Str {
+  true | _    | _     | _    => "422 unknown_invoice"
+  _    | true | _     | _    => "422 several_clients"
+  _    | _    | false | _    => "422 discount_too_large"
+  _    | _    | _     | true => "403"
+  _    | _    | _     | _    => "201"
 }
 
 // Returns false if those lines aren't worth that much.
@@ -443,7 +454,8 @@ fn spread(edit lines: List<ModelLine>, places: [Int], coins: Int) -> Bool {
 }
 
 fn Books.is_stale(self, draft: ModelDraft) -> Bool {
-  @corrections[draft.age..].any(later => later.changed.any(at => draft.read.has(at)))
+  draft.read.any(at => @is_removed(at))
+    or @corrections[draft.age..].any(later => later.changed.any(at => draft.read.has(at)))
 }
 
 fn Books.issue(edit self, which: Int) {
@@ -499,6 +511,23 @@ fn Books.switch_acknowledgement(edit self, which: Int) {
   correction.is_acknowledged = not correction.is_acknowledged
 }
 
+fn Books.is_removed(self, place: Int) -> Bool { @removed.has(invoiced[place].invoice) }
+
+fn Books.remove(edit self, id: InvoiceId) {
+  reply = @firm.remove(id)
+  if id <= 4 {
+    expect refusal(reply) == "422 not_imported"
+  } else if @removed.has(id) {
+    expect reply.status() == 404
+  } else if @corrections.any(one => one.changed.any(at => invoiced[at].invoice == id)) {
+    expect refusal(reply) == "409 corrected_since"
+  } else {
+    expect reply.status() == 204
+    @removed.push(id)
+    @billed = minus(@billed, total(@lines.filter(line => line.invoice == id)))
+  }
+}
+
 fn Books.perform(edit self, action: Action) {
   match action {
     :draft(request) => _ = @request(request)
@@ -507,6 +536,7 @@ fn Books.perform(edit self, action: Action) {
     :issue_oldest => if not @pending.is_empty() { @issue(0) }
     :close_oldest(is_rejected) => if not @pending.is_empty() { @close_oldest(is_rejected) }
     :hand_over(project) => @hand_over(project)
+    :remove(id) => @remove(id)
     :switch_acknowledgement(which) => if not @corrections.is_empty() {
       @switch_acknowledgement(which % @corrections.size)
     }
@@ -519,8 +549,8 @@ fn Books.expect_billing(self) {
   report = @firm.manager.get("/reports/billing")
   expect report.int_at("items.size") == 3
   for row in 0..3 {
-    was = total(invoiced.filter(line => line.project == row + 1))
-    now = total(@lines.filter(line => line.project == row + 1))
+    was = total(invoiced.filter(line => line.project == row + 1 and not @removed.has(line.invoice)))
+    now = total(@lines.filter(line => line.project == row + 1 and not @removed.has(line.invoice)))
     for (suffix, at) in [("", 0), ("_pln", 3)] {
       shown =
         ["invoiced", "corrected", "net"].map(name => cents(report, "items.{row}.{name}{suffix}"))
@@ -545,6 +575,11 @@ fn Books.expect_all(self) {
   @expect_billing()
   @expect_unacknowledged()
   for id in 1..=6 {
+    if @removed.has(id) {
+      expect @firm.manager.get("/invoices/{id}").status() == 404
+      continue
+    }
+
     expect_invoice(@firm.manager.get("/invoices/{id}"), invoiced.filter(line => line.invoice == id))
     expect_invoice(
       @firm.manager.get("/invoices/{id}/current"),
@@ -624,4 +659,24 @@ test "the server agrees with the model on imported lines that shrink below their
   ]
 
   play(actions, on_paper)
+}
+
+test "the server agrees with the model on removals that meet drafts and corrections" {
+  actions: List<Action> = [
+    :draft(:rebate(:with_import, 999)),
+    :draft(:change(0, :set_hours(1))),
+    :draft(:change(7, :set_hours(1))),
+    :remove(6),
+    :remove(6),
+    :issue_oldest,  // That one is stale.
+    :issue_oldest,
+    :close_oldest(true),
+    :draft(:rebate(:with_import, 1)),
+    :draft(:change_two(0, 7, :set_hours(2))),
+    :draft_and_issue(:rebate(:with_import_in_yen, 1000)),
+    :remove(5),
+    :remove(4),
+  ]
+
+  play(actions, [EarlierChange { change: :set_discount(2), slips: [1, -2, 3] }])
 }
