@@ -871,3 +871,19 @@ test "a second token for ADMIN_TOKEN's account ends with the upgrade" {
     expect outcome(stored).contains("first_admin_has_no_stored_token")
   })
 }
+
+test "an import from before there were removals can be removed, and imported again" {
+  cancelled = StateRow { line_id: 3, quantity: 0, net: 0, vat: 0, net_pln: 0, vat_pln: 0 }
+  paper = imported("FS 17/2026").statements() + earlier_correction(earlier_document, cancelled)
+  people_and_project = older_books()[..3]
+  test_db.run(main.main, Migrations.steps[..56], autostart: false, () => {
+    expect outcome_of_all(people_and_project + paper) == "saved"
+    scenarios.start([])
+    expect scenarios.becomes_true(1m, () => admin().get("/healthz").end is :status(200))
+
+    firm = older_firm()
+    expect firm.remove(100).status() == 204
+    expect firm.bring_in(OldInvoice {}).status() == 201
+    expect firm.bring_in(OldInvoice { number: "KFS 1" }).status() == 201
+  })
+}
