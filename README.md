@@ -1,6 +1,6 @@
 # Corrective invoice chains
 
-An HTTP service on Postgres for a Polish firm that bills its clients in their own currencies. Project managers request changes to invoiced lines, or one discount over many invoices. Accountants issue them as gaplessly numbered corrections, which show before, after and the difference in both currencies, at each line's original rate. Invoices from before the service can be imported as they were printed, and then corrected in the same way. NOTES.md has the rules, and what was decided where SPEC.md is silent.
+An HTTP service on Postgres for a Polish firm that bills its clients in their own currencies. Project managers request changes to invoiced lines, or one discount over many invoices. Accountants issue them as gaplessly numbered corrections, which show before, after and the difference in both currencies, at each line's original rate. Invoices from before the service can be imported as they were printed, and then corrected in the same way, or removed if they were mistyped. NOTES.md has the rules, and what was decided where SPEC.md is silent.
 
 ## Running it
 Build it with `stet build`. It needs Postgres 14 or later, and makes its own tables in the database that DATABASE_URL names. HOST and PORT default to 127.0.0.1 and 8080. Several copies can share a database.
@@ -45,6 +45,7 @@ Every call but `GET /healthz` takes a bearer token. Anyone who has one may use e
 | `GET /accounts`, `/clients`, `/projects`, `/series` | | |
 | `POST /invoices` | accountant | `project_id`, `series?`, `sold_on`, `exchange_rate`, `rate_date`, `confirm_rate?`, `lines`. A line has `description`, `unit?`, `quantity`, `unit_price`, `discount?`, `tax` |
 | `POST /invoices/import` | accountant | `project_id`, `sold_on`, `exchange_rate`, `rate_date` and `lines` as above, and the paper's `number`, `issued_on`, total `gross`, `buyer?` and `corrections?`. See below |
+| `DELETE /invoices/:id` | accountant | Removes an import. See below |
 | `GET /invoices` | | `project_id?` |
 | `GET /invoices/:id`, `/invoices/:id/current` | | As it was issued, and after its corrections |
 | `GET /lines/:id/history` | | |
@@ -64,7 +65,7 @@ Every call but `GET /healthz` takes a bearer token. Anyone who has one may use e
 - An invoice gets 422 `wrong_sale_date` or `wrong_rate_date` for a date outside the limits in NOTES.md. It gets `unusual_rate` for a rate that's over double or under half of the last invoice's in that currency, unless it has `"confirm_rate": true`. Smaller slips get through, such as 4.2315 for 4.3215, and so does any slip on a currency's first invoice.
 - A draft or a correction that's shown with its lines has `invoices`: for each invoice with a changed line, in order of id, its `id`, `number`, `issued_on`, `sold_on`, `exchange_rate` and `rate_date`.
 - A list or a report has up to `limit` (100) `items`. Pass its `next` as `after` for more.
-- An error has a message in `error`, and may have a `code` or a `field`. It's 400 for a malformed request, such as one with a query field that its route doesn't take, 422 for one that can't be done, and 409 for `stale`, `draft_closed`, `number_exists` or `series_in_use`.
+- An error has a message in `error`, and may have a `code` or a `field`. It's 400 for a malformed request, such as one with a query field that its route doesn't take, 422 for one that can't be done, and 409 for `stale`, `draft_closed`, `number_exists`, `series_in_use` or `corrected_since`.
 - Send an `idempotency-key` header with a write, and a retry within a day won't repeat it.
 
 ### Importing
@@ -76,13 +77,20 @@ Every call but `GET /healthz` takes a bearer token. Anyone who has one may use e
         "changes": [{"position": 1, "discount": 100,
           "printed": {"vat": 207, "net_pln": 3889.36, "vat_pln": 894.55}}]}]}'
 
-- Every invoice says whether it was `imported`. An import is final, and its `issued_by` is whoever imported it.
+- Every invoice says whether it was `imported`. An import can't be edited, and its `issued_by` is whoever imported it.
 - `buyer` has `name`, `address` and `tax_id?`, and defaults to the client's details.
 - `corrections` are oldest first. A change is like a manager's, with `position`, from 1, in place of `line_id`.
 - A line or a change has the usual amounts unless it has `printed`. Those may be up to 10 coins from the usual ones, or it's 422 `wrong_amounts`. Later corrections carry the odd coins along, until the line is cancelled.
 - It's 422 `wrong_total` if the lines, before any correction, don't come to `gross`, and `wrong_date` if an `issued_on` is in the future or out of order.
 - A number has 1 to 50 characters. It's 409 `number_exists` if another document has it, though an earlier correction may come with each invoice that it covered.
 - A series can't share a year with imported numbers, and whichever comes second gets 409 `series_in_use`. So import this year's FV and KOR numbers before issuing in those series, and then issue in others.
+
+### Removing a mistyped import
+`DELETE /invoices/:id` removes an import with its lines and earlier corrections, and frees their numbers. Then import the paper again, under a new `idempotency-key` if you use those.
+
+- It's 422 `not_imported` for an invoice that the service issued, and 409 `corrected_since` once the service has issued a correction that changes one of the import's lines.
+- Drafts that were worked out from it are still shown as they were requested, and a pending one becomes stale.
+- Its rows stay in the database for those drafts, and the table `removal` lists its documents. Any other program that reads the books has to leave those out. A build from before removals wouldn't, so it refuses to start on an upgraded database. Stop any that's still running before you remove an import.
 
 ## How the rules are checked
 The numbers are those of the rules in NOTES.md.
@@ -110,10 +118,11 @@ These are checked at run time, on every write, whichever route or program sends 
 - (1) A line's chain has no fork or missing link.
 - (2) A correction is refused if any line of its draft has moved on, even one that it doesn't change. It makes all of the draft's changes, with exactly the draft's terms, and no others.
 - (3) A series has no gaps or repeats, and a number is only saved with a whole invoice or correction of the series' kind.
-- (12) No two documents share a number, and no series shares a year with imported numbers. An earlier correction has a row for each of its invoices, all with one client and date. For two writes that overlap, this holds only if both are serializable, as the server's are.
+- (12) Apart from removed ones, no two documents share a number, and no series shares a year with imported numbers. An earlier correction has a row for each of its invoices, all with one client and date. For two writes that overlap, this holds only if both are serializable, as the server's are.
 - (11) An imported state's amounts are within the limits for printed ones, and a line's odd coins are those of the right state. A correction that has no draft is an imported one, saved with its invoice and dated in order.
 - (4, 5) A state that the service issues has the amounts that follow from its terms, its invoice's rate and its line's odd coins. Every net follows from its terms, and isn't negative. All of a line's documents have one client and one currency.
 - (6) The rows of an issued document are never updated or deleted, and none is added afterward. The same goes for a draft's lines, and its reason and author never change. A draft is marked as issued exactly when it has its one correction, and a closed one stays closed.
+- (2, 6, 15) Only an import is removed, in an accountant's name, with all of its earlier corrections and for good. One that the service has corrected can't be, and a draft that has a removed line can't be issued. For a removal and a correction that overlap, this holds only if both are serializable.
 - (7) A document names an accountant as its issuer. A draft names the manager that all of its lines' projects had when it was requested.
 - The terms, rates and dates of documents and drafts, a draft's status and a client's currency are all values that the server can read.
 
@@ -123,9 +132,10 @@ Postgres can't tell whether the account that's named is the caller's, and isn't 
 - Finding each line's latest state, rate and dropped discount, and matching a request's changes to their lines.
 - (9, 10) That every new invoice is checked for typos, that a refused one takes no number, and that older ones still work.
 - (11, 13) An import's total, dates and earlier corrections, and that a refused one saves nothing.
+- (14, 15) That a removed import leaves every list and report and frees its numbers, and that a refused removal changes nothing.
 - Which lines get a discount's odd cents.
 - The VAT percentages, which the server, the database and the tests each have a copy of.
 - Documents' JSON, dates, buyers and lists of `invoices`, acknowledgements, and both reports.
 - Signing in, ending a token, which role may call each route, and which query fields it takes.
 
-The tests compare the server with a plain model of the books, which has three projects, two managers, euros and yen, every tax treatment, and two imported invoices. They also race callers and two real copies, crash it while it issues, upgrade an older database, and send it the largest requests.
+The tests compare the server with a plain model of the books, which has three projects, two managers, euros and yen, every tax treatment, and two imported invoices, which it may remove. They also race callers and two real copies, crash it while it issues, imports and removes, upgrade an older database, and send it the largest requests.
