@@ -96,22 +96,31 @@ Every call but `GET /healthz` takes a bearer token. Anyone who has one may use e
 The numbers are those of the rules in NOTES.md.
 
 ### Proved
-These hold of the calculations, for all inputs.
-- A line's usual net, VAT and złoty amounts are each rounded to the nearest coin, and none is negative. A line that has no net has nothing left in either currency. Terms are refused only for a value over the limit, or a discount that can't come off it.
-- A new invoice's lines have the terms that were sent, priced at the rate that was sent.
-- Printed amounts are accepted exactly when they're within the limits in NOTES.md.
-- (11) An imported invoice's lines start with the terms that were sent, and the amounts that were printed, or else the usual ones.
-- A line's odd coins are added to the usual amounts as NOTES.md says. They never change the net, make an amount negative or leave anything on a cancelled line. With the odd coins of a printed state, that state's terms bill exactly what was printed. Going through an import's earlier corrections, to find that state, is only tested.
-- Given today's date and the currency, a new invoice's dates pass exactly when they're within the limits in NOTES.md. No rate that passes is from the future, or, unless it's PLN's, from after the sale.
-- A rate counts as unusual exactly when it's over double or under half of the one that it's compared with. So a slipped decimal point in a usual rate always does. Finding the currency's last rate is only tested.
-- A requested change gives its line the terms that were asked for, and keeps the rest. The exception is the discount, which a line drops while it has no hours or no price, and gets back once it has both.
-- (1, 2) Given some lines and a draft's proposals for them, the correction is refused as stale exactly when a line's version isn't the proposal's. Otherwise it's accepted, if its terms can be priced. Each step then starts from the given state, gets the next version and is priced at that line's rate, with its odd coins. Before plus the difference is after.
-- (4) From any state, correcting a line's quantity or price to 0, with no new discount, can always be priced, and takes back exactly what stands billed, in both currencies.
-- (8) Given the discount that a cancelled line dropped, correcting it back to its earlier quantity, price and tax is accepted, and bills exactly what it did, in both currencies. Finding that discount is only tested.
-- (5) A discount's shares add up to it, and none is more than its line's net. Each is less than a coin from its exact share by the lines' nets. If those nets follow from the lines' terms, any discount in whole coins that they can bear is accepted, and lowers their total by exactly that much. A share never raises the net in złoty.
-- An invoice, a draft or a correction shows the descriptions, terms and amounts of the lines that it's given. The last two show just those that change, each with its own invoice's number and rate. Its total and each of its totals by tax are the sums of those lines, and the totals by tax add up to the total. That covers net, VAT and gross in both currencies, and before, after and the difference.
+These hold of the calculations, for all inputs. The proofs don't say that a route calls the right calculation with the right values, loads and saves the right rows, or writes its reply correctly. So a rule's number marks just the part of it that's stated here. They take each tax's percentage and each currency's smallest coin as given.
 
-The proofs stop at the database and at JSON: they don't say that the right rows were loaded or saved, or how a reply is written out. They take each tax's percentage and each currency's smallest coin as given.
+**Invoices**
+- A line's terms are its quantity, price, discount and tax. With the rate, they give its usual amounts: net and VAT, in both currencies. Each is rounded to the nearest coin and isn't negative, and all are 0 if the net is.
+- Terms are refused only for a value over the limit, or a discount that's over the value or isn't in whole coins.
+- A new invoice's lines have the terms that were sent, priced at the rate that was sent.
+- Its dates pass exactly when they're within the limits in NOTES.md. Its rate is never from the future, or, except in PLN, from after the sale.
+- Its rate counts as unusual exactly when it's over double or under half of the currency's last rate. That catches any slipped decimal point, if the rate that was meant isn't unusual itself. Finding the last rate is only tested.
+
+**Imports**
+- Printed amounts are accepted exactly when they're within the limits in NOTES.md.
+- (11) An imported invoice's lines start with the terms that were sent, and the amounts that were printed, or else the usual ones. Applying its earlier corrections to them is only tested.
+- A line's odd coins, which are its printed amounts less the usual ones, are added to later amounts as NOTES.md says. They never change the net, make an amount negative or leave anything on a cancelled line. At the terms that they were printed with, the line bills exactly what was printed. That they're taken from the right paper is only tested.
+
+**Corrections**
+- A change gives its line the terms that it names, and keeps the rest. But unless it names a discount, a line drops its discount when it's cancelled, by a quantity or a price of 0, and gets it back once it has both. Finding the dropped discount is only tested.
+- (2) A draft is refused as stale if any of its lines is no longer at the version that it was worked out from. Otherwise its correction can be worked out, unless its terms are refused as above. That removing an import makes a draft stale isn't proved.
+- (1, 4) A correction starts each line from its current state, gives it the next version, and prices it at its own rate, with its odd coins. Before plus the difference is after. Finding that state and rate is only tested.
+- (4) Cancelling a line, without naming a discount, can always be worked out, and takes back exactly what stands billed, in both currencies.
+- (8) So can correcting it back to its earlier quantity, price and tax. With its dropped discount, it then bills exactly what it did, in both currencies.
+- (5) A discount is shared in proportion to its lines' nets, to within a coin. The shares add up to it, and none is more than its line's net, or raises its net in złoty. If the nets follow from the lines' terms, any discount in whole coins up to their total can be spread, and lowers that total by exactly as much.
+
+**What a document shows**
+- An invoice, a draft or a correction shows its lines' descriptions, terms and amounts. The last two show just the lines that change, each with its own invoice's number and rate.
+- Its total and each of its totals by tax are the sums of those lines, and the totals by tax add up to the total. That covers net, VAT and gross in both currencies, and before, after and the difference.
 
 ### Checked by Postgres
 These are checked at run time, on every write, whichever route or program sends it. Each is tested with writes that break it.
@@ -132,7 +141,7 @@ Postgres can't tell whether the account that's named is the caller's, and isn't 
 - Finding each line's latest state, rate and dropped discount, and matching a request's changes to their lines.
 - (9, 10) That every new invoice is checked for typos, that a refused one takes no number, and that older ones still work.
 - (11, 13) An import's total, dates and earlier corrections, and that a refused one saves nothing.
-- (14, 15) That a removed import leaves every list and report and frees its numbers, and that a refused removal changes nothing.
+- (2, 14, 15) That a removed import leaves every list and report, frees its numbers and makes its pending drafts stale, and that a refused removal changes nothing.
 - Which lines get a discount's odd cents.
 - The VAT percentages, which the server, the database and the tests each have a copy of.
 - Documents' JSON, dates, buyers and lists of `invoices`, acknowledgements, and both reports.
