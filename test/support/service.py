@@ -73,6 +73,12 @@ def running(copy=0):
         process.wait()
 
 
+def sql(statements):
+    """Runs them on the script's database, and returns what they print."""
+    command = ["psql", os.environ["DATABASE_URL"], "-XAtq", "-v", "ON_ERROR_STOP=1", "-c", statements]
+    return subprocess.run(command, check=True, stdout=subprocess.PIPE, text=True).stdout.strip()
+
+
 def invoice(rate, lines):
     return {
         "project_id": 1,

@@ -1,0 +1,74 @@
+#!/usr/bin/env python3
+"""The largest discount takes a second or so on large books, with Postgres left to its own upkeep.
+
+Each case takes minutes and needs an empty database, so the gate doesn't run them. From the project's
+top, after `stet build`:
+
+    for books in invoices imports mended; do
+        DATA=$(mktemp -d) PORT=8080 PROGRAM=tmp/main kit/bin/with-database python3 slow/large_books.py $books
+    done
+"""
+import sys
+import time
+
+sys.dont_write_bytecode = True
+sys.path.append("test")
+from support import service
+from support.books import Books
+
+
+def let_postgres_analyze():
+    time.sleep(65)
+
+
+def discount(books, invoice_ids, seconds=2.5):
+    started = time.monotonic()
+    draft = books.request_discount(invoice_ids)
+    requested = time.monotonic()
+    correction = books.issue(draft)
+    times = requested - started, time.monotonic() - requested
+    print("requested in %.2f s, and issued in %.2f s" % times)
+    assert max(times) < seconds
+    difference = correction["total"]["difference"]
+    return int(correction["number"].split("/")[2]), difference["net"], difference["net_pln"]
+
+
+def invoices(books):
+    first_ten = [books.invoice(500) for _ in range(120)][:10]
+    let_postgres_analyze()
+    assert discount(books, first_ten) == (1, -500, -2100)
+    assert discount(books, first_ten)[:2] == (2, -500)
+
+    for at in range(200):
+        books.remove(books.bring_in(f"G{at}", 1))
+    let_postgres_analyze()
+    assert discount(books, first_ten)[:2] == (3, -500)
+    service.sql("analyze")
+    assert discount(books, first_ten)[:2] == (4, -500)
+
+    # It loses to the imports a few times before they're made to wait.
+    with books.importing():
+        assert discount(books, first_ten, seconds=10)[:2] == (5, -500)
+
+
+def imports(books):
+    first_ten = [books.invoice(500) for _ in range(100)][:10]
+    let_postgres_analyze()
+    papers = [books.bring_in(f"G{at}", 1) for at in range(5000)]
+    let_postgres_analyze()
+    assert discount(books, first_ten) == (1, -500, -2100)
+    assert discount(books, papers) == (2, -500, -2150)
+
+
+def mended(books):
+    for paper in [books.bring_in(f"G{at}", 100) for at in range(400)]:
+        books.remove(paper)
+    first_fifty = [books.bring_in(f"G{at}", 100) for at in range(400)][:50]
+    let_postgres_analyze()
+    assert discount(books, first_fifty)[:2] == (1, -500)
+    service.sql("analyze")
+    assert discount(books, first_fifty)[:2] == (2, -500)
+
+
+with service.running() as server:
+    {"invoices": invoices, "imports": imports, "mended": mended}[sys.argv[1]](Books(server))
