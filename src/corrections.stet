@@ -15,7 +15,7 @@ import ./comparison { Comparison }
 import ./documents { Header, SeriesCode }
 import ./drafts
 import ./invoices
-import ./lines { NewState }
+import ./lines { Link }
 
 pub fn add_routes(edit router: access.Router) {
   router.change_then("POST /drafts/:id/issue", issue, (_, tx, id) => Created(try find(edit tx, id)))
@@ -55,7 +55,7 @@ fn issue(
     "insert into {access.corrections_for(accountant)} (id, draft_id) values ({document_id}, {id})"
   )
   lines.add_states(edit tx, accountant, changes.map(step => {
-    NewState { line_id: step.line_id, document_id, state: step.after }
+    Link { line_id: step.line_id, document_id, state: step.after }
   }))
 
   tx.must_change("update {access.drafts_for(accountant)} set status = 'issued' where id = {id}")
@@ -88,9 +88,7 @@ fn list_corrections(_: Reader, filter: Filter, paging: Paging) -> Page<Summary> 
   var rows = summaries()
   if filter.draft_id is some(id) { rows = rows.where("draft_id = {id}") }
   if filter.invoice_id is some(id) {
-    rows = rows.where(
-      "id in (select entry.document_id from {lines.entries()} entry where entry.invoice_id = {id})"
-    )
+    rows = rows.where("id in (select line_state.document_id from {lines.states_on(id)})")
   }
 
   db.page<Summary>(rows, "id", paging.page())

@@ -12,7 +12,7 @@ import ./clients { Client }
 import ./documents { Paper }
 import ./figures { Figures }
 import ./invoices { Details }
-import ./lines { NewState }
+import ./lines { Link }
 import ./money { Money, Rate }
 import ./replay { EarlierChange, PaperLine }
 
@@ -79,7 +79,7 @@ fn import_invoice(accountant: Accountant, edit tx: Tx, sent: Import) -> api.Save
   for at, changed in corrected {
     document_id = documents.add_imported(edit tx, accountant, papers[at + 1], buyer)
     lines.add_states(edit tx, accountant, changed.map(line => {
-      NewState { line_id: line_ids[line.line_id - 1], document_id, state: line.state }
+      Link { line_id: line_ids[line.line_id - 1], document_id, state: line.state }
     }))
   }
 
@@ -122,8 +122,7 @@ fn remove(accountant: Accountant, edit tx: Tx, id: Int) {
   }
 
   // The invoice, and every correction that has changed one of its lines.
-  document_ids =
-    tx.all<Int>("select distinct document_id from {lines.entries()} entry where invoice_id = {id}")
+  document_ids = tx.all<Int>("select distinct document_id from {lines.states_on(id)}")
 
   // A correction that the service issued is there for good, and so is what it started from.
   issued =

@@ -14,7 +14,7 @@ import ./chain { State }
 import ./clients { Client }
 import ./documents { Header, SeriesCode }
 import ./figures { Column, Figures, StateView }
-import ./lines { Entry, NewState }
+import ./lines { Entry, Link }
 import ./money { Amount, Currency, Rate }
 import ./pricing { Quantity, Tax, Terms }
 import ./printed { OddCoins }
@@ -136,7 +136,7 @@ pub fn add(
   line_ids =
     tx.all<Int>("select id from {access.lines()} where invoice_id = {id} order by position")
   lines.add_states(edit tx, accountant, List.filled_by(states.size, at => {
-    NewState { line_id: line_ids[at], document_id: id, state: states[at] }
+    Link { line_id: line_ids[at], document_id: id, state: states[at] }
   }))
 
   line_ids
@@ -307,7 +307,7 @@ fn show_current(_: Reader, edit tx: Tx, id: Int) -> Invoice {
 
 fn show_history(_: Reader, edit tx: Tx, id: Int, paging: Paging) -> Page<LineView> {
   _ = error.found(tx.one<Int>("select id from {access.lines()} where id = {id}"))
-  page = tx.page<Entry>(lines.entries().where("line_id = {id}"), "version", paging.page())
+  page = tx.page<Entry>(lines.history(id), "version", paging.page())
   Page { items: page.items.map(LineView.of), next: page.next }
 }
 

@@ -21,10 +21,16 @@ pub data Entry is Row {
   document_number: Text,
 }
 
-// Every state of every line.
-pub fn entries() -> sql.Rows<Entry> { entries_of(access.lines()) }
+// A link of a line's chain: a state, and the document that gave it.
+pub data Link is Row { line_id: Int, document_id: Int, state: State }
 
-fn entries_of(lines: sql.Rows<access.Lines>) -> sql.Rows<Entry> {
+// An entry for each link, even if its line has been removed.
+//
+// Every row is looked up by its key, in a subquery whose `limit` keeps Postgres from turning it
+// into a join. It plans a join by guessing how many rows each side has, and its guesses here can be
+// so far off that it reads a whole table for each line. So choose the links, and don't filter the
+// entries.
+fn entries_at(links: sql.Rows<Link>) -> sql.Rows<Entry> {
   """
     select
       state.line_id, state.version, state.quantity, state.unit_price, state.discount, state.tax,
@@ -39,62 +45,74 @@ fn entries_of(lines: sql.Rows<access.Lines>) -> sql.Rows<Entry> {
         where earlier.line_id = state.line_id and earlier.version < state.version
           and earlier.quantity > 0 and earlier.unit_price > 0
         order by earlier.version desc limit 1), 0) end as dropped_discount
-    from {access.line_states()} state
-    join {lines} on line.id = state.line_id
-    join {access.invoices()} on invoice.id = line.invoice_id
-    join {access.documents_with_removed()} original on original.id = line.invoice_id
-    join {access.documents_with_removed()} source on source.id = state.document_id
+    from {links} state,
+      lateral (select * from {access.lines_with_removed()} where id = state.line_id limit 1) line,
+      lateral (select * from {access.invoices()} where id = line.invoice_id limit 1) invoice,
+      lateral (
+        select * from {access.documents_with_removed()} where id = line.invoice_id limit 1) original,
+      lateral (
+        select * from {access.documents_with_removed()} where id = state.document_id limit 1) source
     """
+}
+
+fn in_order(edit tx: Tx, links: sql.Rows<Link>) -> List<Entry> {
+  tx.all<Entry>("select * from {entries_at(links)} entry order by line_id")
+}
+
+// Every state that this line has been in.
+pub fn history(line_id: Int) -> sql.Rows<Entry> {
+  entries_at("select * from {access.line_states()} where line_id = {line_id}")
 }
 
 // The lines that this correction changed, as it found them, in order of their ids.
 pub fn found_by(edit tx: Tx, correction_id: Int) -> List<Entry> {
-  tx.all<Entry>("""
-    select entry.* from {entries()} entry
-    join {access.line_states()} later
-      on later.line_id = entry.line_id and later.previous_version = entry.version
-    where later.document_id = {correction_id} order by entry.line_id
+  in_order(edit tx, """
+    select earlier.* from {access.line_states()} later, lateral (
+      select * from {access.line_states()}
+      where line_id = later.line_id and version = later.previous_version limit 1) earlier
+    where later.document_id = {correction_id}
     """)
 }
 
 // The lines that this document added or changed, as it left them, in order of their ids.
 pub fn left_by(edit tx: Tx, document_id: Int) -> List<Entry> {
-  tx.all<Entry>(
-    "select * from {entries()} entry where document_id = {document_id} order by line_id"
-  )
+  in_order(edit tx, "select * from {access.line_states()} where document_id = {document_id}")
 }
 
-// Every line as it stands now.
-fn latest_entries() -> sql.Rows<Entry> {
+// The array has Postgres find the lines first, and keeps its guess at their number out of the rest.
+fn last_links(lines: sql.Rows<access.Lines>) -> sql.Rows<Link> {
   """
-    select * from {entries()} entry
-    where version = (select max(version) from {access.line_states()} where line_id = entry.line_id)
+    select last.* from unnest(array(select id from {lines})) wanted (id), lateral (
+      select * from {access.line_states()} where line_id = wanted.id
+      order by version desc limit 1) last
     """
 }
 
 // These lines as they stand now, in order of their ids.
 pub fn latest(edit tx: Tx, line_ids: [Int]) -> List<Entry> {
-  tx.all<Entry>(
-    "select * from {latest_entries()} entry where line_id = any({line_ids}) order by line_id"
-  )
+  in_order(edit tx, last_links(access.lines().where("id = any({line_ids})")))
 }
 
 // All of these invoices' lines as they stand now, in order of their ids.
 pub fn latest_on(edit tx: Tx, invoice_ids: [Int]) -> List<Entry> {
-  tx.all<Entry>(
-    "select * from {latest_entries()} entry where invoice_id = any({invoice_ids}) order by line_id"
-  )
+  in_order(edit tx, last_links(access.lines().where("invoice_id = any({invoice_ids})")))
 }
 
 // The lines as they stood when this draft was requested, in order of their ids. That includes any
 // that have since been removed.
 pub fn basis_of(edit tx: Tx, draft_id: Int) -> List<Entry> {
-  tx.all<Entry>("""
-    select entry.* from {entries_of(access.lines_with_removed())} entry
-    join {access.draft_lines()}
-      on draft_line.line_id = entry.line_id and draft_line.base_version = entry.version
-    where draft_line.draft_id = {draft_id} order by entry.line_id
+  in_order(edit tx, """
+    select base.* from {access.draft_lines()}, lateral (
+      select * from {access.line_states()}
+      where line_id = draft_line.line_id and version = draft_line.base_version limit 1) base
+    where draft_line.draft_id = {draft_id}
     """)
+}
+
+// Every state that this invoice's lines have been in.
+pub fn states_on(invoice_id: Int) -> sql.Rows<access.LineStates> {
+  access.line_states()
+    .where("line_id = any(array(select id from {access.lines()} where invoice_id = {invoice_id}))")
 }
 
 pub data Movement is Row { line_id: Int, document_id: Int, amounts: Amounts }
@@ -114,9 +132,7 @@ pub fn movements() -> sql.Rows<Movement> {
     """
 }
 
-pub data NewState is Row { line_id: Int, document_id: Int, state: State }
-
-pub fn add_states(edit tx: Tx, accountant: Accountant, states: [NewState]) {
+pub fn add_states(edit tx: Tx, accountant: Accountant, states: [Link]) {
   _ = tx.insert_all(access.line_states_for(accountant), states)
 }
 
