@@ -803,5 +803,32 @@ pub Migrations is db.Schema {
         end $$
         """,
     ),
+
+    // Each row is looked up by its key. Given a join, Postgres may read every invoice for each
+    // line.
+    db.step(
+      "check_drafts_by_key",
+      """
+        create or replace function check_draft() returns trigger
+        language plpgsql set enable_seqscan = off as $$
+        begin
+          perform require_rule('issued_draft_has_its_correction',
+            new.status <> 'issued' or exists (select 1 from correction where draft_id = new.id));
+
+          if tg_op = 'INSERT' then
+            perform require_rule('requested_by_its_manager',
+              (select role from account where id = new.requested_by) = 'manager' and not exists (
+                select 1 from draft_line asked
+                where draft_id = new.id and (
+                  select manager_id = new.requested_by and client_id = new.client_id
+                  from project where id = (
+                    select project_id from invoice where id = (
+                      select invoice_id from line where id = asked.line_id))) is not true));
+          end if;
+
+          return null;
+        end $$
+        """,
+    ),
   ]
 }
