@@ -56,6 +56,10 @@ fn main() {
   var opened = db.open_from_settings(db.all_serializable())
   opened.migrate<database.Migrations>()
 
+  // A write that keeps losing to others gets to run alone, unless it takes longer than this. The
+  // largest correction can outlast the default of 2 s, and three tries of 8 s fit in a request.
+  opened.max_write_pause = 8s
+
   // Up to four cores serve requests. They share what's created above, and the database's
   // connections. Each has its own copy of anything that's created inside this call
   // (`stet doc SERVICE.cores`).
