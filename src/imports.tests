@@ -134,6 +134,29 @@ test "a number is imported once, and is kept and compared exactly as it was sent
   })
 }
 
+fn refused_field(firm: Firm, paper: OldInvoice) -> Text {
+  expect outcome(firm, paper) == "400"
+  firm.bring_in(paper).text_at("field")
+}
+
+test "a paper can't be imported again with a space beside its number" {
+  with_server(() => {
+    firm = firm_in_january()
+    _ = created(firm.bring_in(OldInvoice { number: "FS 1/2026" }))
+    for space in [" ", "\t", "\n", "\u{a0}"] {
+      for number in ["FS 1/2026{space}", "{space}FS 1/2026", space] {
+        expect refused_field(firm, OldInvoice { number }) == "number"
+      }
+    }
+
+    corrections = [earlier("K ", "2026-05-01", to_8_hours)]
+    expect refused_field(firm, OldInvoice { number: "FS 2/2026", corrections })
+      == "corrections[0].number"
+    expect firm.manager.get("/reports/billing").json_at("items.0.invoiced") == "1000.00"
+    expect outcome(firm, OldInvoice { number: "fs 1/2026" }) == "201"
+  })
+}
+
 test "whichever of a series and an import comes first has the year, even if the series is new" {
   (number, clashes) = each(
     ("EXP/2027/1", true),
