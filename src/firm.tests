@@ -124,7 +124,7 @@ pub data OldInvoice {
 
 // One of an OldInvoice's corrections. `changes` is like "{'position':1,'quantity':8}".
 pub fn earlier(number: Str, issued_on: Str, changes: Str) -> Text {
-  "\{'number':'{number}','issued_on':'{issued_on}','changes':[{changes}]}"
+  "\{'number':{json.quote(number)},'issued_on':'{issued_on}','changes':[{changes}]}"
 }
 
 pub fn Firm.bring_in(self, paper: OldInvoice) -> Reply {

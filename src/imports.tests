@@ -157,6 +157,41 @@ test "a paper can't be imported again with a space beside its number" {
   })
 }
 
+// Unicode's White_Space, from its PropList.txt.
+table is_white_space(code: u32) -> Bool {
+  0x9..=0xd or 0x20 or 0x85 or 0xa0 or 0x1680 or 0x2000..=0x200a => true
+  0x2028 or 0x2029 or 0x202f or 0x205f or 0x3000 => true
+  else => false
+}
+
+test "any document's number may have white space inside it, and nowhere else" {
+  set_time_limit(2m)
+  is_invoice = each(true, false)
+  with_server(() => {
+    firm = firm_in_january()
+    for code in u32(1)..0x3002 {
+      // Each white space, and the characters on either side of it.
+      if not [code - 1, code, code + 1].any(is_white_space) { continue }
+
+      char = Char.of(code) else panic("that's a character")
+      for at, number in ["FS{char}{code}", "{char}FS {code}", "FS {code}{char}", "{char}"] {
+        var paper = OldInvoice { number }
+        if not is_invoice {
+          corrections = [in_june(to_8_hours), earlier(number, "2026-09-01", to_7_hours)]
+          paper = OldInvoice { number: "Paper {code} {at}", corrections }
+        }
+
+        if at > 0 and is_white_space(code) {
+          expect refused_field(firm, paper)
+            == if is_invoice { "number" } else { "corrections[1].number" }
+        } else {
+          expect outcome(firm, paper) == "201"
+        }
+      }
+    }
+  })
+}
+
 test "whichever of a series and an import comes first has the year, even if the series is new" {
   (number, clashes) = each(
     ("EXP/2027/1", true),
