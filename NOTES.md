@@ -62,7 +62,7 @@
 - The lines' gross, before any correction, totals `gross`.
 - A line's odd coins are its printed amounts less the usual ones, in its last imported state that has both a quantity and a price. Each state that the service issues has the usual amounts plus those, never below 0, and 0 where the usual amount is 0. The odd coins of VAT apply only under the tax treatment that they came with.
 - Rule 8 doesn't bind the paper. A line that an import's own corrections cancel and bring back has what the paper says.
-- A number is kept and compared exactly as sent, with its case and spaces. An earlier correction's may come again with another invoice of the same client, with the same date, and is then the same document.
+- A number can't begin or end with white space, as Unicode defines it. It's otherwise kept and compared exactly as sent, with its case and spaces. An earlier correction's may come again with another invoice of the same client, with the same date, and is then the same document.
 - A series can't share a year with imported numbers, of either kind of document, even if it's added later. Once an imported number begins `FV/2027/`, FV can't issue in 2027. Once it has, no such number can be imported.
 - Numbers are checked last, and `series_in_use` comes before `number_exists`.
 

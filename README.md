@@ -82,7 +82,7 @@ Every call but `GET /healthz` takes a bearer token. Anyone who has one may use e
 - `corrections` are oldest first. A change is like a manager's, with `position`, from 1, in place of `line_id`.
 - A line or a change has the usual amounts unless it has `printed`. Those may be up to 10 coins from the usual ones, or it's 422 `wrong_amounts`. Later corrections carry the odd coins along, until the line is cancelled.
 - It's 422 `wrong_total` if the lines, before any correction, don't come to `gross`, and `wrong_date` if an `issued_on` is in the future or out of order.
-- A number has 1 to 50 characters. It's 409 `number_exists` if another document has it, though an earlier correction may come with each invoice that it covered.
+- A number has 1 to 50 characters, and it's 400 if one begins or ends with white space. Numbers are otherwise compared exactly, so a different case, or different spaces inside, makes a different number. It's 409 `number_exists` if another document has it, though an earlier correction may come with each invoice that it covered.
 - A series can't share a year with imported numbers, and whichever comes second gets 409 `series_in_use`. So import this year's FV and KOR numbers before issuing in those series, and then issue in others.
 
 ### Removing a mistyped import

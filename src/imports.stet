@@ -3,6 +3,7 @@ import error
 import json { Json }
 import sql { Row }
 import time { Date }
+import unicode
 import server/db { Tx }
 import server/http { Created }
 import server/verbs { Verbs }
@@ -27,7 +28,10 @@ pub fn add_routes(edit router: access.Router) {
 
 // ## Importing
 
-type Number = Text where 1 <= it.char_count() <= 50, "must be 1 to 50 characters"
+// This is only for what's sent, since an older import's number may begin or end with white space.
+type Number = Text
+  where 1 <= it.char_count() <= 50 and unicode.trim(it) == it,
+    "must be 1 to 50 characters, with no white space at either end"
 
 type PaperLines = List<PaperLine> where 1 <= it.size <= 500, "must have 1 to 500 lines"
 
