@@ -111,6 +111,42 @@ test "an import's rate is never unusual, and never its currency's last" {
   })
 }
 
+// ## Dates
+
+test "an import can't have a sale or a rate from long after it was issued" {
+  with_server(() => {
+    firm = firm_in_january()
+    at_home = OldInvoice {
+      project_id: firm.add_project(firm.add_client("PLN")),
+      rate: "1",
+      lines: [hours("10", "100")],
+    }
+
+    slipped = OldInvoice { sold_on: "2062-03-31", rate_date: "2062-03-30" }
+    for (paper, expected) in [
+      (slipped, "422 wrong_sale_date"),
+      (OldInvoice { ..slipped, gross: "1" }, "422 wrong_sale_date"),
+      (OldInvoice { ..slipped, issued_on: "2027-01-08" }, "422 wrong_date"),
+      (
+        OldInvoice { ..slipped, corrections: [earlier("K", "2026-04-01", to_8_hours)] },
+        "422 wrong_date",
+      ),
+      (OldInvoice { sold_on: "2027-04-04" }, "422 wrong_sale_date"),
+      (OldInvoice { rate_date: "2026-04-03" }, "422 wrong_rate_date"),
+      (OldInvoice { ..at_home, rate_date: "2026-04-03" }, "422 wrong_rate_date"),
+      (
+        OldInvoice { rate_date: "2026-04-03", lines: [hours("2", "10000000000")] },
+        "422 wrong_rate_date",
+      ),
+      (OldInvoice { sold_on: "2027-04-03" }, "201"),  // The refused ones had this number.
+      (OldInvoice { number: "FS 18/2026", rate_date: "2026-04-02" }, "201"),
+      (OldInvoice { number: "FS 19/2026", rate_date: "2000-01-01" }, "201"),
+    ] {
+      expect outcome(firm, paper) == expected
+    }
+  })
+}
+
 // ## Numbers
 
 test "a number is imported once, and is kept and compared exactly as it was sent" {
