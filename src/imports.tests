@@ -147,6 +147,44 @@ test "an import can't have a sale or a rate from long after it was issued" {
   })
 }
 
+fn days_after(day: Date, days: Int) -> Text {
+  (day.plus_days(days) else panic("that's a date")).text()
+}
+
+// Days count from the paper's own date, which may be today, or have a leap day within the year.
+test "an import is saved exactly when its paper could have had its dates" {
+  set_time_limit(2m)
+  issued_on = each(Date { year: 2027, month: 1, day: 7 }, Date { year: 2023, month: 6, day: 30 })
+  (currency, rate) = each(("EUR", "4.3"), ("PLN", "1"))
+  with_server(() => {
+    firm = firm_in_january()
+    project_id = firm.add_project(firm.add_client(currency))
+    for sale in [-8000, -1, 0, 61, 366, 367, 2_000_000] {
+      for rate_day in [-8000, -11, 0, 1, 366, 2_000_000] {
+        paper = OldInvoice {
+          project_id,
+          number: "FS {sale} {rate_day}",
+          issued_on: issued_on.text(),
+          sold_on: days_after(issued_on, sale),
+          rate,
+          rate_date: days_after(issued_on, rate_day),
+          lines: [hours("10", "100")],
+        }
+
+        expected = if sale > 366 {
+          "422 wrong_sale_date"
+        } else if rate_day > 0 {
+          "422 wrong_rate_date"
+        } else {
+          "201"
+        }
+
+        expect outcome(firm, paper) == expected
+      }
+    }
+  })
+}
+
 // ## Numbers
 
 test "a number is imported once, and is kept and compared exactly as it was sent" {
