@@ -55,6 +55,7 @@
 - An imported invoice can't be edited, and is listed, shown, corrected and discounted like any other.
 - Its `buyer` replaces all of the client's details, so one without a `tax_id` has none.
 - No `issued_on` is in the future, or before that of the preceding document in the import. The limits on a new invoice's sale date, rate date and unusual rate don't apply. All others do.
+- In any currency, its sale is at most 366 days after its own `issued_on`, and its rate isn't dated after that `issued_on`. Those are checked in that order, straight after `wrong_date`.
 - An earlier change follows the rules of a manager's change, including `version`. One that changes only `printed` is no change.
 - Earlier corrections count in a line's versions, history and current state, in `follows`, and in the billing report on their own dates. They aren't in `/corrections` or the unacknowledged report, and can't be acknowledged.
 - The net always follows from the terms. A line or an earlier change without `printed` has the usual amounts, which are those of a new line.

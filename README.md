@@ -82,6 +82,7 @@ Every call but `GET /healthz` takes a bearer token. Anyone who has one may use e
 - `corrections` are oldest first. A change is like a manager's, with `position`, from 1, in place of `line_id`.
 - A line or a change has the usual amounts unless it has `printed`. Those may be up to 10 coins from the usual ones, or it's 422 `wrong_amounts`. Later corrections carry the odd coins along, until the line is cancelled.
 - It's 422 `wrong_total` if the lines, before any correction, don't come to `gross`, and `wrong_date` if an `issued_on` is in the future or out of order.
+- It's 422 `wrong_sale_date` if the sale is over 366 days after the invoice's `issued_on`, and `wrong_rate_date` if the rate is dated after that `issued_on`. Either may be any earlier day from 2000 on, and no rate is `unusual_rate`. So smaller slips get through, such as a sale in the wrong month, a year that's too early or a wrong rate.
 - A number has 1 to 50 characters, and it's 400 if one begins or ends with white space. Numbers are otherwise compared exactly, so a different case, or different spaces inside, makes a different number. It's 409 `number_exists` if another document has it, though an earlier correction may come with each invoice that it covered.
 - A series can't share a year with imported numbers, and whichever comes second gets 409 `series_in_use`. So import this year's FV and KOR numbers before issuing in those series, and then issue in others.
 
@@ -106,6 +107,7 @@ These hold of the calculations, for all inputs. The proofs don't say that a rout
 - Its rate counts as unusual exactly when it's over double or under half of the currency's last rate. That catches any slipped decimal point, if the rate that was meant isn't unusual itself. Finding the last rate is only tested.
 
 **Imports**
+- An import's sale date and rate date pass exactly when they're within the limits in NOTES.md.
 - Printed amounts are accepted exactly when they're within the limits in NOTES.md.
 - (11) An imported invoice's lines start with the terms that were sent, and the amounts that were printed, or else the usual ones. Applying its earlier corrections to them is only tested.
 - A line's odd coins, which are its printed amounts less the usual ones, are added to later amounts as NOTES.md says. They never change the net, make an amount negative or leave anything on a cancelled line. At the terms that they were printed with, the line bills exactly what was printed. That they're taken from the right paper is only tested.
@@ -140,7 +142,7 @@ Postgres can't tell whether the account that's named is the caller's, and isn't 
 ### Only tested
 - Finding each line's latest state, rate and dropped discount, and matching a request's changes to their lines.
 - (9, 10) That every new invoice is checked for typos, that a refused one takes no number, and that older ones still work.
-- (11, 13) An import's total, dates and earlier corrections, and that a refused one saves nothing.
+- (11, 13) An import's total, numbers, dates of issue and earlier corrections, that its other dates are checked, and that a refused one saves nothing.
 - (2, 14, 15) That a removed import leaves every list and report, frees its numbers and makes its pending drafts stale, and that a refused removal changes nothing.
 - Which lines get a discount's odd cents.
 - The VAT percentages, which the server, the database and the tests each have a copy of.

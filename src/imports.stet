@@ -16,6 +16,7 @@ import ./invoices { Details }
 import ./lines { Link }
 import ./money { Money, Rate }
 import ./replay { EarlierChange, PaperLine }
+import ./typos
 
 pub fn add_routes(edit router: access.Router) {
   // The largest import is under 3 MB, or under 6 if its text is all escapes.
@@ -63,6 +64,15 @@ fn import_invoice(accountant: Accountant, edit tx: Tx, sent: Import) -> api.Save
   papers = sent.papers()
   if not are_in_order(papers, documents.today(edit tx)) {
     fail api.refusal("wrong_date", "a document is dated in the future, or before the preceding one")
+  }
+
+  typos.check_import_dates(sent.issued_on, sold_on, rate_date) catch why {
+    fail match why {
+      :sale_too_far_ahead =>
+        api.refusal("wrong_sale_date", "the sale is over 366 days after the invoice was issued")
+      :future_rate =>
+        api.refusal("wrong_rate_date", "the rate is dated after the invoice was issued")
+    }
   }
 
   invoiced = replay.invoice(sent.lines, buyer.currency, exchange_rate)

@@ -87,7 +87,7 @@ test "an import has a new invoice's limits, a date that has come, and the total 
       (OldInvoice { gross: "1230.01" }, "422 wrong_total"),
       (OldInvoice { gross: "-1230" }, "422 wrong_total"),
       (OldInvoice { number: "ż".repeat(50), issued_on: "2027-01-07" }, "201"),
-      (OldInvoice { sold_on: "2030-01-01", rate_date: "2031-01-01" }, "201"),
+      (OldInvoice { sold_on: "2027-01-01", rate_date: "2025-01-01" }, "201"),
     ] {
       expect outcome(firm, paper) == expected
     }
@@ -196,7 +196,7 @@ test "a number is imported once, and is kept and compared exactly as it was sent
     }
 
     project_id = firm.add_project(firm.add_client("EUR"))
-    expect outcome(firm, OldInvoice { project_id, issued_on: "2025-01-01" }) == "409 number_exists"
+    expect outcome(firm, OldInvoice { project_id, issued_on: "2027-01-01" }) == "409 number_exists"
   })
 }
 

@@ -1,5 +1,5 @@
-// Slips in a new invoice, which would be on it for good. These rules apply only as it's issued, and
-// aren't in the types that read it back, since an older invoice may break them.
+// Slips in an invoice, which could be on it for good. These rules apply only as it's issued or
+// imported, and aren't in the types that read it back, since an older invoice may break them.
 import time { Date }
 import ./money { Currency, Rate }
 
@@ -24,6 +24,21 @@ pub fn check_dates(issued_on: Date, sold_on: Date, rate_date: Date, currency: Cu
 
   rate_age = time.days_between(rate_date, min(sold_on, issued_on))
   if currency != :pln and rate_age is not 0..=10 { fail DateError.rate_of_another_day }
+}
+
+pub type ImportDateError = sale_too_far_ahead | future_rate
+
+// These are looser, since the paper can't be changed to suit them.
+pub fn check_import_dates(issued_on: Date, sold_on: Date, rate_date: Date) {
+  spec issue = issued_on.day_number()
+  spec sale = sold_on.day_number()
+  spec rate = rate_date.day_number()
+
+  claim (fails ImportDateError.sale_too_far_ahead) == (sale > issue + 366)
+  claim succeeds == (sale <= issue + 366 and rate <= issue)
+
+  if time.days_between(issued_on, sold_on) > 366 { fail ImportDateError.sale_too_far_ahead }
+  if rate_date > issued_on { fail ImportDateError.future_rate }
 }
 
 pub fn is_unusual(rate: Rate, last: Rate) -> Bool {
