@@ -1,6 +1,6 @@
 import keys
 import server/scenarios { Reply }
-import ./firm { Firm, created, fake_keys, hours, invoice_body, quoted, refusal, with_server }
+import ./firm { Firm, Sale, created, fake_keys, hours, invoice_body, quoted, refusal, with_server }
 
 with scenarios, Keys, keys.KeyChecks = fake_keys()
 
@@ -58,6 +58,32 @@ test "wherever a series is named, the document is numbered in it or takes no num
     }
   })
 }
+
+// ## Midnight
+// A transaction has the time at which it began, so one that began before midnight can take its
+// number after one that began later. To these tests, that's a clock that goes back.
+
+// It's two minutes or so past midnight in Warsaw, on 2027-03-01.
+fn firm_at_midnight() -> Firm {
+  scenarios.move_clock(-9h - 58m)
+  Firm()
+}
+
+fn number_and_date(reply: Reply) -> Text { fields_at(reply, "", ["number", "issued_on"]) }
+
+test "a request from before midnight isn't dated before one that overtook it" {
+  with_server(() => {
+    firm = firm_at_midnight()
+    expect number_and_date(firm.sell(Sale {})) == "FV/2027/1 2027-03-01"
+    expect number_and_date(firm.correct(`{'line_id':1,'quantity':8}`)) == "KOR/2027/1 2027-03-01"
+
+    scenarios.move_clock(-5m)
+    expect number_and_date(firm.sell(Sale {})) == "FV/2027/2 2027-03-01"
+    expect number_and_date(firm.correct(`{'line_id':1,'quantity':7}`)) == "KOR/2027/2 2027-03-01"
+  })
+}
+
+// ## What a document says
 
 fn fields_at(reply: Reply, prefix: Str, names: [Str]) -> Text {
   names.map(name => reply.json_at("{prefix}{name}").replace("\"", "")).join(" ")

@@ -43,11 +43,11 @@ class Server:
         account = self.create(ADMIN, "/accounts", {"name": role, "role": role})["id"]
         return account, self.create(ADMIN, f"/accounts/{account}/token")["token"]
 
-    def set_up_firm(self):
+    def set_up_firm(self, currency="EUR"):
         """Adds project 1, and returns its accountant's and its manager's tokens."""
         _, accountant = self.hire("accountant")
         manager_id, manager = self.hire("manager")
-        self.create(accountant, "/clients", {"name": "Acme", "address": "Berlin", "currency": "EUR"})
+        self.create(accountant, "/clients", {"name": "Acme", "address": "Berlin", "currency": currency})
         self.create(accountant, "/projects", {"name": "Portal", "client_id": 1, "manager_id": manager_id})
         return accountant, manager
 
