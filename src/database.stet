@@ -830,5 +830,25 @@ pub Migrations is db.Schema {
         end $$
         """,
     ),
+
+    // The preceding document is there already, by `no_gaps`, and never changes. So this needs no
+    // lock.
+    db.step(
+      "check_dates",
+      """
+        create function check_date() returns trigger
+        language plpgsql set enable_seqscan = off as $$
+        begin
+          perform require_rule('dates_never_fall', new.issued_on >= (
+            select issued_on from document
+            where series = new.series and year = new.year and sequence = new.previous_sequence));
+
+          return null;
+        end $$;
+
+        create constraint trigger check_date after insert on document initially deferred
+          for each row when (new.sequence > 1) execute function check_date()
+        """,
+    ),
   ]
 }

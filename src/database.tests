@@ -175,6 +175,22 @@ test "a number can't be skipped, repeated, changed or taken back" {
   })
 }
 
+test "a document isn't dated before the one that precedes it in its series" {
+  issued_on = each("2027-03-01", "2027-03-02")
+  with_server(() => {
+    _ = created(firm_with_draft().request(`{'line_id':2,'unit_price':50}`))
+    expect Correction {}.save() == "saved"
+
+    for (day, expected) in [("2027-02-28", "dates_never_fall"), (issued_on, "saved")] {
+      document = DocumentRow { id: 101, sequence: 2, issued_on: day }
+      correction = Correction { document, draft_id: 2, states: [StateRow { line_id: 2 }] }
+      expect correction.save().contains(expected)
+      invoice = Invoice { document: DocumentRow { ..Invoice {}.document, id: 102, issued_on: day } }
+      expect invoice.save().contains(expected)
+    }
+  })
+}
+
 test "a number isn't used up without a whole invoice or correction behind it" {
   with_server(() => {
     firm = firm_with_draft()

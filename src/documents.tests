@@ -69,7 +69,10 @@ fn firm_at_midnight() -> Firm {
   Firm()
 }
 
-fn number_and_date(reply: Reply) -> Text { fields_at(reply, "", ["number", "issued_on"]) }
+fn number_and_date(reply: Reply) -> Text {
+  expect reply.status() == 201
+  fields_at(reply, "", ["number", "issued_on"])
+}
 
 test "a request from before midnight isn't dated before one that overtook it" {
   with_server(() => {
@@ -80,6 +83,62 @@ test "a request from before midnight isn't dated before one that overtook it" {
     scenarios.move_clock(-5m)
     expect number_and_date(firm.sell(Sale {})) == "FV/2027/2 2027-03-01"
     expect number_and_date(firm.correct(`{'line_id':1,'quantity':7}`)) == "KOR/2027/2 2027-03-01"
+  })
+}
+
+// Days count from 2027-12-30, so day 2 begins a year.
+fn date_of(day: Int) -> Date {
+  Date { year: 2027, month: 12, day: 30 }.plus_days(day) else panic("that's a date")
+}
+
+// A sale and a rate that are just within their limits on one of the days.
+fn edge_dates() -> List<(Int, Int)> {
+  [0, 1, 2, 3].flat_map(day => [(9, day - 10), (day + 60, -5)])
+}
+
+test "however the clock moves, dates never fall, and an invoice is checked on the day it gets" {
+  set_time_limit(5m)
+  (first, second) = (each(0..4), each(0..4))
+  with_server(() => {
+    firm = firm_with_two_series()
+    var today = -304, hours_left = 100
+    var issued = Map<Text, List<Int>>()  // each document's day, by series and year
+    issued["FV/2027"] = [today]
+
+    // FV2 and KOR2 aren't held to the day that FV and KOR have reached.
+    for (clock, suffix) in [(first, ""), (second, ""), (second, "2"), (first, "")] {
+      scenarios.move_clock(scenarios.day * (clock - today))
+      today = clock
+      for series in ["FV{suffix}", "KOR{suffix}"] {
+        prefix = "{series}/{date_of(today).year}"
+        edit days = issued.get_or_insert(prefix, [])
+        day = max(today, days.max() else today)
+
+        var replies = List<Reply>()
+        if series.starts_with("KOR") {
+          hours_left -= 1
+          id = created(firm.request("\{'line_id':1,'quantity':{hours_left}}"))
+          replies.push(firm.accountant.post("/drafts/{id}/issue?series={series}", ""))
+        } else {
+          for (sale, rate) in edge_dates() {
+            (sold_on, rate_date) = (date_of(sale).text(), date_of(rate).text())
+            reply = firm.sell(Sale { series, sold_on, rate_date })
+            if sale > day + 60 {
+              expect refusal(reply) == "422 wrong_sale_date"
+            } else if rate < day - 10 {
+              expect refusal(reply) == "422 wrong_rate_date"
+            } else {
+              replies.push(reply)
+            }
+          }
+        }
+
+        for reply in replies {
+          days.push(day)
+          expect number_and_date(reply) == "{prefix}/{days.size} {date_of(day).text()}"
+        }
+      }
+    }
   })
 }
 
