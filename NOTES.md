@@ -19,10 +19,11 @@
 13. A refused import saves nothing.
 14. Importing an invoice and removing it straight away leaves every list and report as it was, and the same numbers free.
 15. A removal that's refused, or that fails partway, changes nothing.
+16. A document is never dated before the one that precedes it in its series and year, even with several copies issuing at once.
 
 ## Other rules
 - A number that the service gives is like KOR/2027/1. Each series starts again from 1 every year, and is for invoices or for corrections. Ids, unlike numbers, may have gaps.
-- The service backdates nothing. A document is dated the day on which it's issued, in Warsaw.
+- The service backdates nothing. A document is dated the day on which it's issued, in Warsaw, or like the one that precedes it in its series and year if that's later. So a request that's under way at midnight may get either day. Its number has its date's year, and a new invoice's dates are checked against the day that it gets.
 - The accountant types in each invoice's rate and its date. A wrong one is mended by correcting the invoice to nothing and issuing another.
 - A line's net is its quantity times its price, rounded, less its discount. A half rounds up. JPY, KRW and ISK are rounded to whole units.
 - VAT is rounded for each line, so a total can be off its percentage by half a coin for each. The VAT in złoty is taken from the net in złoty.

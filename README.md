@@ -129,6 +129,7 @@ These are checked at run time, on every write, whichever route or program sends 
 - (1) A line's chain has no fork or missing link.
 - (2) A correction is refused if any line of its draft has moved on, even one that it doesn't change. It makes all of the draft's changes, with exactly the draft's terms, and no others.
 - (3) A series has no gaps or repeats, and a number is only saved with a whole invoice or correction of the series' kind.
+- (16) A document isn't dated before the one that precedes it in its series and year.
 - (12) Apart from removed ones, no two documents share a number, and no series shares a year with imported numbers. An earlier correction has a row for each of its invoices, all with one client and date. For two writes that overlap, this holds only if both are serializable, as the server's are.
 - (11) An imported state's amounts are within the limits for printed ones, and a line's odd coins are those of the right state. A correction that has no draft is an imported one, saved with its invoice and dated in order.
 - (4, 5) A state that the service issues has the amounts that follow from its terms, its invoice's rate and its line's odd coins. Every net follows from its terms, and isn't negative. All of a line's documents have one client and one currency.

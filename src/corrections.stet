@@ -50,7 +50,8 @@ fn issue(
 
   changes = drafts.steps(latest, proposals).filter(step => step.is_change())
 
-  document_id = documents.add(edit tx, accountant, :correction, numbering.series, draft.client_id)
+  place = documents.next_place(edit tx, numbering.series)
+  document_id = documents.add(edit tx, accountant, :correction, place, draft.client_id)
   tx.execute(
     "insert into {access.corrections_for(accountant)} (id, draft_id) values ({document_id}, {id})"
   )

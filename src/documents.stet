@@ -45,27 +45,41 @@ fn list_series(_: Reader, paging: Paging) -> Page<Series> {
   db.page<Series>(access.series(), "code", paging.page())
 }
 
-// By the database's clock, which all copies of the server share.
+// By the database's clock, which all copies of the server share, as the transaction began.
 pub fn today(edit tx: Tx) -> Date {
   row.required(tx.one<Date>("select (now() at time zone 'Europe/Warsaw')::date"))
 }
 
-// Adds the next document of a series, dated today, and returns its id. The client's details are
-// copied, so that it doesn't change when they do.
-pub fn add(edit tx: Tx, accountant: Accountant, kind: Kind, series: Str, client_id: Int) -> Int {
+// The number and the date that a series' next document gets.
+pub type Place { series: Text, sequence: Int, pub readonly issued_on: Date }
+
+data Last is Row { sequence: Int, issued_on: Date }
+
+// It's dated today, unless the last one is dated later. A transaction that began just before
+// midnight can find that one which began just after has overtaken it.
+pub fn next_place(edit tx: Tx, series: Str) -> Place {
+  day = today(edit tx)
+  last = tx.one<Last>("""
+    select sequence, issued_on from {access.documents_with_removed()}
+    where series = {series} and year = {day.year} and sequence is not null
+    order by sequence desc limit 1
+    """)
+    else return Place { series, sequence: 1, issued_on: day }
+
+  Place { series, sequence: last.sequence + 1, issued_on: max(day, last.issued_on) }
+}
+
+// Returns its id. The client's details are copied, so that it doesn't change when they do.
+pub fn add(edit tx: Tx, accountant: Accountant, kind: Kind, place: Place, client_id: Int) -> Int {
+  Place { series, sequence, issued_on } = place
   if tx.one<Kind>("select kind from {access.series()} where code = {series}") != kind {
     fail api.refusal("unknown_series", "there is no such {kind} series")
   }
 
   client = row.required(tx.find<Client>(access.clients(), client_id))
-  issued_on = today(edit tx)
-  taken = row.required(tx.one<Int>("""
-    select coalesce(max(sequence), 0) from {access.documents_with_removed()}
-    where series = {series} and year = {issued_on.year}
-    """))
 
   // Once a series has issued in a year, imports are kept out of it.
-  if taken == 0 and has_imports_under(edit tx, "{series}/{issued_on.year}/") {
+  if sequence == 1 and has_imports_under(edit tx, "{series}/{issued_on.year}/") {
     fail error.conflict(
       "that series has imported numbers this year, so use another",
       code: "series_in_use",
@@ -77,7 +91,7 @@ pub fn add(edit tx: Tx, accountant: Accountant, kind: Kind, series: Str, client_
       kind, series, year, sequence, issued_on, issued_by,
       client_id, buyer_name, buyer_address, buyer_tax_id, currency)
     values (
-      {kind}, {series}, {issued_on.year}, {taken + 1}, {issued_on}, {accountant.id},
+      {kind}, {series}, {issued_on.year}, {sequence}, {issued_on}, {accountant.id},
       {client.id}, {client.name}, {client.address}, {client.tax_id}, {client.currency})
     returning id
     """))

@@ -61,8 +61,8 @@ fn issue(accountant: Accountant, edit tx: Tx, new: NewInvoice) -> api.Saved {
   details = Details { project_id, sold_on, exchange_rate, rate_date }
   client = billed_client(edit tx, details)
 
-  today = documents.today(edit tx)
-  typos.check_dates(today, new.sold_on, new.rate_date, client.currency) catch why {
+  place = documents.next_place(edit tx, new.series)
+  typos.check_dates(place.issued_on, new.sold_on, new.rate_date, client.currency) catch why {
     fail date_refusal(why)
   }
 
@@ -76,7 +76,7 @@ fn issue(accountant: Accountant, edit tx: Tx, new: NewInvoice) -> api.Saved {
   }
 
   states = first_states(new.lines, client.currency, exchange_rate)
-  id = documents.add(edit tx, accountant, :invoice, new.series, client.id)
+  id = documents.add(edit tx, accountant, :invoice, place, client.id)
   odd_coins = List.filled(states.size, printed.no_odd_coins)
   _ = add(edit tx, accountant, id, details, new.lines, states, odd_coins)
   api.saved(id)
