@@ -16,9 +16,12 @@ class Server:
         self.url = f"http://127.0.0.1:{port}"
 
     def call(self, token, method, path, body=None):
+        """A body of bytes is sent as it is."""
+        if isinstance(body, dict):
+            body = json.dumps(body, ensure_ascii=False).encode()
         request = urllib.request.Request(
             self.url + path,
-            data=None if body is None else json.dumps(body, ensure_ascii=False).encode(),
+            data=body,
             method=method,
             headers={"authorization": f"Bearer {token}", "content-type": "application/json"},
         )
