@@ -66,6 +66,7 @@ Every call but `GET /healthz` takes a bearer token. Anyone who has one may use e
 - A draft or a correction that's shown with its lines has `invoices`: for each invoice with a changed line, in order of id, its `id`, `number`, `issued_on`, `sold_on`, `exchange_rate` and `rate_date`.
 - A list or a report has up to `limit` (100) `items`. Pass its `next` as `after` for more.
 - An error has a message in `error`, and may have a `code` or a `field`. It's 400 for a malformed request, such as one with a query field that its route doesn't take, 422 for one that can't be done, and 409 for `stale`, `draft_closed`, `number_exists`, `series_in_use` or `corrected_since`.
+- A body may have 8,000,000 bytes for a new invoice or an import, and 2,000,000 on any other route. Past that it's 413.
 - Send an `idempotency-key` header with a write, and a retry within a day won't repeat it.
 
 ### Importing

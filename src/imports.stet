@@ -19,8 +19,7 @@ import ./replay { EarlierChange, PaperLine }
 import ./typos
 
 pub fn add_routes(edit router: access.Router) {
-  // The largest import is under 3 MB, or under 6 if its text is all escapes.
-  router.with(http.Options { max_body: 8_000_000 }, group => {
+  router.with(http.Options { max_body: invoices.max_body }, group => {
     group.change_then("POST /invoices/import", import_invoice, show_imported)
   })
 

@@ -21,8 +21,14 @@ import ./printed { OddCoins }
 import ./projects { Project }
 import ./typos
 
+// The largest invoice or import is under 3 MB, or under 6 if its text is all escapes.
+pub const max_body = 8_000_000
+
 pub fn add_routes(edit router: access.Router) {
-  router.change_then("POST /invoices", issue, (_, tx, id) => Created(try find(edit tx, id)))
+  router.with(http.Options { max_body }, group => {
+    group.change_then("POST /invoices", issue, (_, tx, id) => Created(try find(edit tx, id)))
+  })
+
   router.read("GET /invoices", list_invoices)
   router.query("GET /invoices/:id", show_invoice)
   router.query("GET /invoices/:id/current", show_current)
