@@ -903,3 +903,76 @@ test "an import from before there were removals can be removed, and imported aga
     expect firm.bring_in(OldInvoice { number: "KFS 1" }).status() == 201
   })
 }
+
+// Starts on what the build before the checks on numbers and dates saved, after `older_books`'
+// people and project.
+fn upgrade_from_unchecked(saved: [Sql], scene: fn(Firm)) {
+  test_db.run(main.main, Migrations.steps[..62], autostart: false, () => {
+    expect outcome_of_all(older_books()[..3] + saved) == "saved"
+    scenarios.start([])
+    expect scenarios.becomes_true(1m, () => admin().get("/healthz").end is :status(200))
+    scene(older_firm())
+  })
+}
+
+// Its one line has the same id, and is 10 hours at 100.
+fn import_sold_in_2062(id: Int, number: Str) -> List<Sql> {
+  state = StateRow {
+    line_id: id,
+    version: 1,
+    quantity: 10,
+    unit_price: 100,
+    net: 1000,
+    vat: 230,
+    net_pln: 4321.5,
+    vat_pln: 993.95,
+  }
+
+  [
+    DocumentRow { ..imported(number).document, id }.insert(),
+    "insert into invoice values ({id}, 1, '2062-03-31', 4.3215, '2062-03-30')",
+    "insert into line values ({id}, {id}, 1, 'Work', 'h', 'vat_23')",
+    state.insert(id),
+  ]
+}
+
+test "an older import is shown, corrected and removed, whatever its number and dates" {
+  saved = import_sold_in_2062(100, "FS 1/2026 ") + import_sold_in_2062(101, "FS 2/2026")
+  upgrade_from_unchecked(saved, firm => {
+    listed = firm.manager.get("/invoices")
+    for row, number in ["FS 1/2026 ", "FS 2/2026"] {
+      shown = firm.manager.get("/invoices/{100 + row}")
+      fields: List<(Str, Str)> = [
+        ("number", number),
+        ("sold_on", "2062-03-31"),
+        ("rate_date", "2062-03-30"),
+      ]
+      for (name, value) in fields {
+        expect shown.text_at(name) == value and listed.text_at("items.{row}.{name}") == value
+      }
+    }
+
+    correction = firm.correct(`{'line_id':100,'quantity':8}`)
+    expect amounts_at(correction, "total.difference") == "-200.00 -46.00 -864.30 -198.79"
+    expect correction.text_at("lines.0.follows") == "FS 1/2026 "
+    expect firm.remove(101).status() == 204
+  })
+}
+
+test "a series whose dates fell before the upgrade carries on" {
+  first = DocumentRow { kind: "invoice", series: "FV" }
+  var saved = Invoice { document: first }.statements()
+  saved.append([
+    DocumentRow { ..first, id: 101, sequence: 2, issued_on: "2027-02-28" }.insert(),
+    "insert into invoice values (101, 1, '2027-02-28', 4, '2027-02-26')",
+    "insert into line values (4, 101, 1, 'Work', 'h')",
+    StateRow { ..first_state, line_id: 4 }.insert(101),
+  ])
+
+  upgrade_from_unchecked(saved, firm => {
+    expect firm.manager.get("/invoices/101").text_at("issued_on") == "2027-02-28"
+    _ = created(firm.correct(`{'line_id':4,'quantity':0}`))
+    next = firm.invoice("4", [hours("1", "100")])
+    expect next.text_at("number") == "FV/2027/3" and next.text_at("issued_on") == "2027-03-01"
+  })
+}
