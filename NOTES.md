@@ -1,7 +1,7 @@
 # Notes
 
 ## Open questions
-- **How is a mistyped import mended once the service has corrected it?** Removing it gets 409 `corrected_since`, even if it has been cancelled or corrected back. That correction has to stay (rules 3 and 6), and so does what it started from (rules 1 and 11). So its lines can only be corrected, and its numbers stay taken.
+- **Should an invoice that's sent just before midnight be refused for a rate that's then a day too old?** If its rate is at the 10-day limit and it gets the new day, it's refused with `wrong_rate_date`, as it would be a moment later. Midnight alone isn't meant to refuse a request, but accepting this one would break the limit or could break rule 16.
 
 ## Rules that must always hold
 1. Every correction of a line starts from exactly where the previous one ended.
@@ -13,13 +13,14 @@
 7. Only a project's manager requests a change to it, and only an accountant issues one.
 8. Cancelling a line, and correcting it back to the same quantity, price and tax without naming a discount, leaves it billing exactly what it did before, in both currencies.
 9. A refused invoice uses up no number.
-10. An invoice that has been issued can be shown, corrected and cancelled, whatever its dates and rate.
+10. An invoice that has been issued can be shown, corrected and cancelled, whatever its number, dates and rate. What was saved before a check was added stays as it is, and its series carries on.
 11. An imported invoice shows exactly what was printed. Once its lines are cancelled, it and all of its corrections add up to nothing, in both currencies.
 12. No two documents share a number, whether imported or issued, even when they're sent at once.
 13. A refused import saves nothing.
 14. Importing an invoice and removing it straight away leaves every list and report as it was, and the same numbers free.
 15. A removal that's refused, or that fails partway, changes nothing.
 16. A document is never dated before the one that precedes it in its series and year, even with several copies issuing at once.
+17. A draft that's within the limits, and isn't stale, can be issued however large the books have grown, with no upkeep of the database by hand.
 
 ## Other rules
 - A number that the service gives is like KOR/2027/1. Each series starts again from 1 every year, and is for invoices or for corrections. Ids, unlike numbers, may have gaps.
@@ -50,6 +51,7 @@
 - Once its dates pass, a new invoice is refused if its rate is over double or under half of the last one issued in its currency, unless it has `confirm_rate`, which waives nothing else. The last may be for any client, in any series, and even cancelled, but is never an import. A currency's first invoice isn't compared.
 - A date that's sent is from the year 2000 on, and a sale may be that long ago.
 - Limits: 500 lines on an invoice, 5,000 lines in a draft, 100 earlier corrections with 5,000 changes in all in an import, a quantity of 1,000,000, a line's value or a discount of 10,000,000,000, and a rate of 100. Drafts aren't limited in number.
+- A write that keeps losing to others, as a large correction does to a script that imports, is run alone while they wait. One that takes over 8 s isn't, and may get 503.
 - `/healthz` says only that the server is running.
 
 ### Imports
@@ -69,7 +71,7 @@
 - Numbers are checked last, and `series_in_use` comes before `number_exists`.
 
 ### Removing an import
-- An accountant can remove an import, unless a correction that the service issued has changed one of its lines. A discount that gave it no share doesn't count. Removal is the one exception to rules 6 and 10, and an invoice that the service issued is never removed.
+- An accountant can remove an import, unless a correction that the service issued has changed one of its lines. It then keeps its numbers for good, even if it's cancelled. A discount that gave it no share doesn't count. Removal is the one exception to rules 6 and 10, and an invoice that the service issued is never removed.
 - Its lines and earlier corrections go with it. They leave every list and report, for every period, and a new request that names one is answered as if it had never existed. Their ids are never given again.
 - Their numbers are free again, and a series can issue in a year once the last imported number in it has gone. An earlier correction that also came with another invoice stays with that one, and keeps its number and date.
 - A draft doesn't prevent a removal, and is still listed and shown as it was requested. If it's pending, and was worked out from a removed line, it's stale for good, even once the paper is imported again.

@@ -146,9 +146,11 @@ Postgres can't tell whether the account that's named is the caller's, and isn't 
 - (9, 10) That every new invoice is checked for typos, that a refused one takes no number, and that older ones still work.
 - (11, 13) An import's total, numbers, dates of issue and earlier corrections, that its other dates are checked, and that a refused one saves nothing.
 - (2, 14, 15) That a removed import leaves every list and report, frees its numbers and makes its pending drafts stale, and that a refused removal changes nothing.
+- (16) Which day a request gets at midnight, and that a new invoice's dates are checked against that day.
+- (17) That the cost of a discount doesn't grow with the books, and that a slow one gets its turn among other writes. slow/large_books.py times the largest on large books.
 - Which lines get a discount's odd cents.
 - The VAT percentages, which the server, the database and the tests each have a copy of.
 - Documents' JSON, dates, buyers and lists of `invoices`, acknowledgements, and both reports.
 - Signing in, ending a token, which role may call each route, and which query fields it takes.
 
-The tests compare the server with a plain model of the books, which has three projects, two managers, euros and yen, every tax treatment, and two imported invoices, which it may remove. They also race callers and two real copies, crash it while it issues, imports and removes, upgrade an older database, and send it the largest requests.
+The tests compare the server with a plain model of the books, which has three projects, two managers, euros and yen, every tax treatment, and two imported invoices, which it may remove. They also race callers and two real copies, including at midnight, crash it while it issues, imports and removes, upgrade an older database, and send it the largest requests. Some of the scripts need `psql`.
