@@ -71,7 +71,7 @@
 - Numbers are checked last, and `series_in_use` comes before `number_exists`.
 
 ### Removing an import
-- An accountant can remove an import, unless a correction that the service issued has changed one of its lines. It then keeps its numbers for good, even if it's cancelled. A discount that gave it no share doesn't count. Removal is the one exception to rules 6 and 10, and an invoice that the service issued is never removed.
+- An accountant can remove an import, unless a correction that the service issued has changed one of its lines. One that has been corrected keeps its numbers for good, even if it's cancelled. A discount that gave it no share doesn't count. Removal is the one exception to rules 6 and 10, and an invoice that the service issued is never removed.
 - Its lines and earlier corrections go with it. They leave every list and report, for every period, and a new request that names one is answered as if it had never existed. Their ids are never given again.
 - Their numbers are free again, and a series can issue in a year once the last imported number in it has gone. An earlier correction that also came with another invoice stays with that one, and keeps its number and date.
 - A draft doesn't prevent a removal, and is still listed and shown as it was requested. If it's pending, and was worked out from a removed line, it's stale for good, even once the paper is imported again.
