@@ -1,8 +1,8 @@
 #!/usr/bin/env python3
 """A correction that's slow to save gets its turn, while a caller imports with no pause.
 
-Other writes wait for it. If they overtook it, it would lose its work, and Postgres would have to keep
-their read locks for as long as it's open. There's only room for those of a few hundred imports.
+Every other write to the books waits for it. If they overtook it, it would lose its work, and Postgres
+would keep their read locks for as long as it's open. It has room for those of a few hundred imports.
 """
 import sys
 from concurrent.futures import ThreadPoolExecutor
@@ -20,7 +20,19 @@ with service.running() as server, ThreadPoolExecutor(8) as pool:
     books = Books(server)
     draft = books.request_discount([books.invoice(500)])
 
-    writes = {"import": lambda: books.bring_in("Late", 1)}
+    other = books.invoice(1)
+    other_draft = books.request_discount([books.invoice(1)])
+    mistyped = books.bring_in("Mistyped", 1)
+    line_id = server.get(books.manager, f"/invoices/{other}")["lines"][0]["line_id"]
+    change = {"reason": "Hours", "changes": [{"line_id": line_id, "quantity": 5}]}
+    writes = {
+        "invoice": lambda: books.invoice(1),
+        "import": lambda: books.bring_in("Late", 1),
+        "removal": lambda: books.remove(mistyped),
+        "change": lambda: server.create(books.manager, "/drafts", change),
+        "discount": lambda: books.request_discount([other]),
+        "correction": lambda: books.issue(other_draft),
+    }
 
     def overtakes(write):
         write()
