@@ -51,7 +51,7 @@
 - Once its dates pass, a new invoice is refused if its rate is over double or under half of the last one issued in its currency, unless it has `confirm_rate`, which waives nothing else. The last may be for any client, in any series, and even cancelled, but is never an import. A currency's first invoice isn't compared.
 - A date that's sent is from the year 2000 on, and a sale may be that long ago.
 - Limits: 500 lines on an invoice, 5,000 lines in a draft, 100 earlier corrections with 5,000 changes in all in an import, a quantity of 1,000,000, a line's value or a discount of 10,000,000,000, and a rate of 100. Drafts aren't limited in number.
-- A write that keeps losing to others, as a large correction does to a script that imports, is run alone while they wait. One that takes over 8 s isn't, and may get 503.
+- Invoices, imports, removals, new drafts and corrections are saved one at a time, across all copies. So they all wait while a large one is saved, and one that's still waiting after 30 s gets 503. Reads and other writes don't wait for that turn.
 - `/healthz` says only that the server is running.
 
 ### Imports

@@ -98,7 +98,7 @@ Every call but `GET /healthz` takes a bearer token. Anyone who has one may use e
 The numbers are those of the rules in NOTES.md.
 
 ### Proved
-These hold of the calculations, for all inputs. The proofs don't say that a route calls the right calculation with the right values, loads and saves the right rows, or writes its reply correctly. So a rule's number marks just the part of it that's stated here. They take each tax's percentage and each currency's smallest coin as given.
+All but the last hold of the calculations, for all inputs. The proofs don't say that a route calls the right calculation with the right values, loads and saves the right rows, or writes its reply correctly. So a rule's number marks just the part of it that's stated here. They take each tax's percentage and each currency's smallest coin as given.
 
 **Invoices**
 - A line's terms are its quantity, price, discount and tax. With the rate, they give its usual amounts: net and VAT, in both currencies. Each is rounded to the nearest coin and isn't negative, and all are 0 if the net is.
@@ -125,6 +125,9 @@ These hold of the calculations, for all inputs. The proofs don't say that a rout
 - An invoice, a draft or a correction shows its lines' descriptions, terms and amounts. The last two show just the lines that change, each with its own invoice's number and rate.
 - Its total and each of its totals by tax are the sums of those lines, and the totals by tax add up to the total. That covers net, VAT and gross in both currencies, and before, after and the difference.
 
+**Taking turns**
+- A route that saves a document, a removal or a draft's lines has first asked for its turn, in the same transaction. That the others then wait is only tested.
+
 ### Checked by Postgres
 These are checked at run time, on every write, whichever route or program sends it. Each is tested with writes that break it.
 - (1) A line's chain has no fork or missing link.
@@ -147,7 +150,7 @@ Postgres can't tell whether the account that's named is the caller's, and isn't 
 - (11, 13) An import's total, numbers, dates of issue and earlier corrections, that its other dates are checked, and that a refused one saves nothing.
 - (2, 14, 15) That a removed import leaves every list and report, frees its numbers and makes its pending drafts stale, and that a refused removal changes nothing.
 - (16) Which day a request gets at midnight, and that a new invoice's dates are checked against that day.
-- (17) That the cost of a discount doesn't grow with the books, and that a slow one gets its turn among other writes. slow/large_books.py times the largest on large books.
+- (17) That the cost of a discount doesn't grow with the books, and that a slow one gets its turn among other writes, which wait and are then saved. slow/large_books.py times the largest on large books.
 - Which lines get a discount's odd cents.
 - The VAT percentages, which the server, the database and the tests each have a copy of.
 - Documents' JSON, dates, buyers and lists of `invoices`, acknowledgements, and both reports.

@@ -46,9 +46,8 @@ def invoices(books):
     service.sql("analyze")
     assert discount(books, first_ten)[:2] == (4, -500)
 
-    # It loses to the imports a few times before they're made to wait.
     with books.importing():
-        assert discount(books, first_ten, seconds=10)[:2] == (5, -500)
+        assert discount(books, first_ten)[:2] == (5, -500)
 
 
 def imports(books):

@@ -235,3 +235,14 @@ Acknowledgements is tables.Shared { name = "acknowledgement" }
 
 pub fn acknowledgements() -> sql.Rows<Acknowledgements> { Acknowledgements.rows().read_only() }
 pub fn acknowledgements_for(_: Accountant) -> Writable<Acknowledgements> { Acknowledgements.rows() }
+
+// ## Taking turns
+
+type Turns {}
+Turns is tables.Shared { name = "turn" }
+
+// Call this first in a write that adds or removes a document, or adds a draft. Of two such writes
+// that overlap, the database's rules let only one commit. This settles which before either has done
+// its work, and the other waits and is then run again. Otherwise quick writes would keep beating a
+// slow one, and Postgres would keep all of their read locks while it's open, and run out of room.
+pub fn take_turn(edit tx: Tx) { tx.execute("update {Turns.rows()} set taken = taken + 1") }

@@ -41,6 +41,7 @@ fn issue(
   // A series that's named in the body is refused, and not passed over for the default.
   if not body.bytes.is_empty() { _ = fields.read() }
 
+  access.take_turn(edit tx)
   draft = drafts.pending(edit tx, id)
   proposals = drafts.proposals_of(edit tx, id)
   latest = lines.latest(edit tx, proposals.map(proposal => proposal.line_id))

@@ -850,5 +850,11 @@ pub Migrations is db.Schema {
           for each row when (new.sequence > 1) execute function check_date()
         """,
     ),
+
+    // It has one row, which access.take_turn updates.
+    db.step(
+      "create_turn",
+      "create table turn (taken bigint not null); insert into turn (taken) values (0)",
+    ),
   ]
 }

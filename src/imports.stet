@@ -57,6 +57,7 @@ data Import is Json {
 }
 
 fn import_invoice(accountant: Accountant, edit tx: Tx, sent: Import) -> api.Saved {
+  access.take_turn(edit tx)
   Import { project_id, sold_on, exchange_rate, rate_date, .. } = sent
   details = Details { project_id, sold_on, exchange_rate, rate_date }
   buyer = sent.buyer_for(invoices.billed_client(edit tx, details))
@@ -127,6 +128,7 @@ fn are_in_order(papers: [Paper], today: Date) -> Bool {
 data Removal is Row { document_id: Int, removed_by: Int }
 
 fn remove(accountant: Accountant, edit tx: Tx, id: Int) {
+  access.take_turn(edit tx)
   is_imported = error.found(tx.one<Bool>("""
     select imported from {access.documents()} where id = {id} and kind = 'invoice'
     """))

@@ -63,6 +63,7 @@ data NewInvoice is Json {
 }
 
 fn issue(accountant: Accountant, edit tx: Tx, new: NewInvoice) -> api.Saved {
+  access.take_turn(edit tx)
   NewInvoice { project_id, sold_on, exchange_rate, rate_date, .. } = new
   details = Details { project_id, sold_on, exchange_rate, rate_date }
   client = billed_client(edit tx, details)

@@ -56,8 +56,8 @@ fn main() {
   var opened = db.open_from_settings(db.all_serializable())
   opened.migrate<database.Migrations>()
 
-  // A write that keeps losing to others gets to run alone, unless it takes longer than this. The
-  // largest correction can outlast the default of 2 s, and three tries of 8 s fit in a request.
+  // A write that keeps losing its turn gets to run alone, unless a try has taken longer than this.
+  // One that has waited behind the largest correction can outlast the default of 2 s.
   opened.max_write_pause = 8s
 
   // Up to four cores serve requests. They share what's created above, and the database's
@@ -76,3 +76,8 @@ fn main() {
     }
   })
 }
+
+// A write to the books takes its turn before it saves anything.
+claim before access.documents_for(_) inside db.change { access.take_turn called }
+claim before access.removals_for(_) inside db.change { access.take_turn called }
+claim before access.draft_lines_for(_) inside db.change { access.take_turn called }

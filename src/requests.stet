@@ -40,6 +40,7 @@ type LineChanges = List<LineChange> where 1 <= it.size <= max_lines, "must have 
 data ChangeRequest is Json { reason: Sentence, changes: LineChanges }
 
 fn request_changes(manager: Manager, edit tx: Tx, request: ChangeRequest) -> api.Saved {
+  access.take_turn(edit tx)
   basis = lines.latest(edit tx, request.changes.map(change => change.line_id))
   proposals = propose_all(basis.map(entry => entry.line), request.changes)
   api.saved(drafts.add(edit tx, manager, request.reason, basis, proposals))
@@ -103,6 +104,7 @@ type Discount = Amount where it > 0
 data DiscountRequest is Json { reason: Sentence, amount: Discount, invoice_ids: InvoiceIds }
 
 fn request_discount(manager: Manager, edit tx: Tx, request: DiscountRequest) -> api.Saved {
+  access.take_turn(edit tx)
   count = row.required(
     tx.one<Int>(
       "select count(*) from {access.lines()} where invoice_id = any({request.invoice_ids})"
