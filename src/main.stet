@@ -60,6 +60,10 @@ fn main() {
   // One that has waited behind the largest correction can outlast the default of 2 s.
   opened.max_write_pause = 8s
 
+  // That isn't allowed again for a while after a slow write. A lost try costs little, so a write
+  // goes on trying for as long as its request has.
+  opened.max_attempts = 10_000
+
   // Up to four cores serve requests. They share what's created above, and the database's
   // connections. Each has its own copy of anything that's created inside this call
   // (`stet doc SERVICE.cores`).
