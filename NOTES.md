@@ -1,8 +1,5 @@
 # Notes
 
-## Open questions
-- **Should an invoice that's sent just before midnight be refused for a rate that's then a day too old?** If its rate is at the 10-day limit and it gets the new day, it's refused with `wrong_rate_date`, as it would be a moment later. Midnight alone isn't meant to refuse a request, but accepting this one would break the limit or could break rule 16.
-
 ## Rules that must always hold
 1. Every correction of a line starts from exactly where the previous one ended.
 2. A draft is refused if any line that it was worked out from has been corrected or removed since.
@@ -24,7 +21,7 @@
 
 ## Other rules
 - A number that the service gives is like KOR/2027/1. Each series starts again from 1 every year, and is for invoices or for corrections. Ids, unlike numbers, may have gaps.
-- The service backdates nothing. A document is dated the day on which it's issued, in Warsaw, or like the one that precedes it in its series and year if that's later. So a request that's under way at midnight may get either day. Its number has its date's year, and a new invoice's dates are checked against the day that it gets.
+- The service backdates nothing. A document is dated the day on which it's issued, in Warsaw, or like the one that precedes it in its series and year if that's later. So a request that's under way at midnight may get either day. Its number has its date's year, and a new invoice's dates are checked against the day that it gets. One that gets the new day is refused if its rate is then too old.
 - The accountant types in each invoice's rate and its date. A wrong one is mended by correcting the invoice to nothing and issuing another.
 - A line's net is its quantity times its price, rounded, less its discount. A half rounds up. JPY, KRW and ISK are rounded to whole units.
 - VAT is rounded for each line, so a total can be off its percentage by half a coin for each. The VAT in złoty is taken from the net in złoty.
