@@ -92,3 +92,12 @@ test "a token works exactly until the server says that it was revoked or replace
     }
   })
 }
+
+test "revoking an admin doesn't end the tokens that they handed out" {
+  with_server(() => {
+    ((ola_id, ola), (jan_id, jan)) = (hire("ola", "accountant"), hire("jan", "admin"))
+    renewed = with_token("renewed", jan.post("/accounts/{ola_id}/token", "").text_at("token"))
+    expect admin().delete("/accounts/{jan_id}/token").status() == 204
+    expect [jan, ola, renewed].map(caller => caller.get("/invoices").status()) == [401, 401, 200]
+  })
+}

@@ -83,7 +83,7 @@ pub fn Firm.invoice(self, rate: Str, lines: [Text]) -> Reply {
   @accountant.post("/invoices", invoice_body(@project_id, rate, lines))
 }
 
-// An invoice for 10 hours at 100, whose defaults suit `firm_in_january`.
+// A new invoice, whose defaults suit `firm_in_january`.
 pub data Sale {
   project_id: Int = 1,
   series: Text = "FV",
@@ -91,13 +91,14 @@ pub data Sale {
   rate: Text = "4.3215",
   rate_date: Text = "2026-12-30",
   confirm_rate: Bool? = none,
+  lines: List<Text> = [hours("10", "100")],
 }
 
 pub fn Firm.sell(self, sale: Sale) -> Reply {
   confirmation = if sale.confirm_rate is some(given) { ",'confirm_rate':{given}" } else { "" }
   @accountant.post("/invoices", quoted("""
     \{'project_id':{sale.project_id},'series':'{sale.series}','sold_on':'{sale.sold_on}',
-      'exchange_rate':{sale.rate},'rate_date':'{sale.rate_date}','lines':[{hours("10", "100")}]
+      'exchange_rate':{sale.rate},'rate_date':'{sale.rate_date}','lines':[{sale.lines.join(",")}]
       {confirmation}}
     """))
 }

@@ -111,6 +111,33 @@ test "an import's rate is never unusual, and never its currency's last" {
   })
 }
 
+test "an import with several mistakes is refused for each in turn" {
+  with_server(() => {
+    firm = firm_in_january()
+    first = OldInvoice { number: "FS 1/2026", lines: [hours("10", "100")] }
+    _ = created(firm.bring_in(first))
+    var paper = OldInvoice {
+      rate_date: "2026-04-03",
+      lines: [printed_as(hours("10", "100"), "230.00 4321.39 993.95")],
+      gross: "1",
+      corrections: [earlier("K", "2026-05-01", `{'position':1,'quantity':10}`)],
+      number: first.number,
+    }
+
+    expect outcome(firm, paper) == "422 wrong_rate_date"
+    paper.rate_date = first.rate_date
+    expect outcome(firm, paper) == "422 wrong_amounts"
+    paper.lines = first.lines
+    expect outcome(firm, paper) == "422 wrong_total"
+    paper.gross = first.gross
+    expect outcome(firm, paper) == "422 no_change"
+    paper.corrections = [earlier("K", "2026-05-01", to_8_hours)]
+    expect outcome(firm, paper) == "409 number_exists"
+    paper.number = "FS 2/2026"
+    expect outcome(firm, paper) == "201"
+  })
+}
+
 // ## Dates
 
 test "an import can't have a sale or a rate from long after it was issued" {
@@ -370,6 +397,51 @@ test "an earlier change follows the rules of a manager's" {
   })
 }
 
+// An import of two lines, and one correction that makes these changes.
+fn two_lines_with(changes: Str) -> OldInvoice {
+  OldInvoice {
+    lines: [hours("10", "100"), hours("10", "100")],
+    gross: "2460",
+    corrections: [earlier("K", "2026-05-01", changes)],
+  }
+}
+
+test "a refusal names an imported line by its position, and a saved one by its id" {
+  with_server(() => {
+    firm = firm_in_january()
+    _ = created(firm.sell(Sale { rate: "4.25" }))
+    expect firm.bring_in(two_lines_with(`{'position':2,'discount':1000.01}`)).text_at("error")
+      == "line 2 would be worth less than its discount"
+
+    id = created(firm.bring_in(two_lines_with(`{'position':2,'quantity':5}`)))
+    current = firm.manager.get("/invoices/{id}/current")
+    for row, expected in ["2 10.000 1", "3 5.000 2"] {
+      shown = ["line_id", "quantity", "version"].map(name => current.json_at("lines.{row}.{name}"))
+      expect shown.join(" ") == expected
+    }
+
+    expect firm.request(`{'line_id':3,'discount':500.01}`).text_at("error")
+      == "line 3 would be worth less than its discount"
+  })
+}
+
+test "an earlier correction's changes are all checked, by position, before any is priced" {
+  with_server(() => {
+    firm = firm_in_january()
+    (unpriced, idle) = (`{'position':1,'discount':1000.01}`, `{'position':2}`)
+    misprinted = printed_as(to_8_hours, "1 1 1")
+    for (changes, expected) in [
+      ("\{'position':0},{idle},{idle}", "422 repeated_line"),
+      ("\{'position':3},{idle}", "422 no_change"),
+      ("{idle},\{'position':{Int.min_value()}}", "422 unknown_line"),
+      ("{unpriced},{idle}", "422 no_change"),
+      ("\{'position':2,'discount':1000.01},{misprinted}", "422 wrong_amounts"),
+    ] {
+      expect outcome(firm, two_lines_with(changes)) == expected
+    }
+  })
+}
+
 test "a line that earlier corrections cancel and bring back has its discount again" {
   with_server(() => {
     firm = firm_in_january()
@@ -580,6 +652,23 @@ test "an earlier change that has no printed amounts leaves its line no odd coins
     back = firm.correct(`{'line_id':1,'quantity':10}`)
     expect zloty_at(back, "total.before") == "3457.20 795.16"
     expect zloty_at(back, "total.after") == "4321.50 993.95"
+  })
+}
+
+test "cancelling an import takes back its last state, under the client's own details" {
+  with_server(() => {
+    firm = firm_in_january()
+    details = `{"name":"Acme SE","address":"Bern","tax_id":"CHE-1"}`
+    expect firm.accountant.put("/clients/1/details", details).status() == 204
+    id = created(firm.bring_in(OldInvoice {
+      extra: [`'buyer':{'name':'Acme AG','address':'Bonn'}`],
+      corrections: [earlier("K", "2026-05-01", `{'position':1,'tax':'vat_8'}`)],
+    }))
+
+    cancellation = firm.correct(`{'line_id':1,'quantity':0}`)
+    expect amounts_at(cancellation, "total.difference") == "-1000.00 -80.00 -4321.50 -345.72"
+    expect texts_at(cancellation, ["buyer_name", "buyer_tax_id"]) == "Acme SE, CHE-1"
+    expect firm.manager.get("/invoices/{id}").text_at("buyer_name") == "Acme AG"
   })
 }
 

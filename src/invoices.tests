@@ -300,3 +300,31 @@ test "dates are checked before the rate, and confirming it waives nothing else" 
     }
   })
 }
+
+// ## The order of refusals
+
+test "an invoice with several mistakes is refused for each in turn" {
+  with_server(() => {
+    firm = firm_in_january()
+    _ = created(firm.sell(Sale { rate: "4.25" }))
+    var sale = Sale {
+      project_id: 999,
+      sold_on: "2062-03-31",
+      rate: "42.5",
+      lines: [hours("10", "100"), hours("2", "10000000000")],
+      series: "KOR",
+    }
+
+    expect refusal(firm.sell(sale)) == "422 unknown_project"
+    sale.project_id = 1
+    expect refusal(firm.sell(sale)) == "422 wrong_sale_date"
+    sale.sold_on = "2026-12-31"
+    expect refusal(firm.sell(sale)) == "422 unusual_rate"
+    sale.rate = "4.25"
+    expect refusal(firm.sell(sale)) == "422 too_large"
+    sale.lines[1] = hours("10", "100")
+    expect refusal(firm.sell(sale)) == "422 unknown_series"
+    sale.series = "FV"
+    expect outcome(firm.sell(sale)) == "FV/2027/2"
+  })
+}

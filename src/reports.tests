@@ -54,6 +54,19 @@ test "an acknowledgement needs an accountant, a correction and a day that it cou
   })
 }
 
+test "an acknowledgement can be removed only while there is one" {
+  with_server(() => {
+    firm = Firm()
+    _ = created(firm.invoice("4.25", [hours("10", "100")]))
+    id = created(firm.correct(`{'line_id':1,'quantity':8}`))
+    path = "/corrections/{id}/acknowledgement"
+    expect firm.accountant.delete(path).status() == 404
+    expect acknowledge(firm, id, "2027-03-01").status() == 204
+    expect firm.accountant.delete(path).status() == 204
+    expect firm.accountant.delete(path).status() == 404
+  })
+}
+
 // For each project: invoiced, corrected and net, and then the same in złoty.
 fn billed(firm: Firm, query: Str) -> List<Text> {
   report = firm.manager.get("/reports/billing{query}")

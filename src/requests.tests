@@ -1,7 +1,8 @@
 import keys
 import server/scenarios
 import ./firm {
-  Firm, amounts_at, created, fake_keys, hire, hours, invoice_body, refusal, with_server,
+  Firm, Sale, amounts_at, created, fake_keys, firm_in_january, hire, hours, invoice_body, refusal,
+  with_server,
 }
 
 with scenarios, Keys, keys.KeyChecks = fake_keys()
@@ -126,6 +127,17 @@ test "a discount that can't be spread is refused" {
     (_, ewa) = hire("ewa", "manager")
     expect Firm { ..firm, manager: ewa }.request_discount("1", [1]).status() == 403
     expect firm.request_discount("1000", [1]).json_at("total.after.gross_pln") == "0.00"
+  })
+}
+
+test "a change's discount replaces the line's share of a rebate" {
+  with_server(() => {
+    firm = firm_in_january()
+    id = created(firm.sell(Sale { rate: "4.25" }))
+    _ = created(firm.issue(created(firm.request_discount("100", [id]))))
+    correction = firm.correct(`{'line_id':1,'discount':50}`)
+    expect amounts_at(correction, "lines.0.after.amounts") == "950.00 218.50 4037.50 928.63"
+    expect amounts_at(correction, "total.difference") == "50.00 11.50 212.50 48.88"
   })
 }
 
