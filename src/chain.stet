@@ -78,7 +78,7 @@ fn is_cancelled(quantity: Quantity, unit_price: Amount) -> Bool { quantity == 0 
 
 // ## Correcting
 
-// One link of a line's chain.
+// What one correction does to a line.
 pub data Step { line_id: Int, before: State, after: State }
 
 pub fn Step.is_change(self) -> Bool { @before.terms != @after.terms }

@@ -40,9 +40,9 @@ fn list_clients(_: Reader, paging: Paging) -> Page<Client> {
   db.page<Client>(access.clients(), "id", paging.page())
 }
 
-pub data Details is Json { name: Name, address: Sentence, tax_id: Name? }
+pub data ClientDetails is Json { name: Name, address: Sentence, tax_id: Name? }
 
-fn set_details(accountant: Accountant, edit tx: Tx, id: Int, details: Details) {
+fn set_details(accountant: Accountant, edit tx: Tx, id: Int, details: ClientDetails) {
   tx.must_change("""
     update {access.clients_for(accountant)}
     set name = {details.name}, address = {details.address}, tax_id = {details.tax_id}

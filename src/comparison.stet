@@ -7,7 +7,7 @@ import ./lines { Entry }
 import ./money { Rate }
 import ./pricing { Tax }
 
-data LineChange is Json {
+data ComparedLine is Json {
   line_id: Int,
   invoice_id: Int,
   invoice_number: Text,
@@ -25,11 +25,11 @@ data Totals is Json { before: Figures, after: Figures, difference: Figures }
 data TaxTotals is Json { tax: Tax, totals: Flat<Totals> }
 
 // The totals cover only the lines that change.
-pub data Comparison is Json { lines: List<LineChange>, taxes: List<TaxTotals>, total: Totals }
+pub data Comparison is Json { lines: List<ComparedLine>, taxes: List<TaxTotals>, total: Totals }
 
 pub fn Comparison.invoice_ids(self) -> List<Int> { @lines.map(line => line.invoice_id) }
 
-spec fn LineChange.shows(self, step: Step) -> Bool {
+spec fn ComparedLine.shows(self, step: Step) -> Bool {
   @line_id == step.line_id
     and @before.shows(step.before)
     and @after.shows(step.after)
@@ -38,7 +38,7 @@ spec fn LineChange.shows(self, step: Step) -> Bool {
     }
 }
 
-spec fn LineChange.describes(self, start: Entry) -> Bool {
+spec fn ComparedLine.describes(self, start: Entry) -> Bool {
   (@line_id, @exchange_rate) == (start.line.line_id, start.line.exchange_rate)
     and @invoice_id == start.invoice_id
     and @invoice_number == start.invoice_number
@@ -94,7 +94,7 @@ pub fn Comparison.of(starts: [Entry], steps: [Step]) -> Comparison {
       == result.total.difference.at(column)
   }
 
-  var changes = List<LineChange>(), before = List<State>(), after = List<State>()
+  var changes = List<ComparedLine>(), before = List<State>(), after = List<State>()
   for at, step in steps {
     invariant before == steps[..at].filter(each => each.is_change()).map(each => each.before)
     invariant after == steps[..at].filter(each => each.is_change()).map(each => each.after)
@@ -160,12 +160,12 @@ fn totals_by_tax(before: [State], after: [State]) -> List<TaxTotals> {
   taxes
 }
 
-fn line_change(start: Entry, step: Step) -> LineChange {
+fn line_change(start: Entry, step: Step) -> ComparedLine {
   proved require start.line.line_id == step.line_id
 
   claim result.shows(step) and result.describes(start)
 
-  LineChange {
+  ComparedLine {
     line_id: step.line_id,
     invoice_id: start.invoice_id,
     invoice_number: start.invoice_number,

@@ -9,10 +9,10 @@ import server/http { Created }
 import server/verbs { Verbs }
 import ./access { Accountant }
 import ./api { Day }
-import ./clients { Client }
+import ./clients { Client, ClientDetails }
 import ./documents { Paper }
 import ./figures { Figures }
-import ./invoices { Details }
+import ./invoices { SaleDetails }
 import ./lines { Link }
 import ./money { Money, Rate }
 import ./replay { EarlierChange, PaperLine }
@@ -47,7 +47,7 @@ data Import is Json {
   project_id: Int,
   number: Number,
   issued_on: Day,
-  buyer: clients.Details?,
+  buyer: ClientDetails?,
   sold_on: Day,
   exchange_rate: Rate,
   rate_date: Day,
@@ -59,7 +59,7 @@ data Import is Json {
 fn import_invoice(accountant: Accountant, edit tx: Tx, sent: Import) -> api.Saved {
   access.take_turn(edit tx)
   Import { project_id, sold_on, exchange_rate, rate_date, .. } = sent
-  details = Details { project_id, sold_on, exchange_rate, rate_date }
+  details = SaleDetails { project_id, sold_on, exchange_rate, rate_date }
   buyer = sent.buyer_for(invoices.billed_client(edit tx, details))
   papers = sent.papers()
   if not are_in_order(papers, documents.today(edit tx)) {

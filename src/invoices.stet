@@ -65,7 +65,7 @@ data NewInvoice is Json {
 fn issue(accountant: Accountant, edit tx: Tx, new: NewInvoice) -> api.Saved {
   access.take_turn(edit tx)
   NewInvoice { project_id, sold_on, exchange_rate, rate_date, .. } = new
-  details = Details { project_id, sold_on, exchange_rate, rate_date }
+  details = SaleDetails { project_id, sold_on, exchange_rate, rate_date }
   client = billed_client(edit tx, details)
 
   place = documents.next_place(edit tx, new.series)
@@ -90,7 +90,7 @@ fn issue(accountant: Accountant, edit tx: Tx, new: NewInvoice) -> api.Saved {
 }
 
 // Fails unless the project exists, and the rate suits its client's currency.
-pub fn billed_client(edit tx: Tx, details: Details) -> Client {
+pub fn billed_client(edit tx: Tx, details: SaleDetails) -> Client {
   project = tx.find<Project>(access.projects(), details.project_id)
     else fail api.refusal("unknown_project", "there is no project {details.project_id}")
   client = row.required(tx.find<Client>(access.clients(), project.client_id))
@@ -115,12 +115,12 @@ pub fn add(
   edit tx: Tx,
   accountant: Accountant,
   id: Int,
-  details: Details,
+  details: SaleDetails,
   new_lines: [NewLine],
   states: [State],
   odd_coins: [OddCoins],
 ) -> List<Int> {
-  Details { project_id, sold_on, exchange_rate, rate_date } = details
+  SaleDetails { project_id, sold_on, exchange_rate, rate_date } = details
   tx.execute("""
     insert into {access.invoices_for(accountant)} (id, project_id, sold_on, exchange_rate, rate_date)
     values ({id}, {project_id}, {sold_on}, {exchange_rate}, {rate_date})
@@ -196,14 +196,14 @@ pub fn first_states(new_lines: [NewLine], currency: Currency, rate: Rate) -> Lis
 
 // ## Showing
 
-pub data Details is Json, Row {
+pub data SaleDetails is Json, Row {
   project_id: Int,
   sold_on: Date,
   exchange_rate: Rate,
   rate_date: Date,
 }
 
-data Summary is Json, Row { header: Flat<Header>, details: Flat<Details>, imported: Bool }
+data Summary is Json, Row { header: Flat<Header>, details: Flat<SaleDetails>, imported: Bool }
 
 fn summaries() -> sql.Rows<Summary> {
   "select * from {access.documents()} join {access.invoices()} using (id)"

@@ -9,7 +9,7 @@ import ./lines
 import ./money { Amount, Currency, Rate }
 import ./pricing { Amounts, Quantity, Tax }
 import ./printed { OddCoins, Printed, no_odd_coins }
-import ./requests { LineChange }
+import ./requests { RequestedChange }
 
 pub data PaperLine is Json { line: Flat<NewLine>, printed: Printed? }
 
@@ -23,9 +23,9 @@ pub data EarlierChange is Json {
   printed: Printed?,
 }
 
-fn EarlierChange.as_requested(self) -> LineChange {
+fn EarlierChange.as_requested(self) -> RequestedChange {
   EarlierChange { position, version, quantity, unit_price, discount, tax, .. } = self
-  LineChange { line_id: position, version, quantity, unit_price, discount, tax }
+  RequestedChange { line_id: position, version, quantity, unit_price, discount, tax }
 }
 
 // The lines as the invoice left them.

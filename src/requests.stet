@@ -26,7 +26,7 @@ fn show_requested(_: Manager, edit tx: Tx, id: Int) -> Created<Draft>? {
 
 // ## Changes to lines
 
-pub data LineChange is Json {
+pub data RequestedChange is Json {
   line_id: Int,
   version: Int?,  // The one that the manager was looking at.
   quantity: Quantity?,
@@ -35,9 +35,10 @@ pub data LineChange is Json {
   tax: Tax?,
 }
 
-type LineChanges = List<LineChange> where 1 <= it.size <= max_lines, "must have 1 to 5,000 changes"
+type RequestedChanges = List<RequestedChange>
+  where 1 <= it.size <= max_lines, "must have 1 to 5,000 changes"
 
-data ChangeRequest is Json { reason: Sentence, changes: LineChanges }
+data ChangeRequest is Json { reason: Sentence, changes: RequestedChanges }
 
 fn request_changes(manager: Manager, edit tx: Tx, request: ChangeRequest) -> api.Saved {
   access.take_turn(edit tx)
@@ -48,7 +49,7 @@ fn request_changes(manager: Manager, edit tx: Tx, request: ChangeRequest) -> api
 
 // `found` has those of the changes' lines that exist, in order of their ids. Returns a proposal for
 // each of them.
-pub fn propose_all(found: [Line], requested: [LineChange]) -> List<Proposal> {
+pub fn propose_all(found: [Line], requested: [RequestedChange]) -> List<Proposal> {
   changes = requested.sorted_by(change => change.line_id)
   for at in 1..changes.size {
     if changes[at].line_id == changes[at - 1].line_id {
@@ -69,7 +70,7 @@ pub fn propose_all(found: [Line], requested: [LineChange]) -> List<Proposal> {
   proposals
 }
 
-fn propose(latest: Line, change: LineChange) -> Proposal {
+fn propose(latest: Line, change: RequestedChange) -> Proposal {
   spec asked = Change {
     quantity: change.quantity,
     unit_price: change.unit_price,
@@ -84,7 +85,7 @@ fn propose(latest: Line, change: LineChange) -> Proposal {
     == ((change.version else state.version) == state.version
       and latest.propose(asked).terms != state.terms)
 
-  LineChange { line_id, version, quantity, unit_price, discount, tax } = change
+  RequestedChange { line_id, version, quantity, unit_price, discount, tax } = change
   if version is some(seen) and seen != latest.state.version { fail drafts.stale(line_id) }
 
   proposal = latest.propose(Change { quantity, unit_price, discount, tax })
