@@ -30,7 +30,7 @@ pub fn Line.price(self, terms: Terms) -> Amounts {
 // New terms for a line, and the version that they were worked out from.
 pub data Proposal is Row { line_id: Int, base_version: Int, terms: Terms }
 
-// What's left out stays as it is.
+// The terms that a manager or a paper gives a line. What's left out stays as it is.
 pub data Change {
   quantity: Quantity? = none,
   unit_price: Amount? = none,
@@ -56,25 +56,25 @@ pub fn Line.propose(self, change: Change) -> Proposal {
     result.terms.discount == @dropped_discount
   }
 
-  quantity = change.quantity else @state.terms.quantity
-  unit_price = change.unit_price else @state.terms.unit_price
+  var terms = Terms {
+    quantity: change.quantity else @state.terms.quantity,
+    unit_price: change.unit_price else @state.terms.unit_price,
+    discount: change.discount else 0,
+    tax: change.tax else @state.terms.tax,
+  }
 
   // An earlier discount goes with the work that it was given on, or the line couldn't be cancelled.
   // It comes back with that work too.
-  kept_discount: Amount = if is_cancelled(quantity, unit_price) {
-    0
-  } else if is_cancelled(@state.terms.quantity, @state.terms.unit_price) {
-    @dropped_discount
-  } else {
-    @state.terms.discount
+  if change.discount is none and not terms.is_cancelled() {
+    terms.discount = if @state.terms.is_cancelled() {
+      @dropped_discount
+    } else {
+      @state.terms.discount
+    }
   }
 
-  discount = change.discount else kept_discount
-  terms = Terms { quantity, unit_price, discount, tax: change.tax else @state.terms.tax }
   Proposal { line_id: @line_id, base_version: @state.version, terms }
 }
-
-fn is_cancelled(quantity: Quantity, unit_price: Amount) -> Bool { quantity == 0 or unit_price == 0 }
 
 // ## Correcting
 
@@ -159,11 +159,11 @@ fn Line.step_to(self, terms: Terms) -> Step {
   }
 }
 
-// For a chain that isn't stored yet. lines.entries finds the same for one that is.
+// For a chain that isn't stored yet. lines.entries_at finds the same for one that is.
 pub fn Line.move_to(edit self, state: State) {
-  if not is_cancelled(state.terms.quantity, state.terms.unit_price) {
+  if not state.terms.is_cancelled() {
     @dropped_discount = 0
-  } else if not is_cancelled(@state.terms.quantity, @state.terms.unit_price) {
+  } else if not @state.terms.is_cancelled() {
     @dropped_discount = @state.terms.discount
   }
 

@@ -25,6 +25,8 @@ pub Tax is Row
 // All that a correction can change about a line. The discount is an amount off the whole line.
 pub data Terms is Json, Row { quantity: Quantity, unit_price: Amount, discount: Amount, tax: Tax }
 
+pub fn Terms.is_cancelled(self) -> Bool { @quantity == 0 or @unit_price == 0 }
+
 pub data Amounts is Row { net: Money, vat: Money, net_pln: Money, vat_pln: Money }
 
 pub const nothing = Amounts { net: 0, vat: 0, net_pln: 0, vat_pln: 0 }

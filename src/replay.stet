@@ -121,7 +121,7 @@ fn as_printed(line: Line, usual: State, shown: Printed?) -> Line {
 
   var next = line
   next.move_to(state)
-  if state.terms.quantity > 0 and state.terms.unit_price > 0 {
+  if not state.terms.is_cancelled() {
     next.odd_coins = OddCoins.of(state.amounts, usual.amounts, state.terms.tax)
   }
 
