@@ -14,7 +14,7 @@ import ./chain { Step }
 import ./comparison { Comparison }
 import ./documents { Header, SeriesCode }
 import ./drafts
-import ./invoices
+import ./invoice_views
 import ./lines { Link }
 
 pub fn add_routes(edit router: access.Router) {
@@ -98,7 +98,7 @@ fn list_corrections(_: Reader, filter: Filter, paging: Paging) -> Page<Summary> 
 
 data Correction is Json {
   summary: Flat<Summary>,
-  invoices: List<invoices.Reference>,
+  invoices: List<invoice_views.Reference>,
   comparison: Flat<Comparison>,
 }
 
@@ -117,7 +117,7 @@ fn find(edit tx: Tx, id: Int) -> Correction? {
   comparison = Comparison.of(before, steps)
   Correction {
     summary: Flat(summary),
-    invoices: invoices.references(edit tx, comparison.invoice_ids()),
+    invoices: invoice_views.references(edit tx, comparison.invoice_ids()),
     comparison: Flat(comparison),
   }
 }

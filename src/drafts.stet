@@ -12,7 +12,7 @@ import ./access { Accountant, Manager, Reader }
 import ./api { Paging, Sentence }
 import ./chain { Proposal, Step }
 import ./comparison { Comparison }
-import ./invoices
+import ./invoice_views
 import ./lines { Entry }
 import ./money { Currency }
 
@@ -155,7 +155,7 @@ fn list_drafts(_: Reader, filter: Filter, paging: Paging) -> Page<Summary> {
 
 pub data Draft is Json {
   summary: Flat<Summary>,
-  invoices: List<invoices.Reference>,
+  invoices: List<invoice_views.Reference>,
   comparison: Flat<Comparison>,
 }
 
@@ -166,7 +166,7 @@ pub fn find(edit tx: Tx, id: Int) -> Draft? {
   comparison = Comparison.of(basis, steps(basis, proposals_of(edit tx, id)))
   Draft {
     summary: Flat(summary),
-    invoices: invoices.references(edit tx, comparison.invoice_ids()),
+    invoices: invoice_views.references(edit tx, comparison.invoice_ids()),
     comparison: Flat(comparison),
   }
 }

@@ -12,6 +12,7 @@ import ./api { Day }
 import ./clients { Client, ClientDetails }
 import ./documents { Paper }
 import ./figures { Figures }
+import ./invoice_views
 import ./invoices { SaleDetails }
 import ./lines { Link }
 import ./money { Money, Rate }
@@ -20,7 +21,7 @@ import ./typos
 
 pub fn add_routes(edit router: access.Router) {
   router.with(http.Options { max_body: invoices.max_body }, group => {
-    group.change_then("POST /invoices/import", import_invoice, show_imported)
+    group.change_then("POST /invoices/import", import_invoice, invoice_views.show_saved)
   })
 
   router.change("DELETE /invoices/:id", remove)
@@ -98,10 +99,6 @@ fn import_invoice(accountant: Accountant, edit tx: Tx, sent: Import) -> api.Save
   }
 
   api.saved(id)
-}
-
-fn show_imported(_: Accountant, edit tx: Tx, id: Int) -> Created<invoices.Invoice>? {
-  Created(try invoices.find(edit tx, id))
 }
 
 fn Import.buyer_for(self, take client: Client) -> Client {

@@ -17,6 +17,7 @@ import ./database
 import ./documents
 import ./drafts
 import ./imports
+import ./invoice_views
 import ./invoices
 import ./projects
 import ./reports
@@ -28,6 +29,7 @@ fn add_routes(edit router: access.Router) {
   projects.add_routes(edit router)
   documents.add_routes(edit router)
   invoices.add_routes(edit router)
+  invoice_views.add_routes(edit router)
   imports.add_routes(edit router)
   drafts.add_routes(edit router)
   requests.add_routes(edit router)
