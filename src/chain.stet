@@ -38,6 +38,23 @@ pub data Change {
   tax: Tax? = none,
 }
 
+pub fn Change.applied_to(self, was: Terms, dropped_discount: Amount) -> Terms {
+  var terms = Terms {
+    quantity: @quantity else was.quantity,
+    unit_price: @unit_price else was.unit_price,
+    discount: @discount else 0,
+    tax: @tax else was.tax,
+  }
+
+  // An earlier discount goes with the work that it was given on, or the line couldn't be cancelled.
+  // It comes back with that work too.
+  if @discount is none and not terms.is_cancelled() {
+    terms.discount = if was.is_cancelled() { dropped_discount } else { was.discount }
+  }
+
+  terms
+}
+
 pub fn Line.propose(self, change: Change) -> Proposal {
   claim result.line_id == @line_id and result.base_version == @state.version
 
@@ -56,23 +73,7 @@ pub fn Line.propose(self, change: Change) -> Proposal {
     result.terms.discount == @dropped_discount
   }
 
-  var terms = Terms {
-    quantity: change.quantity else @state.terms.quantity,
-    unit_price: change.unit_price else @state.terms.unit_price,
-    discount: change.discount else 0,
-    tax: change.tax else @state.terms.tax,
-  }
-
-  // An earlier discount goes with the work that it was given on, or the line couldn't be cancelled.
-  // It comes back with that work too.
-  if change.discount is none and not terms.is_cancelled() {
-    terms.discount = if @state.terms.is_cancelled() {
-      @dropped_discount
-    } else {
-      @state.terms.discount
-    }
-  }
-
+  terms = change.applied_to(@state.terms, @dropped_discount)
   Proposal { line_id: @line_id, base_version: @state.version, terms }
 }
 
@@ -157,17 +158,6 @@ fn Line.step_to(self, terms: Terms) -> Step {
     before: @state,
     after: State { version: @state.version + 1, terms, amounts },
   }
-}
-
-// For a chain that isn't stored yet. lines.entries_at finds the same for one that is.
-pub fn Line.move_to(edit self, state: State) {
-  if not state.terms.is_cancelled() {
-    @dropped_discount = 0
-  } else if not @state.terms.is_cancelled() {
-    @dropped_discount = @state.terms.discount
-  }
-
-  @state = state
 }
 
 // Whatever state a line is in, correcting its hours or its price to 0 is accepted, and takes back

@@ -13,6 +13,7 @@ import ./api { Paging, Sentence }
 import ./chain { Proposal, Step }
 import ./comparison { Comparison }
 import ./invoice_views
+import ./line_checks
 import ./lines { Entry }
 import ./money { Currency }
 
@@ -67,14 +68,10 @@ pub fn only_client(basis: [Entry]) -> Int {
 pub fn steps(starts: [Entry], proposals: [Proposal]) -> List<Step> {
   chain.correct(starts.map(entry => entry.line), proposals) catch refusal {
     fail match refusal {
-      :stale(line_id) => stale(line_id)
-      :unpriced(line_id, why) => lines.price_refusal(line_id, why)
+      :stale(line_id) => line_checks.stale(line_id)
+      :unpriced(line_id, why) => line_checks.unpriced(line_id, why)
     }
   }
-}
-
-pub fn stale(line_id: Int) -> error.Error {
-  error.conflict("line {line_id} has been corrected since, so request this again", code: "stale")
 }
 
 // Fails unless the draft is still waiting for a decision.

@@ -12,8 +12,9 @@ import ./api { Day }
 import ./clients { Client, ClientDetails }
 import ./documents { Paper }
 import ./figures { Figures }
+import ./invoice_rows { SaleDetails }
 import ./invoice_views
-import ./invoices { SaleDetails }
+import ./invoices
 import ./lines { Link }
 import ./money { Money, Rate }
 import ./replay { EarlierChange, PaperLine }
@@ -61,7 +62,7 @@ fn import_invoice(accountant: Accountant, edit tx: Tx, sent: Import) -> api.Save
   access.take_turn(edit tx)
   Import { project_id, sold_on, exchange_rate, rate_date, .. } = sent
   details = SaleDetails { project_id, sold_on, exchange_rate, rate_date }
-  buyer = sent.buyer_for(invoices.billed_client(edit tx, details))
+  buyer = sent.buyer_for(invoice_rows.billed_client(edit tx, details))
   papers = sent.papers()
   if not are_in_order(papers, documents.today(edit tx)) {
     fail api.refusal("wrong_date", "a document is dated in the future, or before the preceding one")
@@ -76,25 +77,24 @@ fn import_invoice(accountant: Accountant, edit tx: Tx, sent: Import) -> api.Save
     }
   }
 
-  invoiced = replay.invoice(sent.lines, buyer.currency, exchange_rate)
-  states = invoiced.map(line => line.state)
-  gross = Figures.of(figures.total(states)).gross
+  var replayed = replay.invoice(sent.lines, buyer.currency, exchange_rate)
+  gross = Figures.of(figures.total(replayed.map(line => line.latest))).gross
   if gross != sent.gross {
     fail api.refusal("wrong_total", "the lines' gross comes to {gross}")
   }
 
-  var current = copy invoiced
-  corrected = sent.corrections.map(earlier => replay.correction(edit current, earlier.changes))
+  corrected = sent.corrections.map(earlier => {
+    replay.correction(edit replayed, earlier.changes, buyer.currency, exchange_rate)
+  })
+
   documents.check_numbers(edit tx, papers, buyer.id)
 
   id = documents.add_imported(edit tx, accountant, papers[0], buyer)
-  new_lines = sent.lines.map(each => each.line.value)
-  odd_coins = current.map(line => line.odd_coins)
-  line_ids = invoices.add(edit tx, accountant, id, details, new_lines, states, odd_coins)
-  for at, changed in corrected {
+  line_ids = invoice_rows.add(edit tx, accountant, id, details, replayed.map(line => line.priced))
+  for at, states in corrected {
     document_id = documents.add_imported(edit tx, accountant, papers[at + 1], buyer)
-    lines.add_states(edit tx, accountant, changed.map(line => {
-      Link { line_id: line_ids[line.line_id - 1], document_id, state: line.state }
+    lines.add_states(edit tx, accountant, states.map((position, state) => {
+      Link { line_id: line_ids[position], document_id, state }
     }))
   }
 

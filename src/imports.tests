@@ -397,6 +397,16 @@ test "an earlier change follows the rules of a manager's" {
   })
 }
 
+test "a malformed change is refused for its first wrong field, whoever sends it" {
+  with_server(() => {
+    firm = firm_in_january()
+    wrong = "'quantity':-1,'version':'one','hours':8"
+    expect firm.request("\{'line_id':1,{wrong}}").text_at("field") == "changes[0].quantity"
+    paper = OldInvoice { corrections: [in_june("\{'position':1,{wrong}}")] }
+    expect refused_field(firm, paper) == "corrections[0].changes[0].quantity"
+  })
+}
+
 // An import of two lines, and one correction that makes these changes.
 fn two_lines_with(changes: Str) -> OldInvoice {
   OldInvoice {

@@ -11,7 +11,7 @@ import ./access { Accountant, Reader }
 import ./api { Paging }
 import ./documents { Header }
 import ./figures { Column, Figures, StateView }
-import ./invoices { SaleDetails }
+import ./invoice_rows { SaleDetails }
 import ./lines { Entry }
 import ./money { Rate }
 import ./pricing { Tax }

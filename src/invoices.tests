@@ -1,5 +1,6 @@
 import keys
 import tasks
+import time { Date }
 import server/scenarios { Reply, day, kill, start, wait }
 import ./firm {
   Firm, Sale, amounts_at, created, fake_keys, firm_in_january, hours, invoice_body, refusal,

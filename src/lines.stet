@@ -1,11 +1,9 @@
 // Storing and finding the states of lines.
-import error
 import sql { Row }
 import server/db { Tx }
 import ./access { Accountant }
 import ./chain { Line, State }
-import ./pricing { Amounts, PriceError }
-import ./api
+import ./pricing { Amounts }
 
 // A line in one of its states, with what a document says about it.
 pub data Entry is Row {
@@ -134,17 +132,4 @@ pub fn movements() -> sql.Rows<Movement> {
 
 pub fn add_states(edit tx: Tx, accountant: Accountant, states: [Link]) {
   _ = tx.insert_all(access.line_states_for(accountant), states)
-}
-
-// `line` is the line's id, or its position on a new invoice.
-pub fn price_refusal(line: Int, why: PriceError) -> error.Error {
-  match why {
-    :too_large => api.refusal("too_large", "line {line} would be worth over 10,000,000,000")
-    :discount_too_large =>
-      api.refusal("discount_too_large", "line {line} would be worth less than its discount")
-    :fraction_of_coin => api.refusal(
-      "fraction_of_coin",
-      "line {line} has a discount in cents, and its currency has none",
-    )
-  }
 }

@@ -1,18 +1,56 @@
-// Working out the states that an imported invoice's lines went through on paper. They have no ids
-// yet, so each line goes by its position.
+// Working out the states that an imported invoice's lines went through on paper.
 import format { Flat }
 import json { Json }
 import ./api
-import ./chain { Line, State }
-import ./invoices { NewLine }
-import ./lines
+import ./chain { Change, State }
+import ./line_checks
 import ./money { Amount, Currency, Rate }
-import ./pricing { Amounts, Quantity, Tax }
-import ./printed { OddCoins, Printed, no_odd_coins }
-import ./requests { RequestedChange }
+import ./new_lines { NewLine, PricedLine }
+import ./pricing { Amounts, Quantity, Tax, Terms }
+import ./printed { OddCoins, Printed }
+
+// A line as the papers so far have left it.
+pub data ReplayedLine {
+  priced: PricedLine,
+  latest: State,
+  dropped_discount: Amount = 0,  // As in chain.Line. lines.entries_at finds a saved line's.
+}
+
+// ## The invoice
 
 pub data PaperLine is Json { line: Flat<NewLine>, printed: Printed? }
 
+// The lines as the invoice left them, in order of their positions.
+pub fn invoice(sent: [PaperLine], currency: Currency, rate: Rate) -> List<ReplayedLine> {
+  claim if succeeds { result.size == sent.size }
+  claim if succeeds {
+    every at in 0..sent.size {
+      result[at].priced.first_state == result[at].latest
+        and result[at].latest.terms == sent[at].line.value.terms()
+        and are_on_paper(
+          result[at].latest.amounts,
+          pricing.price(result[at].latest.terms, currency, rate),
+          sent[at].printed,
+        )
+    }
+  }
+
+  var invoiced = List<ReplayedLine>()
+  for at, priced in new_lines.price_all(sent.map(each => each.line.value), currency, rate) {
+    usual = priced.first_state
+    var line = ReplayedLine { priced, latest: usual }
+    line.move_to(usual, sent[at].printed, currency)
+    line.priced.first_state = line.latest
+    invoiced.push(line)
+  }
+
+  invoiced
+}
+
+// ## Its earlier corrections
+
+// How an import sends a Change. As in a manager's request, a `Flat<Change>` would alter which wrong
+// field a 400 names.
 pub data EarlierChange is Json {
   position: Int,
   version: Int?,
@@ -23,63 +61,46 @@ pub data EarlierChange is Json {
   printed: Printed?,
 }
 
-fn EarlierChange.as_requested(self) -> RequestedChange {
-  EarlierChange { position, version, quantity, unit_price, discount, tax, .. } = self
-  RequestedChange { line_id: position, version, quantity, unit_price, discount, tax }
+fn EarlierChange.change(self) -> Change {
+  Change { quantity: @quantity, unit_price: @unit_price, discount: @discount, tax: @tax }
 }
 
-// The lines as the invoice left them.
-pub fn invoice(sent: [PaperLine], currency: Currency, exchange_rate: Rate) -> List<Line> {
-  claim if succeeds { result.size == sent.size }
-  claim if succeeds {
-    every at in 0..sent.size {
-      result[at].state.terms == sent[at].line.value.terms()
-        and are_on_paper(
-          result[at].state.amounts,
-          pricing.price(result[at].state.terms, currency, exchange_rate),
-          sent[at].printed,
-        )
-    }
-  }
+// Moves the lines on by one correction. Returns the states that it gave them, by position.
+pub fn correction(
+  edit lines: List<ReplayedLine>,
+  changes: [EarlierChange],
+  currency: Currency,
+  rate: Rate,
+) -> Map<Int, State> {
+  // As for a manager, every change is checked before any is priced.
+  checked = line_checks
+    .sorted_by_line(changes, each => each.position)
+    .map(sent => (sent, checked_terms(lines, sent)))
 
-  states = invoices.first_states(sent.map(each => each.line.value), currency, exchange_rate)
-  var invoiced = List<Line>()
-  for at, state in states {
-    line = Line {
-      line_id: at + 1,
-      currency,
-      exchange_rate,
-      state,
-      dropped_discount: 0,
-      odd_coins: no_odd_coins,
+  var states = Map<Int, State>()
+  for (sent, terms) in checked {
+    amounts = pricing.price(terms, currency, rate) catch why {
+      fail line_checks.unpriced(sent.position, why)
     }
 
-    invoiced.push(as_printed(line, state, sent[at].printed))
+    edit line = lines[sent.position - 1]
+    line.move_to(State { version: line.latest.version + 1, terms, amounts }, sent.printed, currency)
+    states[sent.position] = line.latest
   }
 
-  invoiced
+  states
 }
 
-// Moves the lines on by one correction. Returns those that it changed, as it left them.
-pub fn correction(edit current: List<Line>, changes: [EarlierChange]) -> List<Line> {
-  named = Map.of(changes, change => (change.position, change))
-  proposals = requests.propose_all(
-    current.filter(line => named.has(line.line_id)),
-    changes.map(change => change.as_requested()),
-  )
+fn checked_terms(lines: [ReplayedLine], sent: EarlierChange) -> Terms {
+  if not (1 <= sent.position <= lines.size) { fail line_checks.unknown(sent.position) }
 
-  for proposal in proposals {
-    edit line = current[proposal.line_id - 1]
-    amounts = pricing.price(proposal.terms, line.currency, line.exchange_rate) catch why {
-      fail lines.price_refusal(line.line_id, why)
-    }
-
-    usual = State { version: line.state.version + 1, terms: proposal.terms, amounts }
-    line = as_printed(line, usual, named[line.line_id].printed)
-  }
-
-  current.filter(line => named.has(line.line_id))
+  line = lines[sent.position - 1]
+  terms = sent.change().applied_to(line.latest.terms, line.dropped_discount)
+  line_checks.check_change(sent.position, line.latest, sent.version, terms)
+  terms
 }
+
+// ## Printed amounts
 
 // Whether these are the amounts that were printed, or the usual ones if none were.
 spec fn are_on_paper(amounts: Amounts, usual: Amounts, shown: Printed?) -> Bool {
@@ -88,42 +109,47 @@ spec fn are_on_paper(amounts: Amounts, usual: Amounts, shown: Printed?) -> Bool 
     == Amounts { net: usual.net, vat: given.vat, net_pln: given.net_pln, vat_pln: given.vat_pln }
 }
 
-// The line in its next state, which has the usual amounts unless others were printed.
-fn as_printed(line: Line, usual: State, shown: Printed?) -> Line {
+// Gives the line its next state, which has the usual amounts unless others were printed.
+fn ReplayedLine.move_to(edit self, usual: State, shown: Printed?, currency: Currency) {
   claim succeeds
-    == (shown is not some(given) or given.in_place_of(usual.amounts, line.currency) is not none)
+    == (shown is not some(given) or given.in_place_of(usual.amounts, currency) is not none)
   claim if succeeds {
-    (result.state.version, result.state.terms) == (usual.version, usual.terms)
-      and are_on_paper(result.state.amounts, usual.amounts, shown)
+    (@latest.version, @latest.terms) == (usual.version, usual.terms)
+      and are_on_paper(@latest.amounts, usual.amounts, shown)
   }
 
-  // Given the terms of its last imported state that has a quantity and a price, the service bills
-  // exactly what that state did. So chain.comes_back_exactly covers it.
-  claim if succeeds
-      and usual.terms.quantity > 0
-      and usual.terms.unit_price > 0
-      and pricing.has_price(usual.terms, line.currency)
-      and usual.amounts == pricing.price(usual.terms, line.currency, line.exchange_rate) {
-    result.price(usual.terms) == result.state.amounts
+  // Once it's saved with these odd coins, and is given the terms of its last imported state that
+  // has a quantity and a price, it bills exactly what that state did. So chain.comes_back_exactly
+  // covers it.
+  claim every saved: chain.Line {
+    if succeeds
+        and saved.odd_coins == @priced.odd_coins
+        and usual.terms.quantity > 0
+        and usual.terms.unit_price > 0
+        and pricing.has_price(usual.terms, saved.currency)
+        and usual.amounts == pricing.price(usual.terms, saved.currency, saved.exchange_rate) {
+      saved.price(usual.terms) == @latest.amounts
+    }
   }
 
   claim if succeeds and (usual.terms.quantity == 0 or usual.terms.unit_price == 0) {
-    result.odd_coins == line.odd_coins
+    @priced.odd_coins == old @priced.odd_coins
   }
 
   var state = usual
   if shown is some(given) {
-    state.amounts = given.in_place_of(usual.amounts, line.currency) else fail api.refusal(
+    state.amounts = given.in_place_of(usual.amounts, currency) else fail api.refusal(
       "wrong_amounts",
-      "rounding doesn't explain what's printed for version {usual.version} of line {line.line_id}",
+      "rounding doesn't explain what's printed for version {usual.version} of line {@priced.position}",
     )
   }
 
-  var next = line
-  next.move_to(state)
   if not state.terms.is_cancelled() {
-    next.odd_coins = OddCoins.of(state.amounts, usual.amounts, state.terms.tax)
+    @priced.odd_coins = OddCoins.of(state.amounts, usual.amounts, state.terms.tax)
+    @dropped_discount = 0
+  } else if not @latest.terms.is_cancelled() {
+    @dropped_discount = @latest.terms.discount
   }
 
-  next
+  @latest = state
 }

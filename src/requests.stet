@@ -9,6 +9,7 @@ import ./api { Sentence }
 import ./chain { Change, Line, Proposal }
 import ./discount as discounts
 import ./drafts { Draft }
+import ./line_checks
 import ./lines
 import ./money { Amount }
 import ./pricing { Quantity, Tax }
@@ -26,13 +27,19 @@ fn show_requested(_: Manager, edit tx: Tx, id: Int) -> Created<Draft>? {
 
 // ## Changes to lines
 
-pub data RequestedChange is Json {
+// How a manager sends a Change. A `Flat<Change>` would be read after the other fields, so a 400
+// wouldn't always name the first field that's wrong.
+data RequestedChange is Json {
   line_id: Int,
   version: Int?,  // The one that the manager was looking at.
   quantity: Quantity?,
   unit_price: Amount?,
   discount: Amount?,
   tax: Tax?,
+}
+
+fn RequestedChange.change(self) -> Change {
+  Change { quantity: @quantity, unit_price: @unit_price, discount: @discount, tax: @tax }
 }
 
 type RequestedChanges = List<RequestedChange>
@@ -49,50 +56,34 @@ fn request_changes(manager: Manager, edit tx: Tx, request: ChangeRequest) -> api
 
 // `found` has those of the changes' lines that exist, in order of their ids. Returns a proposal for
 // each of them.
-pub fn propose_all(found: [Line], requested: [RequestedChange]) -> List<Proposal> {
-  changes = requested.sorted_by(change => change.line_id)
-  for at in 1..changes.size {
-    if changes[at].line_id == changes[at - 1].line_id {
-      fail api.refusal("repeated_line", "line {changes[at].line_id} is named twice")
-    }
-  }
-
+fn propose_all(found: [Line], changes: [RequestedChange]) -> List<Proposal> {
   var proposals = List<Proposal>()
-  for at, change in changes {
+  for at, sent in line_checks.sorted_by_line(changes, each => each.line_id) {
     // Both lists are in order, so they first differ at a line that wasn't found.
-    if found.get(at)?.line_id != change.line_id {
-      fail api.refusal("unknown_line", "there is no line {change.line_id}")
-    }
-
-    proposals.push(propose(found[at], change))
+    if found.get(at)?.line_id != sent.line_id { fail line_checks.unknown(sent.line_id) }
+    proposals.push(propose(found[at], sent))
   }
 
   proposals
 }
 
-fn propose(latest: Line, change: RequestedChange) -> Proposal {
+fn propose(latest: Line, sent: RequestedChange) -> Proposal {
   spec asked = Change {
-    quantity: change.quantity,
-    unit_price: change.unit_price,
-    discount: change.discount,
-    tax: change.tax,
+    quantity: sent.quantity,
+    unit_price: sent.unit_price,
+    discount: sent.discount,
+    tax: sent.tax,
   }
 
   spec state = latest.state
 
   claim if succeeds { result == latest.propose(asked) }
   claim succeeds
-    == ((change.version else state.version) == state.version
+    == ((sent.version else state.version) == state.version
       and latest.propose(asked).terms != state.terms)
 
-  RequestedChange { line_id, version, quantity, unit_price, discount, tax } = change
-  if version is some(seen) and seen != latest.state.version { fail drafts.stale(line_id) }
-
-  proposal = latest.propose(Change { quantity, unit_price, discount, tax })
-  if proposal.terms == latest.state.terms {
-    fail api.refusal("no_change", "line {line_id} has those terms already")
-  }
-
+  proposal = latest.propose(sent.change())
+  line_checks.check_change(sent.line_id, latest.state, sent.version, proposal.terms)
   proposal
 }
 
