@@ -5,10 +5,11 @@ import sql { Row }
 import time { Date }
 import unicode
 import server/db { Tx }
-import server/http { Created }
+import server/http
 import server/verbs { Verbs }
 import ./access { Accountant }
 import ./api { Day }
+import ./chain { State }
 import ./clients { Client, ClientDetails }
 import ./documents { Paper }
 import ./figures { Figures }
@@ -16,7 +17,8 @@ import ./invoice_rows { SaleDetails }
 import ./invoice_views
 import ./invoices
 import ./lines { Link }
-import ./money { Money, Rate }
+import ./money { Currency, Money, Rate }
+import ./new_lines { PricedLine }
 import ./replay { EarlierChange, PaperLine }
 import ./typos
 
@@ -60,45 +62,16 @@ data Import is Json {
 
 fn import_invoice(accountant: Accountant, edit tx: Tx, sent: Import) -> api.Saved {
   access.take_turn(edit tx)
-  Import { project_id, sold_on, exchange_rate, rate_date, .. } = sent
-  details = SaleDetails { project_id, sold_on, exchange_rate, rate_date }
-  buyer = sent.buyer_for(invoice_rows.billed_client(edit tx, details))
-  papers = sent.papers()
-  if not are_in_order(papers, documents.today(edit tx)) {
-    fail api.refusal("wrong_date", "a document is dated in the future, or before the preceding one")
-  }
+  buyer = sent.buyer_for(invoice_rows.billed_client(edit tx, sent.sale_details()))
+  sent.check_dates(documents.today(edit tx))
+  priced = sent.price(buyer.currency)
+  documents.check_numbers(edit tx, sent.all_papers(), buyer.id)
+  api.saved(save(edit tx, accountant, priced, buyer))
+}
 
-  typos.check_import_dates(sent.issued_on, sold_on, rate_date) catch why {
-    fail match why {
-      :sale_too_far_ahead =>
-        api.refusal("wrong_sale_date", "the sale is over 366 days after the invoice was issued")
-      :future_rate =>
-        api.refusal("wrong_rate_date", "the rate is dated after the invoice was issued")
-    }
-  }
-
-  var replayed = replay.invoice(sent.lines, buyer.currency, exchange_rate)
-  gross = Figures.of(figures.total(replayed.map(line => line.latest))).gross
-  if gross != sent.gross {
-    fail api.refusal("wrong_total", "the lines' gross comes to {gross}")
-  }
-
-  corrected = sent.corrections.map(earlier => {
-    replay.correction(edit replayed, earlier.changes, buyer.currency, exchange_rate)
-  })
-
-  documents.check_numbers(edit tx, papers, buyer.id)
-
-  id = documents.add_imported(edit tx, accountant, papers[0], buyer)
-  line_ids = invoice_rows.add(edit tx, accountant, id, details, replayed.map(line => line.priced))
-  for at, states in corrected {
-    document_id = documents.add_imported(edit tx, accountant, papers[at + 1], buyer)
-    lines.add_states(edit tx, accountant, states.map((position, state) => {
-      Link { line_id: line_ids[position], document_id, state }
-    }))
-  }
-
-  api.saved(id)
+fn Import.sale_details(self) -> SaleDetails {
+  Import { project_id, sold_on, exchange_rate, rate_date, .. } = self
+  SaleDetails { project_id, sold_on, exchange_rate, rate_date }
 }
 
 fn Import.buyer_for(self, take client: Client) -> Client {
@@ -106,18 +79,71 @@ fn Import.buyer_for(self, take client: Client) -> Client {
   Client { ..client, name: named.name, address: named.address, tax_id: named.tax_id }
 }
 
-// The invoice, and then its corrections.
-fn Import.papers(self) -> List<Paper> {
-  var papers: List<Paper> = [Paper { kind: :invoice, number: @number, issued_on: @issued_on }]
-  for earlier in @corrections {
-    papers.push(Paper { kind: :correction, number: earlier.number, issued_on: earlier.issued_on })
-  }
-
-  papers
+fn Import.paper(self) -> Paper {
+  Paper { kind: :invoice, number: @number, issued_on: @issued_on }
 }
 
-fn are_in_order(papers: [Paper], today: Date) -> Bool {
-  (papers.map(paper => paper.issued_on) + [today]).is_sorted()
+fn EarlierCorrection.paper(self) -> Paper {
+  Paper { kind: :correction, number: @number, issued_on: @issued_on }
+}
+
+fn Import.all_papers(self) -> List<Paper> { [@paper()] + @corrections.map(EarlierCorrection.paper) }
+
+fn Import.check_dates(self, today: Date) {
+  days = @all_papers().map(paper => paper.issued_on) + [today]
+  if not days.is_sorted() {
+    fail api.refusal("wrong_date", "a document is dated in the future, or before the preceding one")
+  }
+
+  typos.check_import_dates(@issued_on, @sold_on, @rate_date) catch why {
+    fail match why {
+      :sale_too_far_ahead =>
+        api.refusal("wrong_sale_date", "the sale is over 366 days after the invoice was issued")
+      :future_rate =>
+        api.refusal("wrong_rate_date", "the rate is dated after the invoice was issued")
+    }
+  }
+}
+
+// An import with every state worked out. A correction's states go by their lines' positions.
+data PricedImport {
+  paper: Paper,
+  details: SaleDetails,
+  lines: List<PricedLine>,
+  corrections: List<PricedCorrection>,
+}
+
+data PricedCorrection { paper: Paper, states: Map<Int, State> }
+
+fn Import.price(self, currency: Currency) -> PricedImport {
+  var replayed = replay.invoice(@lines, currency, @exchange_rate)
+  gross = Figures.of(figures.total(replayed.map(line => line.priced.first_state))).gross
+  if gross != @gross {
+    fail api.refusal("wrong_total", "the lines' gross comes to {gross}")
+  }
+
+  corrections = @corrections.map(earlier => PricedCorrection {
+    paper: earlier.paper(),
+    states: replay.correction(edit replayed, earlier.changes, currency, @exchange_rate),
+  })
+
+  // A line's odd coins aren't settled until the last of those.
+  priced = replayed.map(line => line.priced)
+  PricedImport { paper: @paper(), details: @sale_details(), lines: priced, corrections }
+}
+
+// Returns the invoice's id.
+fn save(edit tx: Tx, accountant: Accountant, priced: PricedImport, buyer: Client) -> Int {
+  id = documents.add_imported(edit tx, accountant, priced.paper, buyer)
+  line_ids = invoice_rows.add(edit tx, accountant, id, priced.details, priced.lines)
+  for correction in priced.corrections {
+    document_id = documents.add_imported(edit tx, accountant, correction.paper, buyer)
+    lines.add_states(edit tx, accountant, correction.states.map((position, state) => {
+      Link { line_id: line_ids[position], document_id, state }
+    }))
+  }
+
+  id
 }
 
 // ## Removing
