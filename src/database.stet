@@ -1,4 +1,14 @@
-// The tables. `stet test` checks every statement in the program against them.
+// The tables, and the rules that Postgres checks. `stet test` checks every statement in the program
+// against them.
+//
+// The steps are a history. All that a step adds is in force, except what a comment above it marks
+// as "Replaced" or "Dropped". Four functions are defined twice, and these steps have the ones in
+// force:
+//
+//   check_new_document   "check_earlier_corrections"
+//   check_amounts        "check_printed_amounts"
+//   check_number         "free_removed_numbers"
+//   check_draft          "check_drafts_by_key"
 import server/db
 import server/db_rules
 import server/idempotency_sql
@@ -114,6 +124,8 @@ pub Migrations is db.Schema {
           constraint nothing_left check (net <> 0 or (vat = 0 and net_pln = 0 and vat_pln = 0)))
         """,
     ),
+
+    // Dropped: check_amounts, in "check_printed_amounts", checks the rate under the same name.
     db_rules.on_insert(
       "state_keeps_original_rate",
       "line_state",
@@ -164,6 +176,8 @@ pub Migrations is db.Schema {
           constraint issued_once unique (draft_id))
         """,
     ),
+
+    // Dropped: "state_follows_its_draft_or_is_imported" takes its place.
     db_rules.on_insert(
       "state_follows_its_draft",
       "line_state",
@@ -280,7 +294,7 @@ pub Migrations is db.Schema {
         """,
     ),
 
-    // check_printed_amounts replaces this.
+    // Dropped: check_amounts, in "check_printed_amounts", takes its place.
     db.step(
       "create_is_priced",
       """
@@ -304,7 +318,7 @@ pub Migrations is db.Schema {
         """,
     ),
 
-    // A function keeps its plans, so it mustn't choose to scan a table while that's still small.
+    // Replaced: check_new_document, by "check_earlier_corrections". Its trigger is in force.
     db.step(
       "check_new_documents",
       """
@@ -357,7 +371,7 @@ pub Migrations is db.Schema {
         """,
     ),
 
-    // The manager is checked when a draft is requested, so its project can pass to another later.
+    // Replaced: check_draft, by "check_drafts_by_key". Its trigger is in force.
     db.step(
       "check_drafts",
       """
@@ -506,9 +520,8 @@ pub Migrations is db.Schema {
       "create index concurrently if not exists imported_number on document (number) where imported",
     ),
 
-    // A series has no gaps, so its first number of a year stands for them all. An earlier
-    // correction that covered several invoices has a row for each, so that no saved document has to
-    // grow.
+    // Replaced: check_number, by "free_removed_numbers". Its trigger is in force. A series has no
+    // gaps, so its first number of a year stands for them all.
     db.step(
       "check_numbers",
       """
@@ -539,8 +552,11 @@ pub Migrations is db.Schema {
         """,
     ),
 
+    // Replaced: check_amounts, by "check_printed_amounts". This check_new_document is in force.
+    //
     // An earlier correction has no draft, and so no row in `correction`. It's saved with its
-    // invoice.
+    // invoice. A function keeps its plans, so it mustn't choose to scan a table while that's still
+    // small.
     db.step(
       "check_earlier_corrections",
       """
@@ -632,8 +648,8 @@ pub Migrations is db.Schema {
         """,
     ),
 
-    // This repeats pricing.price and printed.stet. A new tax treatment, or a new currency that has
-    // no cents, needs a step that replaces it.
+    // This check_amounts is in force. It repeats pricing.price and printed.stet, so a new tax
+    // treatment, or a new currency that has no cents, needs a step that replaces it.
     db.step(
       "check_printed_amounts",
       """
@@ -728,8 +744,8 @@ pub Migrations is db.Schema {
     db_rules.on_delete("removal_is_kept", "removal", "false"),
 
     // A link of a chain is only removed with those on either side of it. So an import goes whole,
-    // and can't go once the service has corrected it. These are plain triggers because steps from
-    // db_rules would make all writers of lines take turns.
+    // and can't go once the service has corrected it. This step and the next take no lock, so for a
+    // removal and a correction that overlap, they hold only if both are serializable.
     db.step(
       "check_removals",
       """
@@ -774,6 +790,9 @@ pub Migrations is db.Schema {
           initially deferred for each row execute function refuse_removed_lines()
         """,
     ),
+
+    // This check_number is in force. An earlier correction that covered several invoices has a row
+    // for each, so that no saved document has to grow.
     db.step(
       "free_removed_numbers",
       """
@@ -804,8 +823,9 @@ pub Migrations is db.Schema {
         """,
     ),
 
-    // Each row is looked up by its key. Given a join, Postgres may read every invoice for each
-    // line.
+    // This check_draft is in force. It checks the manager when a draft is requested, so its project
+    // can pass to another later. Each row is looked up by its key, since given a join, Postgres may
+    // read every invoice for each line.
     db.step(
       "check_drafts_by_key",
       """
