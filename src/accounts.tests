@@ -1,9 +1,8 @@
 import keys
 import tasks
 import server/scenarios { Call, Reply, TestClient, wait }
-import ./firm {
-  Firm, admin, created, fake_keys, hire, hours, invoice_body, refusal, with_server, with_token,
-}
+import ./firm { Firm, admin, fake_keys, hire, hours, invoice_body, with_server, with_token }
+import ./replies { created, outcome }
 
 with scenarios, Keys, keys.KeyChecks = fake_keys()
 
@@ -67,7 +66,7 @@ test "no write is saved once its token has been revoked or replaced" {
 test "revoking ADMIN_TOKEN is refused, since it would go on working" {
   with_server(() => {
     expect admin().delete("/accounts/1/token").status() == 422
-    expect refusal(admin().post("/accounts/1/token", "")) == "422 token_is_a_setting"
+    expect outcome(admin().post("/accounts/1/token", "")) == "422 token_is_a_setting"
   })
 }
 

@@ -1,10 +1,8 @@
 import keys
 import tasks
 import server/scenarios { Reply, day, kill, start, wait }
-import ./firm {
-  Firm, Sale, amounts_at, created, fake_keys, firm_in_january, hire, hours, quoted, refusal,
-  with_server,
-}
+import ./firm { Firm, Sale, fake_keys, firm_in_january, hire, hours, quoted, with_server }
+import ./replies { amounts_at, created, fields_at, number_or_refusal, outcome }
 
 with scenarios, Keys, keys.KeyChecks = fake_keys()
 
@@ -49,13 +47,13 @@ test "a stale draft is refused whole, and takes no number" {
     unrelated = created(firm.request(`{'line_id':1,'quantity':9}`))
     _ = created(firm.correct(`{'line_id':2,'tax':'exempt'}`))
 
-    expect refusal(firm.issue(created(overtaken))) == "409 stale"
+    expect outcome(firm.issue(created(overtaken))) == "409 stale"
     shown = firm.manager.get("/drafts/1")
     expect shown.json_at("is_stale") == "true"
       and shown.json_at("lines") == overtaken.json_at("lines")
-    expect refusal(firm.accountant.post("/drafts/2/issue?series=FV", "")) == "422 unknown_series"
+    expect outcome(firm.accountant.post("/drafts/2/issue?series=FV", "")) == "422 unknown_series"
     expect firm.issue(unrelated).text_at("number") == "KOR/2027/2"
-    expect refusal(firm.issue(unrelated)) == "409 draft_closed"
+    expect outcome(firm.issue(unrelated)) == "409 draft_closed"
     expect firm.manager.get("/drafts/2").json_at("is_stale") == "false"
     expect firm.issue(9).status() == 404
   })
@@ -100,9 +98,7 @@ test "a draft from December that's issued in January belongs to the new year" {
   })
 }
 
-fn buyer(document: Reply) -> List<Text> {
-  ["name", "address", "tax_id"].map(field => document.text_at("buyer_{field}"))
-}
+const buyer: Str = "buyer_name buyer_address buyer_tax_id"
 
 test "a correction has the client's details of its own day, and keeps them" {
   with_server(() => {
@@ -112,11 +108,12 @@ test "a correction has the client's details of its own day, and keeps them" {
     in_bern = `{"name":"Acme AG","address":"Bern","tax_id":"CH1"}`
     expect firm.accountant.put("/clients/1/details", in_bern).status() == 204
     first = firm.issue(draft_id)
-    expect buyer(first) == ["Acme AG", "Bern", "CH1"]
+    expect fields_at(first, "", buyer) == `"Acme AG" "Bern" "CH1"`
 
     in_lyon = `{"name":"Acme SA","address":"Lyon","tax_id":"FR2"}`
     expect firm.accountant.put("/clients/1/details", in_lyon).status() == 204
-    expect buyer(firm.correct(`{'line_id':1,'quantity':7}`)) == ["Acme SA", "Lyon", "FR2"]
+    expect fields_at(firm.correct(`{'line_id':1,'quantity':7}`), "", buyer)
+      == `"Acme SA" "Lyon" "FR2"`
     expect firm.manager.get("/corrections/{created(first)}").body == first.body
     expect firm.manager.get("/invoices/1").body == invoice.body
   })
@@ -151,7 +148,7 @@ test "of the drafts for one line that are issued at once, only one gets through"
     replies = tasks.map_index(5, at => firm.issue(ids[at]))
 
     expect replies[..3].count(reply => reply.status() == 201) == 1
-    expect replies.filter(reply => reply.status() != 201).map(refusal) == ["409 stale", "409 stale"]
+    expect replies.filter(reply => reply.status() != 201).map(outcome) == ["409 stale", "409 stale"]
     numbers = replies.filter(reply => reply.status() == 201).map(reply => reply.text_at("number"))
     expect numbers.sorted() == ["KOR/2027/1", "KOR/2027/2", "KOR/2027/3"]
   })
@@ -165,10 +162,8 @@ test "a discount that races a change to a line with no share either comes first 
     ids = [firm.request_discount("0.01", [1]), firm.request(`{'line_id':3,'quantity':90}`)].map(
       created
     )
-    ends = simulate(only: [], () => tasks.map_index(2, at => {
-      reply = firm.issue(ids[at])
-      if reply.status() == 201 { reply.text_at("number") } else { refusal(reply) }
-    }))
+    ends =
+      simulate(only: [], () => tasks.map_index(2, at => number_or_refusal(firm.issue(ids[at]))))
 
     expect ends == ["KOR/2027/1", "KOR/2027/2"] or ends == ["409 stale", "KOR/2027/1"]
   })

@@ -4,19 +4,17 @@ import sql
 import server/db { Db }
 import server/scenarios { Reply }
 import server/test_db
-import ./firm {
-  Firm, OldInvoice, admin, amounts_at, created, earlier, fake_keys, hire, hours, with_server,
-  with_token,
-}
+import ./firm { Firm, OldInvoice, admin, earlier, fake_keys, hire, hours, with_server, with_token }
 import ./main
 import ./money { Currency, Money }
 import ./pricing { Tax }
 import ./printed { OddCoins }
+import ./replies { amounts_at, created }
 
 with scenarios, Keys, keys.KeyChecks = fake_keys()
 
 // Sends the statements in one transaction. Returns "saved", or why that was refused.
-fn outcome_of_all(statements: [Sql]) -> Text {
+fn commit_all(statements: [Sql]) -> Text {
   with db.Pool = db.new_pool(), Db = test_db.of_scene() {
     db.transaction(tx => {
       for statement in statements { tx.execute(db.unchecked(statement)) }
@@ -28,7 +26,7 @@ fn outcome_of_all(statements: [Sql]) -> Text {
   "saved"
 }
 
-fn outcome(statement: Sql) -> Text { outcome_of_all([statement]) }
+fn commit(statement: Sql) -> Text { commit_all([statement]) }
 
 // ## Documents written by hand
 // With its defaults, each of these records is right for `firm_with_draft`. So a test spoils one
@@ -117,7 +115,7 @@ fn Correction.statements(self) -> List<Sql> {
   statements
 }
 
-fn Correction.save(self) -> Text { outcome_of_all(@statements()) }
+fn Correction.save(self) -> Text { commit_all(@statements()) }
 fn correct_to(state: StateRow) -> Text { Correction { states: [state] }.save() }
 
 // An invoice of one line, whose id is 3.
@@ -149,7 +147,7 @@ fn Invoice.statements(self) -> List<Sql> {
   statements
 }
 
-fn Invoice.save(self) -> Text { outcome_of_all(@statements()) }
+fn Invoice.save(self) -> Text { commit_all(@statements()) }
 
 // ## Numbers
 
@@ -165,8 +163,8 @@ test "a number can't be skipped, repeated, changed or taken back" {
       expect Correction { ..second, document }.save().contains(expected)
     }
 
-    expect outcome("update document set buyer_name = 'Other'").contains("document_is_final")
-    expect outcome("""
+    expect commit("update document set buyer_name = 'Other'").contains("document_is_final")
+    expect commit("""
       with states as (delete from line_state where document_id = 101),
         body as (delete from correction where id = 101)
       delete from document where id = 101
@@ -196,23 +194,23 @@ test "a number isn't used up without a whole invoice or correction behind it" {
     firm = firm_with_draft()
     (correction, invoice) = (Correction {}.statements(), Invoice {}.statements())
     stateless_line: Sql = "insert into line values (4, 100, 2, 'Extra', 'h')"
-    expect outcome(DocumentRow {}.insert()).contains("document_is_whole")
+    expect commit(DocumentRow {}.insert()).contains("document_is_whole")
     for count in 1..correction.size {
-      expect outcome_of_all(correction[..count]).contains("document_is_whole")
+      expect commit_all(correction[..count]).contains("document_is_whole")
     }
 
     for count in 1..invoice.size {
-      expect outcome_of_all(invoice[..count]).contains("document_is_whole")
+      expect commit_all(invoice[..count]).contains("document_is_whole")
     }
 
-    expect outcome_of_all(invoice + [stateless_line]).contains("document_is_whole")
+    expect commit_all(invoice + [stateless_line]).contains("document_is_whole")
 
     // Nor does either take its number from the other's series.
     expect Invoice { document: DocumentRow {} }.save().contains("document_is_whole")
     expect Correction { document: Invoice {}.document }.save().contains("document_is_whole")
-    expect outcome("insert into correction values (1, 1)").contains("comes_with_its_number")
+    expect commit("insert into correction values (1, 1)").contains("comes_with_its_number")
     expect firm.issue(1).text_at("number") == "KOR/2027/1"
-    expect outcome(
+    expect commit(
       "insert into invoice select id, 1, issued_on, 4, issued_on from document where kind = 'correction'"
     ).contains("comes_with_its_number")
   })
@@ -298,16 +296,16 @@ test "a correction has no draft only if it's imported with its invoice, for the 
       invoice
         + earlier_correction(DocumentRow { ..earlier_document, issued_on: "2027-02-28" }, state),
     ] {
-      expect outcome_of_all(statements).contains("earlier_correction_follows_its_import")
+      expect commit_all(statements).contains("earlier_correction_follows_its_import")
     }
 
-    expect outcome_of_all(invoice + [StateRow { ..state, line_id: 1 }.insert(100)])
+    expect commit_all(invoice + [StateRow { ..state, line_id: 1 }.insert(100)])
       .contains("state_follows_its_draft")
-    expect outcome_of_all(invoice + correction[..1]).contains("document_is_whole")
-    expect outcome_of_all(invoice + correction) == "saved"
+    expect commit_all(invoice + correction[..1]).contains("document_is_whole")
+    expect commit_all(invoice + correction) == "saved"
 
     late = DocumentRow { id: 102, imported_as: "KFS 2" }
-    expect outcome_of_all(earlier_correction(late, StateRow { ..state, version: 3 }))
+    expect commit_all(earlier_correction(late, StateRow { ..state, version: 3 }))
       .contains("earlier_correction_follows_its_import")
   })
 }
@@ -352,12 +350,12 @@ test "a discount can't be issued once a line that got no share has been correcte
 test "a draft is marked as issued exactly when it has a correction" {
   with_server(() => {
     firm = firm_with_draft()
-    expect outcome("update draft set status = 'issued'").contains("issued_draft_has_its_correction")
+    expect commit("update draft set status = 'issued'").contains("issued_draft_has_its_correction")
     for (status, rule) in [
       ("issued", "issued_draft_has_its"),
       ("rejected", "draft_starts_pending"),
     ] {
-      expect outcome("insert into draft values (9, {status}, 1, 'None', 3)").contains(rule)
+      expect commit("insert into draft values (9, {status}, 1, 'None', 3)").contains(rule)
     }
 
     expect Correction { draft_status: "pending" }.save().contains("correction_closes_its_draft")
@@ -513,7 +511,7 @@ data Import {
 }
 
 fn Import.save(self) -> Text {
-  outcome_of_all([
+  commit_all([
     "insert into client values (9, 'Acme', 'Bern', null, {@currency})",
     "insert into project values (9, 'App', 9, 3)",
     """
@@ -604,10 +602,10 @@ test "whatever the database saves, the server can show and correct" {
 test "an invoice can't be changed" {
   with_server(() => {
     _ = created(Firm().invoice("4", [hours("1", "100")]))
-    expect outcome("update invoice set exchange_rate = 5").contains("invoice_is_final")
-    expect outcome("update line set description = 'Other'").contains("line_is_final")
-    expect outcome("update line_state set vat = 0").contains("state_is_final")
-    expect outcome("delete from line_state").contains("state_is_kept")
+    expect commit("update invoice set exchange_rate = 5").contains("invoice_is_final")
+    expect commit("update line set description = 'Other'").contains("line_is_final")
+    expect commit("update line_state set vat = 0").contains("state_is_final")
+    expect commit("delete from line_state").contains("state_is_kept")
   })
 }
 
@@ -616,11 +614,11 @@ test "a correction and its draft can't be changed, or issued again" {
     firm = Firm()
     _ = created(firm.invoice("4", [hours("1", "100")]))
     _ = created(firm.correct(`{'line_id':1,'unit_price':50}`))
-    expect outcome("insert into correction values (1, 1)").contains("issued_once")
-    expect outcome("update draft set status = 'pending'").contains("closed_draft_is_final")
-    expect outcome("update draft_line set base_version = 2").contains("draft_line_is_final")
-    expect outcome("update correction set draft_id = 1").contains("correction_is_final")
-    expect outcome("delete from correction").contains("correction_is_kept")
+    expect commit("insert into correction values (1, 1)").contains("issued_once")
+    expect commit("update draft set status = 'pending'").contains("closed_draft_is_final")
+    expect commit("update draft_line set base_version = 2").contains("draft_line_is_final")
+    expect commit("update correction set draft_id = 1").contains("correction_is_final")
+    expect commit("delete from correction").contains("correction_is_kept")
   })
 }
 
@@ -631,8 +629,8 @@ test "an invoice can't gain a line" {
     firm = firm_with_draft()
     invoice = firm.manager.get("/invoices/1")
     its_state = first_state.insert(document_id: 1)
-    expect outcome(third_line).contains("line_comes_with_its_invoice")
-    expect outcome_of_all([third_line, its_state]).contains("line_comes_with_its_invoice")
+    expect commit(third_line).contains("line_comes_with_its_invoice")
+    expect commit_all([third_line, its_state]).contains("line_comes_with_its_invoice")
     expect firm.manager.get("/invoices/1").body == invoice.body
   })
 }
@@ -644,13 +642,13 @@ fn ask_for_50(draft_id: Int, line_id: Int) -> Sql {
 test "a draft can't gain a line or change hands, and a correction can't gain a state" {
   with_server(() => {
     firm = firm_with_draft()
-    expect outcome(ask_for_50(1, line_id: 2)).contains("draft_line_comes_with_its_draft")
+    expect commit(ask_for_50(1, line_id: 2)).contains("draft_line_comes_with_its_draft")
     changes: List<Sql> = [
       "update draft set saved_in = pg_current_xact_id()",
       "update draft set reason = 'Other'",
       "update draft set requested_by = 2",
     ]
-    for change in changes { expect outcome(change).contains("draft_keeps_its_request") }
+    for change in changes { expect commit(change).contains("draft_keeps_its_request") }
 
     // This draft has read line 2, and gives it no share.
     id = created(firm.issue(created(firm.request_discount("0.01", [1]))))
@@ -663,14 +661,14 @@ test "a draft can't gain a line or change hands, and a correction can't gain a s
       vat_pln: 92,
     }
 
-    expect outcome(unchanged.insert(id)).contains("state_comes_with_its_document")
+    expect commit(unchanged.insert(id)).contains("state_comes_with_its_document")
   })
 }
 
 // ## Removals
 
 fn remove(ids: [Int], removed_by: Int = 2) -> Text {
-  outcome("insert into removal select id, {removed_by} from document where id = any({ids})")
+  commit("insert into removal select id, {removed_by} from document where id = any({ids})")
 }
 
 // After one invoice, this is documents 2, 3 and 4.
@@ -691,8 +689,8 @@ test "only an import is removed, by an accountant, whole and for good" {
     for ids in parts { expect remove(ids).contains("removal_takes_whole_chains") }
 
     expect remove([2, 3, 4]) == "saved"
-    expect outcome("update removal set removed_by = 3").contains("removal_is_final")
-    expect outcome("delete from removal").contains("removal_is_kept")
+    expect commit("update removal set removed_by = 3").contains("removal_is_final")
+    expect commit("delete from removal").contains("removal_is_kept")
   })
 }
 
@@ -746,7 +744,7 @@ test "only an accountant issues a document" {
 }
 
 fn request_by(account_id: Int, client_id: Int = 1) -> Text {
-  outcome_of_all([
+  commit_all([
     "insert into draft (id, client_id, reason, requested_by) values (9, {client_id}, 'Hours', {account_id})",
     ask_for_50(9, line_id: 2),
   ])
@@ -760,9 +758,9 @@ test "only a project's manager requests a change to it, and for its own client" 
     expect request_by(3, client_id: firm.add_client("EUR")).contains("requested_by_its_manager")
 
     // An accountant can't get around that by taking the project.
-    expect outcome("update project set manager_id = 2") == "saved"
+    expect commit("update project set manager_id = 2") == "saved"
     expect request_by(2).contains("requested_by_its_manager")
-    expect outcome("update project set manager_id = 3") == "saved"
+    expect commit("update project set manager_id = 3") == "saved"
     expect request_by(3) == "saved"
   })
 }
@@ -777,8 +775,8 @@ test "a line's documents can't move to another client or currency" {
         .contains("document_is_for_its_client")
     }
 
-    expect outcome("update client set currency = 'USD'").contains("client_keeps_its_currency")
-    expect outcome("update project set client_id = {other_id}").contains("project_keeps_its_client")
+    expect commit("update client set currency = 'USD'").contains("client_keeps_its_currency")
+    expect commit("update project set client_id = {other_id}").contains("project_keeps_its_client")
   })
 }
 
@@ -802,9 +800,9 @@ fn older_books(invoice: Invoice = Invoice {}) -> List<Sql> {
 test "an invoice from before the upgrade can be corrected, and can't grow" {
   before_sealing = Migrations.steps[..26]
   test_db.run(main.main, before_sealing, inserts: older_books(), () => {
-    expect outcome("insert into line values (4, 100, 2, 'Extra', 'h')")
+    expect commit("insert into line values (4, 100, 2, 'Extra', 'h')")
       .contains("line_comes_with_its_invoice")
-    expect outcome("update draft set saved_in = pg_current_xact_id()")
+    expect commit("update draft set saved_in = pg_current_xact_id()")
       .contains("draft_keeps_its_request")
 
     correction = hire("ewa", "accountant").1.post("/drafts/1/issue", "")
@@ -884,7 +882,7 @@ test "a second token for ADMIN_TOKEN's account ends with the upgrade" {
   stored: Sql = "update account set token_hash = sha256('a token from an older build')"
   test_db.run(main.main, Migrations.steps[..26], inserts: [stored], () => {
     expect with_token("old", "a token from an older build").get("/accounts").status() == 401
-    expect outcome(stored).contains("first_admin_has_no_stored_token")
+    expect commit(stored).contains("first_admin_has_no_stored_token")
   })
 }
 
@@ -893,7 +891,7 @@ test "an import from before there were removals can be removed, and imported aga
   paper = imported("FS 17/2026").statements() + earlier_correction(earlier_document, cancelled)
   people_and_project = older_books()[..3]
   test_db.run(main.main, Migrations.steps[..56], autostart: false, () => {
-    expect outcome_of_all(people_and_project + paper) == "saved"
+    expect commit_all(people_and_project + paper) == "saved"
     scenarios.start([])
     expect scenarios.becomes_true(1m, () => admin().get("/healthz").end is :status(200))
 
@@ -908,7 +906,7 @@ test "an import from before there were removals can be removed, and imported aga
 // people and project.
 fn upgrade_from_unchecked(saved: [Sql], scene: fn(Firm)) {
   test_db.run(main.main, Migrations.steps[..62], autostart: false, () => {
-    expect outcome_of_all(older_books()[..3] + saved) == "saved"
+    expect commit_all(older_books()[..3] + saved) == "saved"
     scenarios.start([])
     expect scenarios.becomes_true(1m, () => admin().get("/healthz").end is :status(200))
     scene(older_firm())

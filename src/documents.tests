@@ -1,6 +1,7 @@
 import keys
 import server/scenarios { Reply }
-import ./firm { Firm, Sale, created, fake_keys, hours, invoice_body, quoted, refusal, with_server }
+import ./firm { Firm, Sale, fake_keys, hours, invoice_body, quoted, with_server }
+import ./replies { created, fields_at, outcome }
 
 with scenarios, Keys, keys.KeyChecks = fake_keys()
 
@@ -10,7 +11,7 @@ test "an accountant adds a series, under a code that's free" {
     body = `{"code":"EXP","kind":"invoice"}`
     expect manager.post("/series", body).status() == 403
     expect accountant.post("/series", body).status() == 201
-    expect refusal(accountant.post("/series", body)) == "409 series_exists"
+    expect outcome(accountant.post("/series", body)) == "409 series_exists"
     expect accountant.post("/series", body.replace("EXP", "FV/2027")).status() == 400
     expect manager.get("/series").int_at("items.size") == 3
   })
@@ -71,7 +72,7 @@ fn firm_at_midnight() -> Firm {
 
 fn number_and_date(reply: Reply) -> Text {
   expect reply.status() == 201
-  fields_at(reply, "", ["number", "issued_on"])
+  "{reply.text_at("number")} {reply.text_at("issued_on")}"
 }
 
 test "a request from before midnight isn't dated before one that overtook it" {
@@ -124,9 +125,9 @@ test "however the clock moves, dates never fall, and an invoice is checked on th
             (sold_on, rate_date) = (date_of(sale).text(), date_of(rate).text())
             reply = firm.sell(Sale { series, sold_on, rate_date })
             if sale > day + 60 {
-              expect refusal(reply) == "422 wrong_sale_date"
+              expect outcome(reply) == "422 wrong_sale_date"
             } else if rate < day - 10 {
-              expect refusal(reply) == "422 wrong_rate_date"
+              expect outcome(reply) == "422 wrong_rate_date"
             } else {
               replies.push(reply)
             }
@@ -144,27 +145,22 @@ test "however the clock moves, dates never fall, and an invoice is checked on th
 
 // ## What a document says
 
-fn fields_at(reply: Reply, prefix: Str, names: [Str]) -> Text {
-  names.map(name => reply.json_at("{prefix}{name}").replace("\"", "")).join(" ")
-}
-
 test "an invoice and its correction say what was sent, and which line of which invoice it was" {
   with_server(() => {
     firm = firm_with_two_series()
     hosting = `{"description":"Hosting","unit":"month","quantity":3,"unit_price":40,"tax":"vat_8"}`
     invoice = firm.invoice("4.5", [hours("0", "1"), hours("0", "1"), hosting])
-    expect fields_at(invoice, "", [
-      "issued_on", "sold_on", "rate_date", "exchange_rate", "issued_by",
-    ]) == "2027-03-01 2027-02-28 2027-02-26 4.50000000 2"
-    line: List<Str> = ["line_id", "position", "description", "unit"]
-    expect fields_at(invoice, "lines.2.", line) == "4 3 Hosting month"
+    expect fields_at(invoice, "", "issued_on sold_on rate_date exchange_rate issued_by")
+      == `"2027-03-01" "2027-02-28" "2027-02-26" 4.50000000 2`
+    line = "line_id position description unit"
+    expect fields_at(invoice, "lines.2", line) == `4 3 "Hosting" "month"`
 
     // The two lines before it get no share, and aren't shown.
     draft = firm.request_discount("10", [2])
     for reply in [draft, firm.issue(created(draft))] {
-      expect fields_at(reply, "lines.0.", line) == "4 3 Hosting month"
-      expect fields_at(reply, "lines.0.", ["invoice_id", "invoice_number", "exchange_rate"])
-        == "2 FV/2027/2 4.50000000"
+      expect fields_at(reply, "lines.0", line) == `4 3 "Hosting" "month"`
+      expect fields_at(reply, "lines.0", "invoice_id invoice_number exchange_rate")
+        == `2 "FV/2027/2" 4.50000000`
     }
   })
 }

@@ -1,7 +1,8 @@
 import keys
 import tasks
 import server/scenarios
-import ./firm { Firm, created, fake_keys, hire, hours, refusal, with_server }
+import ./firm { Firm, fake_keys, hire, hours, with_server }
+import ./replies { created, outcome }
 
 with scenarios, Keys, keys.KeyChecks = fake_keys()
 
@@ -23,8 +24,8 @@ test "an accountant rejects a draft, and says why" {
     draft = firm.manager.get("/drafts/1")
     expect draft.text_at("status") == "rejected"
     expect draft.text_at("rejection_reason") == "The timesheet says 10"
-    expect refusal(firm.issue(1)) == "409 draft_closed"
-    expect refusal(firm.manager.post("/drafts/1/withdraw", "")) == "409 draft_closed"
+    expect outcome(firm.issue(1)) == "409 draft_closed"
+    expect outcome(firm.manager.post("/drafts/1/withdraw", "")) == "409 draft_closed"
   })
 }
 
@@ -34,7 +35,7 @@ test "a manager withdraws only their own draft" {
     (_, ewa) = hire("ewa", "manager")
     expect ewa.post("/drafts/1/withdraw", "").status() == 403
     expect firm.manager.post("/drafts/1/withdraw", "").status() == 204
-    expect refusal(firm.issue(1)) == "409 draft_closed"
+    expect outcome(firm.issue(1)) == "409 draft_closed"
   })
 }
 

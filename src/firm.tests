@@ -6,6 +6,7 @@ import server/scenarios { Reply, TestClient, as_user }
 import server/test_db
 import ./database
 import ./main
+import ./replies { created }
 
 const admin_token: Str = "the admin's token for tests"
 
@@ -29,14 +30,6 @@ pub fn hire(name: Str, role: Str) -> (Int, TestClient) {
   )
   (id, with_token(name, admin().post("/accounts/{id}/token", "").text_at("token")))
 }
-
-pub fn created(reply: Reply) -> Int {
-  expect reply.status() == 201
-  reply.int_at("id")
-}
-
-// The status and the error's code, as in "409 stale_draft".
-pub fn refusal(reply: Reply) -> Text { "{reply.status()} {reply.text_at("code")}" }
 
 // JSON that's written with single quotes, so that it fits in a string that has interpolations.
 pub fn quoted(text: Str) -> Text { text.replace("'", "\"") }
@@ -148,11 +141,6 @@ pub fn Firm.remove(self, invoice_id: Int) -> Reply { @accountant.delete("/invoic
 pub fn firm_in_january() -> Firm {
   scenarios.move_clock(scenarios.day * -53)
   Firm()
-}
-
-// Net, VAT, net in złoty and VAT in złoty.
-pub fn amounts_at(reply: Reply, path: Str) -> Text {
-  ["net", "vat", "net_pln", "vat_pln"].map(name => reply.json_at("{path}.{name}")).join(" ")
 }
 
 // `changes` has single quotes, as in "{'line_id':1,'quantity':8}".

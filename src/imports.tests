@@ -3,9 +3,10 @@ import tasks
 import server/scenarios { Reply }
 import server/test_db
 import ./firm {
-  Firm, OldInvoice, Sale, amounts_at, created, earlier, fake_keys, firm_in_january, hours,
-  printed_as, quoted, refusal, with_server,
+  Firm, OldInvoice, Sale, earlier, fake_keys, firm_in_january, hours, printed_as, quoted,
+  with_server,
 }
+import ./replies { amounts_at, created, fields_at, outcome, refused_field }
 
 with scenarios, Keys, keys.KeyChecks = fake_keys()
 
@@ -16,34 +17,30 @@ fn row_counts() -> List<List<Text?>> {
     """)
 }
 
-// Returns the status, with the code of a 409 or a 422. A refused import has to save nothing.
-fn outcome(firm: Firm, paper: OldInvoice) -> Text {
+// Sends the import, and expects it to have saved nothing unless it was accepted.
+fn try_import(firm: Firm, paper: OldInvoice) -> Reply {
   before = row_counts()
   reply = firm.bring_in(paper)
   expect (row_counts() != before) == (reply.status() == 201)
-  if reply.status() is 409 | 422 { refusal(reply) } else { "{reply.status()}" }
-}
-
-fn texts_at(reply: Reply, paths: [Str]) -> Text {
-  paths.map(path => reply.text_at(path)).join(", ")
+  reply
 }
 
 test "an accountant imports an invoice with its own number, dates and buyer" {
   with_server(() => {
     firm = firm_in_january()
     paper = OldInvoice { extra: [`'buyer':{'name':'Acme AG','address':'Bonn'}`] }
-    expect outcome(Firm { ..firm, accountant: firm.manager }, paper) == "403"
+    expect outcome(try_import(Firm { ..firm, accountant: firm.manager }, paper)) == "403"
 
     invoice = firm.bring_in(paper)
-    expect texts_at(invoice, ["number", "issued_on", "sold_on", "rate_date"])
-      == "FS 17/2026, 2026-04-02, 2026-03-31, 2026-03-30"
-    expect texts_at(invoice, ["buyer_name", "buyer_address"]) == "Acme AG, Bonn"
+    expect fields_at(invoice, "", "number issued_on sold_on rate_date")
+      == `"FS 17/2026" "2026-04-02" "2026-03-31" "2026-03-30"`
+    expect fields_at(invoice, "", "buyer_name buyer_address") == `"Acme AG" "Bonn"`
     expect invoice.json_at("imported") == "true" and invoice.json_at("total.gross_pln") == "5315.44"
     expect firm.manager.get("/invoices/{created(invoice)}").body == invoice.body
 
     next = firm.sell(Sale {})
-    expect texts_at(next, ["number", "buyer_name", "buyer_address"])
-      == "FV/2027/1, Acme, Main Street 1"
+    expect fields_at(next, "", "number buyer_name buyer_address")
+      == `"FV/2027/1" "Acme" "Main Street 1"`
     expect next.json_at("imported") == "false"
 
     listed = firm.manager.get("/invoices")
@@ -56,8 +53,8 @@ test "an import's buyer is all the client's details, or none of them" {
     firm = firm_in_january()
     details = `{"name":"Acme SE","address":"Bern","tax_id":"CHE-1"}`
     expect firm.accountant.put("/clients/1/details", details).status() == 204
-    expect texts_at(firm.bring_in(OldInvoice {}), ["buyer_name", "buyer_address", "buyer_tax_id"])
-      == "Acme SE, Bern, CHE-1"
+    expect fields_at(firm.bring_in(OldInvoice {}), "", "buyer_name buyer_address buyer_tax_id")
+      == `"Acme SE" "Bern" "CHE-1"`
 
     extra: List<Text> = [`'buyer':{'name':'Acme AG','address':'Bonn'}`]
     named = firm.bring_in(OldInvoice { number: "FS 18/2026", extra })
@@ -89,7 +86,7 @@ test "an import has a new invoice's limits, a date that has come, and the total 
       (OldInvoice { number: "ż".repeat(50), issued_on: "2027-01-07" }, "201"),
       (OldInvoice { sold_on: "2027-01-01", rate_date: "2025-01-01" }, "201"),
     ] {
-      expect outcome(firm, paper) == expected
+      expect outcome(try_import(firm, paper)) == expected
     }
   })
 }
@@ -106,7 +103,7 @@ test "an import's rate is never unusual, and never its currency's last" {
       lines: [hours("10", "100")],
     }
 
-    expect outcome(firm, paper) == "201"
+    expect outcome(try_import(firm, paper)) == "201"
     expect firm.sell(Sale { rate: "4.25" }).status() == 201
   })
 }
@@ -124,17 +121,17 @@ test "an import with several mistakes is refused for each in turn" {
       number: first.number,
     }
 
-    expect outcome(firm, paper) == "422 wrong_rate_date"
+    expect outcome(try_import(firm, paper)) == "422 wrong_rate_date"
     paper.rate_date = first.rate_date
-    expect outcome(firm, paper) == "422 wrong_amounts"
+    expect outcome(try_import(firm, paper)) == "422 wrong_amounts"
     paper.lines = first.lines
-    expect outcome(firm, paper) == "422 wrong_total"
+    expect outcome(try_import(firm, paper)) == "422 wrong_total"
     paper.gross = first.gross
-    expect outcome(firm, paper) == "422 no_change"
+    expect outcome(try_import(firm, paper)) == "422 no_change"
     paper.corrections = [earlier("K", "2026-05-01", to_8_hours)]
-    expect outcome(firm, paper) == "409 number_exists"
+    expect outcome(try_import(firm, paper)) == "409 number_exists"
     paper.number = "FS 2/2026"
-    expect outcome(firm, paper) == "201"
+    expect outcome(try_import(firm, paper)) == "201"
   })
 }
 
@@ -169,7 +166,7 @@ test "an import can't have a sale or a rate from long after it was issued" {
       (OldInvoice { number: "FS 18/2026", rate_date: "2026-04-02" }, "201"),
       (OldInvoice { number: "FS 19/2026", rate_date: "2000-01-01" }, "201"),
     ] {
-      expect outcome(firm, paper) == expected
+      expect outcome(try_import(firm, paper)) == expected
     }
   })
 }
@@ -206,7 +203,7 @@ test "an import is saved exactly when its paper could have had its dates" {
           "201"
         }
 
-        expect outcome(firm, paper) == expected
+        expect outcome(try_import(firm, paper)) == expected
       }
     }
   })
@@ -219,17 +216,13 @@ test "a number is imported once, and is kept and compared exactly as it was sent
     firm = firm_in_january()
     for number in ["FS 17/2026", "fs 17/2026", "FS  17/2026", "NULL", `{"\,%}`] {
       expect firm.bring_in(OldInvoice { number }).text_at("number") == number
-      expect outcome(firm, OldInvoice { number }) == "409 number_exists"
+      expect outcome(try_import(firm, OldInvoice { number })) == "409 number_exists"
     }
 
     project_id = firm.add_project(firm.add_client("EUR"))
-    expect outcome(firm, OldInvoice { project_id, issued_on: "2027-01-01" }) == "409 number_exists"
+    expect outcome(try_import(firm, OldInvoice { project_id, issued_on: "2027-01-01" }))
+      == "409 number_exists"
   })
-}
-
-fn refused_field(firm: Firm, paper: OldInvoice) -> Text {
-  expect outcome(firm, paper) == "400"
-  firm.bring_in(paper).text_at("field")
 }
 
 test "a paper can't be imported again with a space beside its number" {
@@ -238,15 +231,15 @@ test "a paper can't be imported again with a space beside its number" {
     _ = created(firm.bring_in(OldInvoice { number: "FS 1/2026" }))
     for space in [" ", "\t", "\n", "\u{a0}"] {
       for number in ["FS 1/2026{space}", "{space}FS 1/2026", space] {
-        expect refused_field(firm, OldInvoice { number }) == "number"
+        expect refused_field(try_import(firm, OldInvoice { number })) == "number"
       }
     }
 
     corrections = [earlier("K ", "2026-05-01", to_8_hours)]
-    expect refused_field(firm, OldInvoice { number: "FS 2/2026", corrections })
+    expect refused_field(try_import(firm, OldInvoice { number: "FS 2/2026", corrections }))
       == "corrections[0].number"
     expect firm.manager.get("/reports/billing").json_at("items.0.invoiced") == "1000.00"
-    expect outcome(firm, OldInvoice { number: "fs 1/2026" }) == "201"
+    expect outcome(try_import(firm, OldInvoice { number: "fs 1/2026" })) == "201"
   })
 }
 
@@ -275,10 +268,10 @@ test "any document's number may have white space inside it, and nowhere else" {
         }
 
         if at > 0 and is_white_space(code) {
-          expect refused_field(firm, paper)
+          expect refused_field(try_import(firm, paper))
             == if is_invoice { "number" } else { "corrections[1].number" }
         } else {
-          expect outcome(firm, paper) == "201"
+          expect outcome(try_import(firm, paper)) == "201"
         }
       }
     }
@@ -307,7 +300,7 @@ test "whichever of a series and an import comes first has the year, even if the 
     var last = firm.sell(Sale { series: "EXP" })
     if not is_import_first { last = firm.bring_in(OldInvoice { number }) }
 
-    if clashes { expect refusal(last) == "409 series_in_use" } else { _ = created(last) }
+    if clashes { expect outcome(last) == "409 series_in_use" } else { _ = created(last) }
     expect firm.sell(Sale {}).text_at("number") == "FV/2027/1"
   })
 }
@@ -325,7 +318,7 @@ test "of an import and another document that want one number at once, only one i
       }
     }))
 
-    expect replies.filter(reply => reply.status() != 201).map(refusal)
+    expect replies.filter(reply => reply.status() != 201).map(outcome)
       == [if is_rival_imported { "409 number_exists" } else { "409 series_in_use" }]
     expect firm.manager.get("/invoices").int_at("items.size") == 1
   })
@@ -355,7 +348,7 @@ test "an earlier correction is in its lines' chains and the billing, and nowhere
 
     piotr = firm.manager
     current = piotr.get("/invoices/1/current")
-    expect texts_at(current, ["lines.0.as_of", "lines.1.as_of"]) == "KFS 2/2026, KFS 5/2026"
+    expect fields_at(current, "", "lines.0.as_of lines.1.as_of") == `"KFS 2/2026" "KFS 5/2026"`
     expect amounts_at(current, "total") == "800.00 92.00 3200.00 368.00"
     for (period, net) in [
       ("to=2026-04-01", "0.00"),
@@ -392,7 +385,7 @@ test "an earlier change follows the rules of a manager's" {
       (`{'position':1,'version':2,'quantity':8}`, "409 stale"),
       (`{'position':1,'version':1,'quantity':8}`, "201"),
     ] {
-      expect outcome(firm, OldInvoice { corrections: [in_june(changes)] }) == expected
+      expect outcome(try_import(firm, OldInvoice { corrections: [in_june(changes)] })) == expected
     }
   })
 }
@@ -403,7 +396,7 @@ test "a malformed change is refused for its first wrong field, whoever sends it"
     wrong = "'quantity':-1,'version':'one','hours':8"
     expect firm.request("\{'line_id':1,{wrong}}").text_at("field") == "changes[0].quantity"
     paper = OldInvoice { corrections: [in_june("\{'position':1,{wrong}}")] }
-    expect refused_field(firm, paper) == "corrections[0].changes[0].quantity"
+    expect refused_field(try_import(firm, paper)) == "corrections[0].changes[0].quantity"
   })
 }
 
@@ -425,10 +418,8 @@ test "a refusal names an imported line by its position, and a saved one by its i
 
     id = created(firm.bring_in(two_lines_with(`{'position':2,'quantity':5}`)))
     current = firm.manager.get("/invoices/{id}/current")
-    for row, expected in ["2 10.000 1", "3 5.000 2"] {
-      shown = ["line_id", "quantity", "version"].map(name => current.json_at("lines.{row}.{name}"))
-      expect shown.join(" ") == expected
-    }
+    expect fields_at(current, "lines.0", "line_id quantity version") == "2 10.000 1"
+    expect fields_at(current, "lines.1", "line_id quantity version") == "3 5.000 2"
 
     expect firm.request(`{'line_id':3,'discount':500.01}`).text_at("error")
       == "line 3 would be worth less than its discount"
@@ -447,7 +438,7 @@ test "an earlier correction's changes are all checked, by position, before any i
       ("{unpriced},{idle}", "422 no_change"),
       ("\{'position':2,'discount':1000.01},{misprinted}", "422 wrong_amounts"),
     ] {
-      expect outcome(firm, two_lines_with(changes)) == expected
+      expect outcome(try_import(firm, two_lines_with(changes))) == expected
     }
   })
 }
@@ -473,7 +464,7 @@ test "each document of an import has a number of its own, and is dated in order"
   with_server(() => {
     firm = firm_in_january()
     too_early = earlier("KFS 2/2026", "2026-04-01", to_8_hours)
-    expect outcome(firm, OldInvoice { corrections: [too_early] }) == "422 wrong_date"
+    expect outcome(try_import(firm, OldInvoice { corrections: [too_early] })) == "422 wrong_date"
     for (number, issued_on, expected) in [
       ("KFS 5/2026", "2026-06-14", "422 wrong_date"),
       ("KFS 5/2026", "2027-01-08", "422 wrong_date"),
@@ -482,7 +473,8 @@ test "each document of an import has a number of its own, and is dated in order"
       ("KFS 5/2026", "2026-06-15", "201"),
     ] {
       second = earlier(number, issued_on, to_7_hours)
-      expect outcome(firm, OldInvoice { corrections: [in_june(to_8_hours), second] }) == expected
+      expect outcome(try_import(firm, OldInvoice { corrections: [in_june(to_8_hours), second] }))
+        == expected
     }
   })
 }
@@ -501,11 +493,11 @@ test "an earlier correction comes again only with its own client and date" {
     ] {
       correction = earlier(number, issued_on, to_8_hours)
       paper = OldInvoice { project_id, number: "FS 18/2026", corrections: [correction] }
-      expect outcome(firm, paper) == expected
+      expect outcome(try_import(firm, paper)) == expected
     }
 
-    expect outcome(firm, OldInvoice { ..first, number: "FS 19/2026" }) == "201"
-    expect outcome(firm, OldInvoice { number: "KFS 2/2026", issued_on: "2026-06-15" })
+    expect outcome(try_import(firm, OldInvoice { ..first, number: "FS 19/2026" })) == "201"
+    expect outcome(try_import(firm, OldInvoice { number: "KFS 2/2026", issued_on: "2026-06-15" }))
       == "409 number_exists"
   })
 }
@@ -513,17 +505,18 @@ test "an earlier correction comes again only with its own client and date" {
 test "a series that has imported numbers this year waits for the next, and another stands in" {
   with_server(() => {
     firm = firm_in_january()
-    expect outcome(firm, OldInvoice { number: "FV/2026/9" }) == "201"
+    expect outcome(try_import(firm, OldInvoice { number: "FV/2026/9" })) == "201"
     expect firm.sell(Sale {}).text_at("number") == "FV/2027/1"
     for number in ["FV/2027/1", "FV/2027/7"] {
-      expect outcome(firm, OldInvoice { number }) == "409 series_in_use"
-      expect outcome(firm, OldInvoice { corrections: [earlier(number, "2027-01-04", to_8_hours)] })
-        == "409 series_in_use"
+      expect outcome(try_import(firm, OldInvoice { number })) == "409 series_in_use"
+      expect outcome(try_import(firm, OldInvoice {
+        corrections: [earlier(number, "2027-01-04", to_8_hours)],
+      })) == "409 series_in_use"
     }
 
     paper = OldInvoice { corrections: [earlier("KOR/2027/3", "2027-01-04", to_8_hours)] }
-    expect outcome(firm, paper) == "201"
-    expect refusal(firm.correct(`{'line_id':1,'quantity':8}`)) == "409 series_in_use"
+    expect outcome(try_import(firm, paper)) == "201"
+    expect outcome(firm.correct(`{'line_id':1,'quantity':8}`)) == "409 series_in_use"
     expect firm.manager.get("/drafts/1").text_at("status") == "pending"
     expect firm.accountant.post("/series", `{"code":"K2","kind":"correction"}`).status() == 201
     expect firm.accountant.post("/drafts/1/issue?series=K2", "").text_at("number") == "K2/2027/1"
@@ -561,7 +554,7 @@ test "printed amounts are close to the usual ones, and the total is theirs" {
       ("vat_23", "230.01 4321.40 993.96", "1230.01", "201"),
     ] {
       line = printed_as(hours("10", "100", tax), amounts)
-      expect outcome(firm, OldInvoice { lines: [line], gross }) == expected
+      expect outcome(try_import(firm, OldInvoice { lines: [line], gross })) == expected
     }
   })
 }
@@ -578,7 +571,8 @@ test "in PLN the printed złoty are the net and the VAT, and are never negative"
       ("0 0.10 0", "201"),
     ] {
       change = printed_as(`{'position':1,'unit_price':0.01}`, amounts)
-      expect outcome(firm, OldInvoice { ..paper, corrections: [in_june(change)] }) == expected
+      expect outcome(try_import(firm, OldInvoice { ..paper, corrections: [in_june(change)] }))
+        == expected
     }
 
     expect amounts_at(firm.correct(`{'line_id':1,'unit_price':10}`), "total.after")
@@ -592,29 +586,25 @@ test "only an import's line takes printed amounts, and it takes no other new fie
     line = quoted(printed_as(hours("10", "100"), "230 4321.48 993.96"))
     expect firm.invoice("4.3215", [line]).status() == 400
     for (right, wrong) in [("printed", "print"), (`"vat":230,`, ""), (`"vat":`, `"net":1,"vat":`)] {
-      expect outcome(firm, OldInvoice { lines: [line.replace(right, wrong)] }) == "400"
+      expect outcome(try_import(firm, OldInvoice { lines: [line.replace(right, wrong)] })) == "400"
     }
   })
 }
 
 // ## Later corrections
 
-// The net and the VAT.
-fn zloty_at(reply: Reply, path: Str) -> Text {
-  "{reply.json_at("{path}.net_pln")} {reply.json_at("{path}.vat_pln")}"
-}
-
 test "a correction starts from what was printed, and the line keeps its odd coins" {
   with_server(() => {
     firm = firm_in_january()
     _ = created(firm.bring_in(OldInvoice {}))
     first = firm.correct(`{'line_id':1,'quantity':8}`)
-    expect texts_at(first, ["number", "lines.0.follows"]) == "KOR/2027/1, FS 17/2026"
-    expect zloty_at(first, "total.before") == "4321.48 993.96"
-    expect zloty_at(first, "total.after") == "3457.18 795.17"
-    expect zloty_at(firm.correct(`{'line_id':1,'quantity':0}`), "total.difference")
-      == "-3457.18 -795.17"
-    expect zloty_at(firm.correct(`{'line_id':1,'quantity':10}`), "total.after") == "4321.48 993.96"
+    expect fields_at(first, "", "number lines.0.follows") == `"KOR/2027/1" "FS 17/2026"`
+    expect amounts_at(first, "total.before") == "1000.00 230.00 4321.48 993.96"
+    expect amounts_at(first, "total.after") == "800.00 184.00 3457.18 795.17"
+    expect amounts_at(firm.correct(`{'line_id':1,'quantity':0}`), "total.difference")
+      == "-800.00 -184.00 -3457.18 -795.17"
+    expect amounts_at(firm.correct(`{'line_id':1,'quantity':10}`), "total.after")
+      == "1000.00 230.00 4321.48 993.96"
   })
 }
 
@@ -622,13 +612,17 @@ test "the odd coins of VAT leave with their tax treatment, and come back with it
   with_server(() => {
     firm = firm_in_january()
     _ = created(firm.bring_in(OldInvoice {}))
-    for (tax, vat_pln) in [("vat_8", "345.72"), ("not_subject", "0.00"), ("vat_23", "993.96")] {
-      expect zloty_at(firm.correct("\{'line_id':1,'tax':'{tax}'}"), "total.after")
-        == "4321.48 {vat_pln}"
+    for (tax, vat, vat_pln) in [
+      ("vat_8", "80.00", "345.72"),
+      ("not_subject", "0.00", "0.00"),
+      ("vat_23", "230.00", "993.96"),
+    ] {
+      expect amounts_at(firm.correct("\{'line_id':1,'tax':'{tax}'}"), "total.after")
+        == "1000.00 {vat} 4321.48 {vat_pln}"
     }
 
     rebate = firm.issue(created(firm.request_discount("0.01", [1])))
-    expect zloty_at(rebate, "total.after") == "4321.44 993.95"
+    expect amounts_at(rebate, "total.after") == "999.99 230.00 4321.44 993.95"
   })
 }
 
@@ -643,15 +637,14 @@ test "a line that was cancelled on paper comes back as it was last printed" {
     expect List.filled_by(history.int_at("items.size"), at => history.text_at("items.{at}.as_of"))
       == ["FS 17/2026", "KFS 2/2026", "KFS 5/2026"]
     billing = firm.manager.get("/reports/billing?to=2026-06-30")
-    columns: List<Str> = ["invoiced", "corrected", "invoiced_pln", "corrected_pln"]
-    expect columns.map(name => billing.json_at("items.0.{name}"))
-      == ["1000.00", "-100.00", "4321.48", "-432.12"]
+    expect fields_at(billing, "items.0", "invoiced corrected invoiced_pln corrected_pln")
+      == "1000.00 -100.00 4321.48 -432.12"
 
     back = firm.correct(`{'line_id':1,'quantity':10}`)
-    expect texts_at(back, ["number", "lines.0.follows"]) == "KOR/2027/1, KFS 5/2026"
+    expect fields_at(back, "", "number lines.0.follows") == `"KOR/2027/1" "KFS 5/2026"`
     expect back.int_at("lines.0.after.version") == 4
     expect back.json_at("lines.0.after.discount") == "100.00"
-    expect zloty_at(back, "total.after") == "3889.36 894.55"
+    expect amounts_at(back, "total.after") == "900.00 207.00 3889.36 894.55"
   })
 }
 
@@ -660,8 +653,8 @@ test "an earlier change that has no printed amounts leaves its line no odd coins
     firm = firm_in_january()
     _ = created(firm.bring_in(OldInvoice { corrections: [in_june(to_8_hours)] }))
     back = firm.correct(`{'line_id':1,'quantity':10}`)
-    expect zloty_at(back, "total.before") == "3457.20 795.16"
-    expect zloty_at(back, "total.after") == "4321.50 993.95"
+    expect amounts_at(back, "total.before") == "800.00 184.00 3457.20 795.16"
+    expect amounts_at(back, "total.after") == "1000.00 230.00 4321.50 993.95"
   })
 }
 
@@ -677,7 +670,7 @@ test "cancelling an import takes back its last state, under the client's own det
 
     cancellation = firm.correct(`{'line_id':1,'quantity':0}`)
     expect amounts_at(cancellation, "total.difference") == "-1000.00 -80.00 -4321.50 -345.72"
-    expect texts_at(cancellation, ["buyer_name", "buyer_tax_id"]) == "Acme SE, CHE-1"
+    expect fields_at(cancellation, "", "buyer_name buyer_tax_id") == `"Acme SE" "CHE-1"`
     expect firm.manager.get("/invoices/{id}").text_at("buyer_name") == "Acme AG"
   })
 }

@@ -2,10 +2,8 @@ import keys
 import tasks
 import time { Date }
 import server/scenarios { Reply, day, kill, start, wait }
-import ./firm {
-  Firm, Sale, amounts_at, created, fake_keys, firm_in_january, hours, invoice_body, refusal,
-  with_server,
-}
+import ./firm { Firm, Sale, fake_keys, firm_in_january, hours, invoice_body, with_server }
+import ./replies { amounts_at, created, number_or_refusal, outcome }
 
 with scenarios, Keys, keys.KeyChecks = fake_keys()
 
@@ -40,12 +38,12 @@ test "an invoice that's refused takes no number" {
     expect firm.invoice("4.3", [hours("-1", "100")]).status() == 400
     expect firm.invoice("4.3", [hours("1", "100.001")]).status() == 400
     expect ola.post("/invoices", body.replace("2027-02-28", "0000-01-01")).status() == 400
-    expect refusal(firm.invoice("4.3", [hours("2", "10000000000")])) == "422 too_large"
-    expect refusal(ola.post("/invoices", body.replace("02-26", "03-02"))) == "422 wrong_rate_date"
-    expect refusal(ola.post("/invoices", in_series(body, "KOR"))) == "422 unknown_series"
+    expect outcome(firm.invoice("4.3", [hours("2", "10000000000")])) == "422 too_large"
+    expect outcome(ola.post("/invoices", body.replace("02-26", "03-02"))) == "422 wrong_rate_date"
+    expect outcome(ola.post("/invoices", in_series(body, "KOR"))) == "422 unknown_series"
 
     at_home = invoice_body(firm.add_project(firm.add_client("PLN")), "4.3", [hours("1", "100")])
-    expect refusal(ola.post("/invoices", at_home)) == "422 wrong_rate"
+    expect outcome(ola.post("/invoices", at_home)) == "422 wrong_rate"
     expect ola.post("/invoices", at_home.replace("4.3", "1")).text_at("number") == "FV/2027/1"
   })
 }
@@ -105,11 +103,6 @@ test "an invoice's current state and a line's history follow the corrections" {
 
 // ## Dates
 
-// The invoice's number, or why it was refused.
-fn outcome(reply: Reply) -> Text {
-  if reply.status() == 201 { reply.text_at("number") } else { refusal(reply) }
-}
-
 test "a rate is dated on the day of sale or up to 10 days before, unless it's PLN's" {
   with_server(() => {
     firm = firm_in_january()
@@ -119,12 +112,12 @@ test "a rate is dated on the day of sale or up to 10 days before, unless it's PL
       ("2027-01-01", "422 wrong_rate_date"),
       ("2026-12-31", "FV/2027/2"),
     ] {
-      expect outcome(firm.sell(Sale { rate_date })) == expected
+      expect number_or_refusal(firm.sell(Sale { rate_date })) == expected
     }
 
     project_id = firm.add_project(firm.add_client("PLN"))
     at_home = firm.sell(Sale { project_id, rate: "1", rate_date: "2000-01-01" })
-    expect outcome(at_home) == "FV/2027/3"
+    expect number_or_refusal(at_home) == "FV/2027/3"
   })
 }
 
@@ -133,10 +126,11 @@ test "a sale is dated up to 60 days ahead, and its rate then goes by the day of 
     firm = firm_in_january()
     ahead = Sale { sold_on: "2027-03-08", rate_date: "2026-12-28" }
     expect firm.sell(ahead).text_at("issued_on") == "2027-01-07"
-    expect outcome(firm.sell(Sale { ..ahead, rate_date: "2026-12-27" })) == "422 wrong_rate_date"
+    expect number_or_refusal(firm.sell(Sale { ..ahead, rate_date: "2026-12-27" }))
+      == "422 wrong_rate_date"
     for sold_on in ["2027-03-09", "9999-01-01"] {
       for rate_date in ["2026-12-28", "2026-12-27"] {
-        expect outcome(firm.sell(Sale { sold_on, rate_date })) == "422 wrong_sale_date"
+        expect number_or_refusal(firm.sell(Sale { sold_on, rate_date })) == "422 wrong_sale_date"
       }
     }
   })
@@ -168,7 +162,7 @@ test "an invoice takes the next number exactly when its dates are possible" {
       }
 
       (sold_on, rate_date) = (days_from_january_7(sale), days_from_january_7(rate_day))
-      expect outcome(firm.sell(Sale { project_id, sold_on, rate, rate_date })) == expected
+      expect number_or_refusal(firm.sell(Sale { project_id, sold_on, rate, rate_date })) == expected
     }
 
     expect firm.manager.get("/invoices").int_at("items.size") == issued
@@ -180,19 +174,19 @@ test "an invoice takes the next number exactly when its dates are possible" {
 test "a rate that's over double or under half of the currency's last has to be confirmed" {
   with_server(() => {
     firm = firm_in_january()
-    expect outcome(firm.sell(Sale {})) == "FV/2027/1"
+    expect number_or_refusal(firm.sell(Sale {})) == "FV/2027/1"
     project_id = firm.add_project(firm.add_client("EUR"))
     for rate in ["43.215", "8.6431", "2.1607"] {
       reply = firm.sell(Sale { project_id, rate })
-      expect outcome(reply) == "422 unusual_rate"
+      expect number_or_refusal(reply) == "422 unusual_rate"
       expect reply.text_at("error").contains("4.3215")
     }
 
-    expect outcome(firm.sell(Sale { project_id, rate: "8.643" })) == "FV/2027/2"
+    expect number_or_refusal(firm.sell(Sale { project_id, rate: "8.643" })) == "FV/2027/2"
     confirmed = Sale { project_id, rate: "43.215", confirm_rate: true }
-    expect outcome(firm.sell(confirmed)) == "FV/2027/3"
+    expect number_or_refusal(firm.sell(confirmed)) == "FV/2027/3"
     in_yen = Sale { project_id: firm.add_project(firm.add_client("JPY")), rate: "0.026" }
-    expect outcome(firm.sell(in_yen)) == "FV/2027/4"
+    expect number_or_refusal(firm.sell(in_yen)) == "FV/2027/4"
   })
 }
 
@@ -255,10 +249,11 @@ test "no rate is far from the last one issued in its currency, unless it's confi
       if rate is not 1..=10_000_000_000 {
         expect reply.status() == 400
       } else if is_far and confirm_rate != true {
-        expect outcome(reply) == "422 unusual_rate"
+        expect number_or_refusal(reply) == "422 unusual_rate"
       } else {
         issued.push(sale.series)
-        expect outcome(reply) == "{sale.series}/2027/{issued.count(each => each == sale.series)}"
+        expect number_or_refusal(reply)
+          == "{sale.series}/2027/{issued.count(each => each == sale.series)}"
         last_rates[currency] = rate
         if attempt.is_cancelled {
           _ = created(firm.correct("\{'line_id':{issued.size},'quantity':0}"))
@@ -297,7 +292,7 @@ test "dates are checked before the rate, and confirming it waives nothing else" 
       (Sale { ..odd, project_id: at_home }, "422 wrong_rate"),
       (Sale {}, "FV/2027/2"),
     ] {
-      expect outcome(firm.sell(sale)) == expected
+      expect number_or_refusal(firm.sell(sale)) == expected
     }
   })
 }
@@ -316,16 +311,16 @@ test "an invoice with several mistakes is refused for each in turn" {
       series: "KOR",
     }
 
-    expect refusal(firm.sell(sale)) == "422 unknown_project"
+    expect outcome(firm.sell(sale)) == "422 unknown_project"
     sale.project_id = 1
-    expect refusal(firm.sell(sale)) == "422 wrong_sale_date"
+    expect outcome(firm.sell(sale)) == "422 wrong_sale_date"
     sale.sold_on = "2026-12-31"
-    expect refusal(firm.sell(sale)) == "422 unusual_rate"
+    expect outcome(firm.sell(sale)) == "422 unusual_rate"
     sale.rate = "4.25"
-    expect refusal(firm.sell(sale)) == "422 too_large"
+    expect outcome(firm.sell(sale)) == "422 too_large"
     sale.lines[1] = hours("10", "100")
-    expect refusal(firm.sell(sale)) == "422 unknown_series"
+    expect outcome(firm.sell(sale)) == "422 unknown_series"
     sale.series = "FV"
-    expect outcome(firm.sell(sale)) == "FV/2027/2"
+    expect number_or_refusal(firm.sell(sale)) == "FV/2027/2"
   })
 }

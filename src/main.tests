@@ -3,7 +3,8 @@ import server/access_test { Customer }
 import server/request_search
 import server/scenarios { Reply, anonymous }
 import server/test_db
-import ./firm { Firm, OldInvoice, admin, created, fake_keys, hire, hours, with_server }
+import ./firm { Firm, OldInvoice, admin, fake_keys, hire, hours, with_server }
+import ./replies { created, refused_field }
 
 with scenarios, Keys, KeyChecks = fake_keys()
 
@@ -98,11 +99,6 @@ test "no generated request breaks a rule of the database or gets a 500" {
 }
 
 // ## Queries
-
-fn refused_field(reply: Reply) -> Text {
-  expect reply.status() == 400
-  reply.text_at("field")
-}
 
 test "a misspelt filter is refused by name" {
   with_server(() => {

@@ -3,9 +3,9 @@
 import keys
 import server/scenarios { Reply, TestClient }
 import ./firm {
-  Firm, OldInvoice, created, earlier, fake_keys, hire, hours, invoice_body, printed_as, quoted,
-  refusal, with_server,
+  Firm, OldInvoice, earlier, fake_keys, hire, hours, invoice_body, printed_as, quoted, with_server,
 }
+import ./replies { created, outcome }
 
 with scenarios, Keys, keys.KeyChecks = fake_keys()
 
@@ -418,10 +418,6 @@ fn Books.request(edit self, request: Request, by_the_other: Bool = false) -> Boo
   true
 }
 
-fn outcome(reply: Reply) -> Text {
-  if reply.status() == 422 { refusal(reply) } else { "{reply.status()}" }
-}
-
 table change_outcome(is_idle: Bool, is_forbidden: Bool, is_mixed: Bool, is_negative: Bool) -> Str {
   true | _    | _    | _    => "422 no_change"
   _    | true | _    | _    => "403"
@@ -463,7 +459,7 @@ fn Books.issue(edit self, which: Int) {
   expect @firm.manager.get("/drafts/{draft.id}").json_at("is_stale") == "{@is_stale(draft)}"
   reply = @firm.issue(draft.id)
   if @is_stale(draft) {
-    expect refusal(reply) == "409 stale"
+    expect outcome(reply) == "409 stale"
     return
   }
 
@@ -489,7 +485,7 @@ fn Books.close_oldest(edit self, is_rejected: Bool) {
   }
 
   expect reply.status() == 204
-  expect refusal(@firm.issue(draft.id)) == "409 draft_closed"
+  expect outcome(@firm.issue(draft.id)) == "409 draft_closed"
 }
 
 fn Books.hand_over(edit self, project: Project) {
@@ -516,11 +512,11 @@ fn Books.is_removed(self, place: Int) -> Bool { @removed.has(invoiced[place].inv
 fn Books.remove(edit self, id: InvoiceId) {
   reply = @firm.remove(id)
   if id <= 4 {
-    expect refusal(reply) == "422 not_imported"
+    expect outcome(reply) == "422 not_imported"
   } else if @removed.has(id) {
     expect reply.status() == 404
   } else if @corrections.any(one => one.changed.any(at => invoiced[at].invoice == id)) {
-    expect refusal(reply) == "409 corrected_since"
+    expect outcome(reply) == "409 corrected_since"
   } else {
     expect reply.status() == 204
     @removed.push(id)

@@ -1,6 +1,7 @@
 import keys
 import server/scenarios
-import ./firm { Firm, fake_keys, hire, refusal, with_server }
+import ./firm { Firm, fake_keys, hire, with_server }
+import ./replies { outcome }
 
 with scenarios, Keys, keys.KeyChecks = fake_keys()
 
@@ -8,11 +9,11 @@ test "a project needs a client and a manager" {
   with_server(() => {
     ola = Firm().accountant
     no_client = ola.post("/projects", `{"name":"App","client_id":9,"manager_id":3}`)
-    expect refusal(no_client) == "422 unknown_client"
+    expect outcome(no_client) == "422 unknown_client"
 
     // Account 2 is the accountant's.
     no_manager = ola.post("/projects", `{"name":"App","client_id":1,"manager_id":2}`)
-    expect refusal(no_manager) == "422 unknown_manager"
+    expect outcome(no_manager) == "422 unknown_manager"
     expect ola.get("/projects").int_at("items.size") == 1
   })
 }

@@ -3,9 +3,9 @@ import keys
 import tasks
 import server/scenarios { Reply, anonymous }
 import ./firm {
-  Firm, OldInvoice, Sale, admin, created, earlier, fake_keys, firm_in_january, hours, refusal,
-  with_server,
+  Firm, OldInvoice, Sale, admin, earlier, fake_keys, firm_in_january, hours, with_server,
 }
+import ./replies { created, outcome }
 
 with scenarios, Keys, keys.KeyChecks = fake_keys()
 
@@ -86,12 +86,12 @@ test "only an accountant removes an invoice, and only an imported one" {
       expect firm.manager.get("/invoices/1").status() == 200
     }
 
-    expect refusal(firm.remove(3)) == "422 not_imported"
+    expect outcome(firm.remove(3)) == "422 not_imported"
     expect lists_and_reports(firm) == before
     expect firm.sell(Sale {}).text_at("number") == "FV/2027/2"
 
     expect firm.remove(created(firm.correct(`{'line_id':2,'quantity':8}`))).status() == 404
-    expect refusal(firm.remove(3)) == "422 not_imported"
+    expect outcome(firm.remove(3)) == "422 not_imported"
   })
 }
 
@@ -120,7 +120,7 @@ test "an earlier correction keeps its number and date until its last invoice is 
     expect history.int_at("items.size") == 2 and history.text_at("items.1.as_of") == "KFS 2/2026"
 
     redated = discounted(on: "2026-06-16")
-    expect refusal(firm.bring_in(redated)) == "409 number_exists"
+    expect outcome(firm.bring_in(redated)) == "409 number_exists"
     expect firm.remove(ids[1]).status() == 204
     expect firm.bring_in(redated).status() == 201
   })
@@ -132,10 +132,10 @@ test "a series can issue again once the last of its imported numbers is removed"
     papers = [5, 6].map(at => OldInvoice { ..paper("FV/2027/{at}"), issued_on: "2027-01-04" })
     ids = papers.map(sent => created(firm.bring_in(sent)))
     expect firm.remove(ids[0]).status() == 204
-    expect refusal(firm.sell(Sale {})) == "409 series_in_use"
+    expect outcome(firm.sell(Sale {})) == "409 series_in_use"
     expect firm.remove(ids[1]).status() == 204
     expect firm.sell(Sale {}).text_at("number") == "FV/2027/1"
-    expect refusal(firm.bring_in(papers[0])) == "409 series_in_use"
+    expect outcome(firm.bring_in(papers[0])) == "409 series_in_use"
   })
 }
 
@@ -147,7 +147,7 @@ test "a new request that names a removed import is answered as before it existed
     expect firm.remove(created(firm.bring_in(paper()))).status() == 204
 
     after = [firm.request(change), firm.request_discount("10", [1])]
-    expect after.map(refusal) == ["422 unknown_line", "422 unknown_invoice"]
+    expect after.map(outcome) == ["422 unknown_line", "422 unknown_invoice"]
     expect after.map(reply => reply.body) == before.map(reply => reply.body)
     expect firm.manager.get("/drafts").int_at("items.size") == 0
   })
@@ -162,12 +162,12 @@ test "an import stays once the service has corrected it, even to nothing or back
     for quantity in [4, 0, 5] {
       correction = firm.correct("\{'line_id':2,'quantity':{quantity}}")
       before = lists_and_reports(firm)
-      expect refusal(firm.remove(id)) == "409 corrected_since"
+      expect outcome(firm.remove(id)) == "409 corrected_since"
       expect lists_and_reports(firm) == before
       expect firm.manager.get("/corrections/{created(correction)}").body == correction.body
     }
 
-    expect refusal(firm.bring_in(paper())) == "409 number_exists"
+    expect outcome(firm.bring_in(paper())) == "409 number_exists"
   })
 }
 
@@ -189,7 +189,7 @@ test "a pending draft that read a removed line is stale, and is otherwise shown 
     expect firm.remove(2).status() == 204
     if each(false, true) { _ = created(firm.bring_in(paper())) }
 
-    expect refusal(firm.issue(1)) == "409 stale"
+    expect outcome(firm.issue(1)) == "409 stale"
     expect firm.manager.get("/drafts").json_at("items.0.is_stale") == "true"
     expect firm.manager.get("/drafts/1").body.replace(`"is_stale":true`, `"is_stale":false`)
       == draft.body
@@ -229,10 +229,6 @@ test "an issued discount holds an import only if it gave it a share, and never c
 }
 
 // ## Races, failures and repeats
-
-fn outcome(reply: Reply) -> Text {
-  if reply.status() is 409 | 422 { refusal(reply) } else { "{reply.status()}" }
-}
 
 test "of eight removals at once, one removes the import" {
   with_server(() => {
@@ -284,7 +280,7 @@ test "a late repeat of a removed import doesn't bring it back" {
     firm = firm_in_january()
     retrying = Firm { ..firm, accountant: firm.accountant.with_header("idempotency-key", "k") }
     expect firm.remove(created(retrying.bring_in(paper()))).status() == 204
-    expect refusal(retrying.bring_in(paper())) == "409 already_done"
+    expect outcome(retrying.bring_in(paper())) == "409 already_done"
     expect firm.manager.get("/invoices").int_at("items.size") == 0
   })
 }

@@ -1,6 +1,7 @@
 import keys
 import server/scenarios { Reply, day, kill, start, wait }
-import ./firm { Firm, amounts_at, created, fake_keys, hours, refusal, with_server }
+import ./firm { Firm, fake_keys, hours, with_server }
+import ./replies { amounts_at, created, outcome }
 
 with scenarios, Keys, keys.KeyChecks = fake_keys()
 
@@ -49,8 +50,8 @@ test "an acknowledgement needs an accountant, a correction and a day that it cou
     id = created(firm.correct(`{'line_id':1,'quantity':8}`))
     expect acknowledge(Firm { ..firm, accountant: firm.manager }, id, "2027-03-01").status() == 403
     expect acknowledge(firm, invoice, "2027-03-01").status() == 404
-    expect refusal(acknowledge(firm, id, "2027-02-28")) == "422 wrong_date"
-    expect refusal(acknowledge(firm, id, "2027-03-02")) == "422 wrong_date"
+    expect outcome(acknowledge(firm, id, "2027-02-28")) == "422 wrong_date"
+    expect outcome(acknowledge(firm, id, "2027-03-02")) == "422 wrong_date"
   })
 }
 
@@ -97,7 +98,7 @@ test "billing is reported for each project, with a shared discount in its own pe
     expect billed(firm, "?to=2027-03-01")[1] == "1000.00 0.00 1000.00 4500.00 0.00 4500.00"
     expect billed(firm, "?from=2027-03-02")[1] == "0.00 -100.00 -100.00 0.00 -450.00 -450.00"
     expect billed(firm, "?client_id=2") == [idle]
-    expect refusal(firm.manager.get("/reports/billing?from=2027-03-02&to=2027-03-01"))
+    expect outcome(firm.manager.get("/reports/billing?from=2027-03-02&to=2027-03-01"))
       == "422 wrong_date"
   })
 }

@@ -1,9 +1,7 @@
 import keys
 import server/scenarios
-import ./firm {
-  Firm, Sale, amounts_at, created, fake_keys, firm_in_january, hire, hours, invoice_body, refusal,
-  with_server,
-}
+import ./firm { Firm, Sale, fake_keys, firm_in_january, hire, hours, invoice_body, with_server }
+import ./replies { amounts_at, created, outcome }
 
 with scenarios, Keys, keys.KeyChecks = fake_keys()
 
@@ -47,7 +45,7 @@ test "a request that couldn't be issued is refused" {
       (`{'line_id':1,'unit_price':10000000000}`, "422 too_large"),
       (`{'line_id':1,'version':2,'quantity':8}`, "409 stale"),
     ] {
-      expect refusal(firm.request(changes)) == expected
+      expect outcome(firm.request(changes)) == expected
     }
 
     expect firm.request("").status() == 400
@@ -102,7 +100,7 @@ test "a discount goes stale even with a line that got no share of it" {
     overtaken = firm.request_discount("100", [1])
     expect overtaken.int_at("lines.size") == 1
     _ = created(firm.correct(`{'line_id':2,'quantity':10}`))
-    expect refusal(firm.issue(created(overtaken))) == "409 stale"
+    expect outcome(firm.issue(created(overtaken))) == "409 stale"
 
     // A line that gets no share isn't on the correction, and keeps its version.
     expect firm.issue(created(firm.request_discount("0.01", [1]))).int_at("lines.size") == 1
@@ -119,10 +117,10 @@ test "a discount that can't be spread is refused" {
 
     expect firm.request_discount("0", [1]).status() == 400
     expect firm.request_discount("1", []).status() == 400
-    expect refusal(firm.request_discount("1000.01", [1])) == "422 discount_too_large"
-    expect refusal(firm.request_discount("1", [1, 9])) == "422 unknown_invoice"
-    expect refusal(firm.request_discount("1", [1, 2])) == "422 several_clients"
-    expect refusal(firm.request_discount("0.5", [2])) == "422 fraction_of_coin"
+    expect outcome(firm.request_discount("1000.01", [1])) == "422 discount_too_large"
+    expect outcome(firm.request_discount("1", [1, 9])) == "422 unknown_invoice"
+    expect outcome(firm.request_discount("1", [1, 2])) == "422 several_clients"
+    expect outcome(firm.request_discount("0.5", [2])) == "422 fraction_of_coin"
 
     (_, ewa) = hire("ewa", "manager")
     expect Firm { ..firm, manager: ewa }.request_discount("1", [1]).status() == 403
@@ -178,7 +176,7 @@ test "a rebate that no longer fits is refused, and one that's given up stays gon
   with_server(() => {
     firm = firm_with_rebate()
     _ = after_change(firm, "'quantity':0")
-    expect refusal(firm.request(`{'line_id':1,'quantity':0.5}`)) == "422 discount_too_large"
+    expect outcome(firm.request(`{'line_id':1,'quantity':0.5}`)) == "422 discount_too_large"
     expect after_change(firm, "'quantity':0.5,'discount':0") == ("0.00", "50.00 11.50 216.08 49.70")
 
     _ = after_change(firm, "'quantity':0")
