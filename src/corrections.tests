@@ -184,7 +184,7 @@ test "whatever fails, a retry issues the correction once, and no number is lost"
   with_server(() => {
     firm = billed_firm()
     id = created(firm.request(`{'line_id':1,'quantity':8}`))
-    retrying = Firm { ..firm, accountant: firm.accountant.with_header("idempotency-key", "k") }
+    retrying = firm.retrying()
     _ = simulate(() => retrying.issue(id))
 
     expect retrying.issue(id).text_at("number") == "KOR/2027/1"

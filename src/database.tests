@@ -4,7 +4,10 @@ import sql
 import server/db { Db }
 import server/scenarios { Reply }
 import server/test_db
-import ./firm { Firm, OldInvoice, admin, earlier, fake_keys, hire, hours, with_server, with_token }
+import ./firm {
+  Firm, OldInvoice, admin, earlier, fake_keys, firm_with_draft, hire, hours, with_server,
+  with_token,
+}
 import ./main
 import ./money { Currency, Money }
 import ./pricing { Tax }
@@ -31,15 +34,6 @@ fn commit(statement: Sql) -> Text { commit_all([statement]) }
 // ## Documents written by hand
 // With its defaults, each of these records is right for `firm_with_draft`. So a test spoils one
 // thing at a time, and then saves the unspoiled one.
-
-// Invoice 1 has lines 1 and 2, each an hour at 100, and draft 1 asks for a price of 50 on line 1.
-// Account 2 is the accountant's, and 3 is the manager's.
-fn firm_with_draft() -> Firm {
-  firm = Firm()
-  _ = created(firm.invoice("4", [hours("1", "100"), hours("1", "100")]))
-  _ = created(firm.request(`{'line_id':1,'unit_price':50}`))
-  firm
-}
 
 data DocumentRow {
   id: Int = 100,

@@ -1,6 +1,6 @@
 import keys
 import server/scenarios { Reply }
-import ./firm { Firm, Sale, fake_keys, hours, invoice_body, quoted, with_server }
+import ./firm { Firm, Sale, days_after, fake_keys, hours, invoice_body, quoted, with_server }
 import ./replies { created, fields_at, outcome }
 
 with scenarios, Keys, keys.KeyChecks = fake_keys()
@@ -87,10 +87,8 @@ test "a request from before midnight isn't dated before one that overtook it" {
   })
 }
 
-// Days count from 2027-12-30, so day 2 begins a year.
-fn date_of(day: Int) -> Date {
-  Date { year: 2027, month: 12, day: 30 }.plus_days(day) else panic("that's a date")
-}
+// Days count from this one, so day 2 begins a year.
+const day_zero: Str = "2027-12-30"
 
 // A sale and a rate that are just within their limits on one of the days.
 fn edge_dates() -> List<(Int, Int)> {
@@ -111,7 +109,7 @@ test "however the clock moves, dates never fall, and an invoice is checked on th
       scenarios.move_clock(scenarios.day * (clock - today))
       today = clock
       for series in ["FV{suffix}", "KOR{suffix}"] {
-        prefix = "{series}/{date_of(today).year}"
+        prefix = "{series}/{days_after(day_zero, today)[..4]}"
         edit days = issued.get_or_insert(prefix, [])
         day = max(today, days.max() else today)
 
@@ -122,7 +120,7 @@ test "however the clock moves, dates never fall, and an invoice is checked on th
           replies.push(firm.accountant.post("/drafts/{id}/issue?series={series}", ""))
         } else {
           for (sale, rate) in edge_dates() {
-            (sold_on, rate_date) = (date_of(sale).text(), date_of(rate).text())
+            (sold_on, rate_date) = (days_after(day_zero, sale), days_after(day_zero, rate))
             reply = firm.sell(Sale { series, sold_on, rate_date })
             if sale > day + 60 {
               expect outcome(reply) == "422 wrong_sale_date"
@@ -136,7 +134,7 @@ test "however the clock moves, dates never fall, and an invoice is checked on th
 
         for reply in replies {
           days.push(day)
-          expect number_and_date(reply) == "{prefix}/{days.size} {date_of(day).text()}"
+          expect number_and_date(reply) == "{prefix}/{days.size} {days_after(day_zero, day)}"
         }
       }
     }

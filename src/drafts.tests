@@ -1,29 +1,21 @@
 import keys
 import tasks
 import server/scenarios
-import ./firm { Firm, fake_keys, hire, hours, with_server }
-import ./replies { created, outcome }
+import ./firm { fake_keys, firm_with_draft, hire, with_server }
+import ./replies { outcome }
 
 with scenarios, Keys, keys.KeyChecks = fake_keys()
-
-// A firm whose draft 1 is pending.
-fn firm_with_draft() -> Firm {
-  firm = Firm()
-  _ = created(firm.invoice("4.3", [hours("10", "100")]))
-  _ = created(firm.request(`{'line_id':1,'quantity':8}`))
-  firm
-}
 
 test "an accountant rejects a draft, and says why" {
   with_server(() => {
     firm = firm_with_draft()
-    why = `{"reason":"The timesheet says 10"}`
+    why = `{"reason":"The contract says 100"}`
     expect firm.manager.post("/drafts/1/reject", why).status() == 403
     expect firm.accountant.post("/drafts/1/reject", why).status() == 204
 
     draft = firm.manager.get("/drafts/1")
     expect draft.text_at("status") == "rejected"
-    expect draft.text_at("rejection_reason") == "The timesheet says 10"
+    expect draft.text_at("rejection_reason") == "The contract says 100"
     expect outcome(firm.issue(1)) == "409 draft_closed"
     expect outcome(firm.manager.post("/drafts/1/withdraw", "")) == "409 draft_closed"
   })

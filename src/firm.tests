@@ -1,12 +1,13 @@
 // What the scenes share: a server, and the people who work at the firm.
 import json
 import keys { FakeKeys }
+import time { Date }
 import server/db { Schema }
 import server/scenarios { Reply, TestClient, as_user }
 import server/test_db
 import ./database
 import ./main
-import ./replies { created }
+import ./replies { created, fields_at }
 
 const admin_token: Str = "the admin's token for tests"
 
@@ -34,6 +35,13 @@ pub fn hire(name: Str, role: Str) -> (Int, TestClient) {
 // JSON that's written with single quotes, so that it fits in a string that has interpolations.
 pub fn quoted(text: Str) -> Text { text.replace("'", "\"") }
 
+pub fn days_after(day: Str, days: Int) -> Text {
+  date = Date.parse(day) else panic("that's a date")
+  (date.plus_days(days) else panic("that's a date")).text()
+}
+
+// ## The firm
+
 // An accountant, and a manager who has one project, for a client who pays in euros.
 pub data Firm { accountant: TestClient, manager: TestClient, manager_id: Int, project_id: Int }
 
@@ -42,6 +50,17 @@ pub fn Firm.new() -> Firm {
   var firm = Firm { accountant, manager, manager_id, project_id: 0 }
   firm.project_id = firm.add_project(firm.add_client("EUR"))
   firm
+}
+
+// Turns the clock back from 2027-03-01 to 2027-01-07.
+pub fn firm_in_january() -> Firm {
+  scenarios.move_clock(scenarios.day * -53)
+  Firm()
+}
+
+// The same firm, whose accountant sends every write under one idempotency key.
+pub fn Firm.retrying(self) -> Firm {
+  Firm { ..self, accountant: @accountant.with_header("idempotency-key", "k") }
 }
 
 pub fn Firm.add_client(self, currency: Str) -> Int {
@@ -53,6 +72,8 @@ pub fn Firm.add_project(self, client_id: Int) -> Int {
   body = quoted("\{'name':'Portal','client_id':{client_id},'manager_id':{@manager_id}}")
   created(@accountant.post("/projects", body))
 }
+
+// ## Invoices
 
 pub fn hours(quantity: Str, unit_price: Str, tax: Str = "vat_23") -> Text {
   quoted("\{'description':'Work','quantity':{quantity},'unit_price':{unit_price},'tax':'{tax}'}")
@@ -96,6 +117,8 @@ pub fn Firm.sell(self, sale: Sale) -> Reply {
     """))
 }
 
+// ## Imports
+
 // Adds its VAT, net in złoty and VAT in złoty to a line or a change, as in "23 400 92".
 pub fn printed_as(object: Str, amounts: Str) -> Text {
   [vat, net_pln, vat_pln] = amounts.words().list() else panic("there are three")
@@ -137,11 +160,7 @@ pub fn Firm.bring_in(self, paper: OldInvoice) -> Reply {
 
 pub fn Firm.remove(self, invoice_id: Int) -> Reply { @accountant.delete("/invoices/{invoice_id}") }
 
-// Turns the clock back from 2027-03-01 to 2027-01-07.
-pub fn firm_in_january() -> Firm {
-  scenarios.move_clock(scenarios.day * -53)
-  Firm()
-}
+// ## Corrections
 
 // `changes` has single quotes, as in "{'line_id':1,'quantity':8}".
 pub fn Firm.request(self, changes: Str) -> Reply {
@@ -155,4 +174,23 @@ pub fn Firm.correct(self, changes: Str) -> Reply { @issue(created(@request(chang
 pub fn Firm.request_discount(self, amount: Str, invoice_ids: [Int]) -> Reply {
   body = "\{'reason':'Yearly rebate','amount':{amount},'invoice_ids':{json.encode(invoice_ids)}}"
   @manager.post("/drafts/discount", quoted(body))
+}
+
+// Invoice 1 has lines 1 and 2, each an hour at 100, and draft 1 asks for a price of 50 on line 1.
+// Account 2 is the accountant's, and 3 is the manager's.
+pub fn firm_with_draft() -> Firm {
+  firm = Firm()
+  _ = created(firm.invoice("4", [hours("1", "100"), hours("1", "100")]))
+  _ = created(firm.request(`{'line_id':1,'unit_price':50}`))
+  firm
+}
+
+// ## Reports
+
+// For each project: invoiced, corrected and net, and then the same in złoty.
+pub fn Firm.billing(self, query: Str = "") -> List<Text> {
+  report = @manager.get("/reports/billing{query}")
+  List.filled_by(report.int_at("items.size"), at => {
+    fields_at(report, "items.{at}", "invoiced corrected net invoiced_pln corrected_pln net_pln")
+  })
 }

@@ -3,8 +3,8 @@ import tasks
 import server/scenarios { Reply }
 import server/test_db
 import ./firm {
-  Firm, OldInvoice, Sale, earlier, fake_keys, firm_in_january, hours, printed_as, quoted,
-  with_server,
+  Firm, OldInvoice, Sale, days_after, earlier, fake_keys, firm_in_january, hours, printed_as,
+  quoted, with_server,
 }
 import ./replies { amounts_at, created, fields_at, outcome, refused_field }
 
@@ -171,14 +171,10 @@ test "an import can't have a sale or a rate from long after it was issued" {
   })
 }
 
-fn days_after(day: Date, days: Int) -> Text {
-  (day.plus_days(days) else panic("that's a date")).text()
-}
-
 // Days count from the paper's own date, which may be today, or have a leap day within the year.
 test "an import is saved exactly when its paper could have had its dates" {
   set_time_limit(2m)
-  issued_on = each(Date { year: 2027, month: 1, day: 7 }, Date { year: 2023, month: 6, day: 30 })
+  issued_on = each("2027-01-07", "2023-06-30")
   (currency, rate) = each(("EUR", "4.3"), ("PLN", "1"))
   with_server(() => {
     firm = firm_in_january()
@@ -188,7 +184,7 @@ test "an import is saved exactly when its paper could have had its dates" {
         paper = OldInvoice {
           project_id,
           number: "FS {sale} {rate_day}",
-          issued_on: issued_on.text(),
+          issued_on,
           sold_on: days_after(issued_on, sale),
           rate,
           rate_date: days_after(issued_on, rate_day),
@@ -531,7 +527,7 @@ test "whatever fails, a retry imports the invoice and its correction once" {
   with_server(() => {
     firm = Firm()
     paper = OldInvoice { corrections: [in_june(to_8_hours)] }
-    retrying = Firm { ..firm, accountant: firm.accountant.with_header("idempotency-key", "k") }
+    retrying = firm.retrying()
     _ = simulate(() => retrying.bring_in(paper))
 
     _ = created(retrying.bring_in(paper))

@@ -1,8 +1,9 @@
 import keys
 import tasks
-import time { Date }
 import server/scenarios { Reply, day, kill, start, wait }
-import ./firm { Firm, Sale, fake_keys, firm_in_january, hours, invoice_body, with_server }
+import ./firm {
+  Firm, Sale, days_after, fake_keys, firm_in_january, hours, invoice_body, with_server,
+}
 import ./replies { amounts_at, created, number_or_refusal, outcome }
 
 with scenarios, Keys, keys.KeyChecks = fake_keys()
@@ -136,10 +137,6 @@ test "a sale is dated up to 60 days ahead, and its rate then goes by the day of 
   })
 }
 
-fn days_from_january_7(days: Int) -> Text {
-  (Date { year: 2027, month: 1, day: 7 }.plus_days(days) else panic("that's a date")).text()
-}
-
 // Days count from today. Each limit is tried from both sides, against the sale and against today.
 test "an invoice takes the next number exactly when its dates are possible" {
   sale = each(-9000, -11, -10, -1, 0, 1, 11, 60, 61, 2_000_000)
@@ -161,7 +158,7 @@ test "an invoice takes the next number exactly when its dates are possible" {
         "422 wrong_rate_date"
       }
 
-      (sold_on, rate_date) = (days_from_january_7(sale), days_from_january_7(rate_day))
+      (sold_on, rate_date) = (days_after("2027-01-07", sale), days_after("2027-01-07", rate_day))
       expect number_or_refusal(firm.sell(Sale { project_id, sold_on, rate, rate_date })) == expected
     }
 

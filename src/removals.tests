@@ -20,14 +20,6 @@ fn discounted(number: Str = "FS 17/2026", on: Str = "2026-06-15") -> OldInvoice 
   }
 }
 
-// Invoiced, corrected and net, and then the same in złoty.
-fn billing(firm: Firm) -> Text {
-  report = firm.manager.get("/reports/billing")
-  "invoiced corrected net invoiced_pln corrected_pln net_pln".words()
-    .map(name => report.json_at("items.0.{name}"))
-    .join(" ")
-}
-
 fn lists_and_reports(firm: Firm) -> List<Text> {
   paths: List<Str> = [
     "/accounts", "/clients", "/projects", "/series", "/invoices", "/invoices?project_id=1",
@@ -45,7 +37,7 @@ test "a mistyped import is removed, imported again properly, and corrected" {
   with_server(() => {
     firm = firm_in_january()
     expect created(firm.bring_in(OldInvoice { ..paper(), rate: "43.215" })) == 1
-    expect billing(firm) == "1000.00 0.00 1000.00 43215.00 0.00 43215.00"
+    expect firm.billing() == ["1000.00 0.00 1000.00 43215.00 0.00 43215.00"]
 
     expect firm.remove(1).status() == 204
     for path in ["/invoices/1", "/invoices/1/current", "/lines/1/history"] {
@@ -53,12 +45,12 @@ test "a mistyped import is removed, imported again properly, and corrected" {
     }
 
     expect firm.manager.get("/invoices").int_at("items.size") == 0
-    expect billing(firm) == "0.00 0.00 0.00 0.00 0.00 0.00"
+    expect firm.billing() == ["0.00 0.00 0.00 0.00 0.00 0.00"]
 
     again = firm.bring_in(paper())
     expect (created(again), again.int_at("lines.0.line_id")) == (2, 2)
     expect firm.remove(1).status() == 404
-    expect billing(firm) == "1000.00 0.00 1000.00 4321.50 0.00 4321.50"
+    expect firm.billing() == ["1000.00 0.00 1000.00 4321.50 0.00 4321.50"]
 
     correction = firm.correct(`{'line_id':2,'quantity':8}`)
     expect correction.text_at("number") == "KOR/2027/1"
@@ -112,10 +104,10 @@ test "an earlier correction keeps its number and date until its last invoice is 
   with_server(() => {
     firm = firm_in_january()
     ids = [discounted(), discounted("FS 18/2026")].map(sent => created(firm.bring_in(sent)))
-    expect billing(firm) == "2000.00 -200.00 1800.00 8643.00 -864.30 7778.70"
+    expect firm.billing() == ["2000.00 -200.00 1800.00 8643.00 -864.30 7778.70"]
 
     expect firm.remove(ids[0]).status() == 204
-    expect billing(firm) == "1000.00 -100.00 900.00 4321.50 -432.15 3889.35"
+    expect firm.billing() == ["1000.00 -100.00 900.00 4321.50 -432.15 3889.35"]
     history = firm.manager.get("/lines/2/history")
     expect history.int_at("items.size") == 2 and history.text_at("items.1.as_of") == "KFS 2/2026"
 
@@ -249,10 +241,10 @@ test "an import that's removed as its correction is issued ends up as just one o
 
     if ends[0] == "204" {
       expect ends[1] == "409 stale"
-      expect billing(firm) == "1000.00 0.00 1000.00 4321.50 0.00 4321.50"
+      expect firm.billing() == ["1000.00 0.00 1000.00 4321.50 0.00 4321.50"]
     } else {
       expect ends == ["409 corrected_since", "201"]
-      expect billing(firm) == "2000.00 -100.00 1900.00 8643.00 -432.14 8210.86"
+      expect firm.billing() == ["2000.00 -100.00 1900.00 8643.00 -432.14 8210.86"]
     }
   })
 }
@@ -264,7 +256,7 @@ test "whatever fails, a removal takes all of its import or nothing, and a retry 
     without_it = lists_and_reports(firm)
     id = created(firm.bring_in(discounted()))
     with_it = lists_and_reports(firm)
-    retrying = Firm { ..firm, accountant: firm.accountant.with_header("idempotency-key", "k") }
+    retrying = firm.retrying()
     first = simulate(() => retrying.remove(id))
 
     left = lists_and_reports(firm)
@@ -278,7 +270,7 @@ test "whatever fails, a removal takes all of its import or nothing, and a retry 
 test "a late repeat of a removed import doesn't bring it back" {
   with_server(() => {
     firm = firm_in_january()
-    retrying = Firm { ..firm, accountant: firm.accountant.with_header("idempotency-key", "k") }
+    retrying = firm.retrying()
     expect firm.remove(created(retrying.bring_in(paper()))).status() == 204
     expect outcome(retrying.bring_in(paper())) == "409 already_done"
     expect firm.manager.get("/invoices").int_at("items.size") == 0

@@ -68,16 +68,6 @@ test "an acknowledgement can be removed only while there is one" {
   })
 }
 
-// For each project: invoiced, corrected and net, and then the same in złoty.
-fn billed(firm: Firm, query: Str) -> List<Text> {
-  report = firm.manager.get("/reports/billing{query}")
-  List.filled_by(report.int_at("items.size"), at => {
-    ["invoiced", "corrected", "net", "invoiced_pln", "corrected_pln", "net_pln"]
-      .map(name => report.json_at("items.{at}.{name}"))
-      .join(" ")
-  })
-}
-
 test "billing is reported for each project, with a shared discount in its own period" {
   with_server(() => {
     firm = Firm()
@@ -90,14 +80,14 @@ test "billing is reported for each project, with a shared discount in its own pe
     _ = created(firm.request(`{'line_id':1,'quantity':0}`))
 
     idle = "0.00 0.00 0.00 0.00 0.00 0.00"
-    expect billed(firm, "") == [
+    expect firm.billing() == [
       "3000.00 -300.00 2700.00 12000.00 -1200.00 10800.00",
       "1000.00 -100.00 900.00 4500.00 -450.00 4050.00",
       idle,
     ]
-    expect billed(firm, "?to=2027-03-01")[1] == "1000.00 0.00 1000.00 4500.00 0.00 4500.00"
-    expect billed(firm, "?from=2027-03-02")[1] == "0.00 -100.00 -100.00 0.00 -450.00 -450.00"
-    expect billed(firm, "?client_id=2") == [idle]
+    expect firm.billing("?to=2027-03-01")[1] == "1000.00 0.00 1000.00 4500.00 0.00 4500.00"
+    expect firm.billing("?from=2027-03-02")[1] == "0.00 -100.00 -100.00 0.00 -450.00 -450.00"
+    expect firm.billing("?client_id=2") == [idle]
     expect outcome(firm.manager.get("/reports/billing?from=2027-03-02&to=2027-03-01"))
       == "422 wrong_date"
   })
