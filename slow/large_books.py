@@ -13,56 +13,51 @@ import time
 
 sys.dont_write_bytecode = True
 sys.path.append("test")
-from support import service
-from support.books import Books
+from support import races, service
+from support.books import LINE, Books, halved_paper
 
 
 def let_postgres_analyze():
     time.sleep(65)
 
 
-def discount(books, invoice_ids, seconds=2.5):
-    started = time.monotonic()
-    draft = books.request_discount(invoice_ids)
-    requested = time.monotonic()
-    correction = books.issue(draft)
-    times = requested - started, time.monotonic() - requested
-    print("requested in %.2f s, and issued in %.2f s" % times)
-    assert max(times) < seconds
+def discount(books, discounted):
+    draft = service.timed("request", books.request_discount, discounted, within=2.5)
+    correction = service.timed("issue", books.issue, draft, within=2.5)
     difference = correction["total"]["difference"]
     return int(correction["number"].split("/")[2]), difference["net"], difference["net_pln"]
 
 
 def invoices(books):
-    first_ten = [books.invoice(500) for _ in range(120)][:10]
+    first_ten = [books.invoice([LINE] * 500) for _ in range(120)][:10]
     let_postgres_analyze()
     assert discount(books, first_ten) == (1, -500, -2100)
     assert discount(books, first_ten)[:2] == (2, -500)
 
     for at in range(200):
-        books.remove(books.bring_in(f"G{at}", 1))
+        books.remove(books.bring_in(halved_paper(f"G{at}", 1)))
     let_postgres_analyze()
     assert discount(books, first_ten)[:2] == (3, -500)
     service.sql("analyze")
     assert discount(books, first_ten)[:2] == (4, -500)
 
-    with books.importing():
+    with races.importing([books], 1, lambda number: halved_paper(number, 20)):
         assert discount(books, first_ten)[:2] == (5, -500)
 
 
 def imports(books):
-    first_ten = [books.invoice(500) for _ in range(100)][:10]
+    first_ten = [books.invoice([LINE] * 500) for _ in range(100)][:10]
     let_postgres_analyze()
-    papers = [books.bring_in(f"G{at}", 1) for at in range(5000)]
+    papers = [books.bring_in(halved_paper(f"G{at}", 1)) for at in range(5000)]
     let_postgres_analyze()
     assert discount(books, first_ten) == (1, -500, -2100)
     assert discount(books, papers) == (2, -500, -2150)
 
 
 def mended(books):
-    for paper in [books.bring_in(f"G{at}", 100) for at in range(400)]:
+    for paper in [books.bring_in(halved_paper(f"G{at}", 100)) for at in range(400)]:
         books.remove(paper)
-    first_fifty = [books.bring_in(f"G{at}", 100) for at in range(400)][:50]
+    first_fifty = [books.bring_in(halved_paper(f"G{at}", 100)) for at in range(400)][:50]
     let_postgres_analyze()
     assert discount(books, first_fifty)[:2] == (1, -500)
     service.sql("analyze")

@@ -10,7 +10,7 @@ import time
 
 sys.dont_write_bytecode = True
 from support import service
-from support.books import Books
+from support.books import LINE, Books, halved_paper
 
 TABLES = ["document", "invoice", "line", "line_state", "draft", "draft_line", "correction", "removal"]
 LINES = 1000  # in each discount
@@ -32,42 +32,42 @@ def reads_so_far():
         from pg_statio_user_tables"""))
 
 
-def try_discount(what, invoice_ids):
+def try_discount(what, discounted):
     before = reads_so_far()
     with service.running():
-        assert len(books.issue(books.request_discount(invoice_ids))["lines"]) == LINES
+        assert len(books.issue(books.request_discount(discounted))["lines"]) == LINES
     reads = (reads_so_far() - before) // LINES
     print(f"{what}: {reads} reads for each line")
     if reads > MOST_READS:
         too_costly.append(what)
 
 
-def try_shape(shape, invoice_ids):
-    try_discount(f"{shape}, at once", invoice_ids)
+def try_shape(shape, discounted):
+    try_discount(f"{shape}, at once", discounted)
 
     # This is what autovacuum would do within a minute.
     changed = service.sql("""
         select string_agg(pg_class.relname, ', ') from pg_stat_user_tables join pg_class on oid = relid
         where n_mod_since_analyze > 50 + reltuples / 10""")
     service.sql(f"analyze {changed}")
-    try_discount(f"{shape}, a minute later", invoice_ids)
+    try_discount(f"{shape}, a minute later", discounted)
 
 
 with service.running() as server:
     books = Books(server)
     service.sql(";".join(f"alter table {table} set (autovacuum_enabled = false)" for table in TABLES))
-    long_invoices = [books.invoice(500) for _ in range(30)][-2:]
+    long_invoices = [books.invoice([LINE] * 500) for _ in range(30)][-2:]
 try_shape("long invoices", long_invoices)
 
 with service.running():
-    short_imports = [books.bring_in(f"Short {at}", 1) for at in range(LINES)]
+    short_imports = [books.bring_in(halved_paper(f"Short {at}", 1)) for at in range(LINES)]
 try_shape("short imports", short_imports)
 
 with service.running():
-    for mistyped in [books.bring_in(f"Mended {at}", 100) for at in range(30)]:
+    for mistyped in [books.bring_in(halved_paper(f"Mended {at}", 100)) for at in range(30)]:
         books.remove(mistyped)
         books.request_discount(long_invoices[:1])
-    mended = [books.bring_in(f"Mended {at}", 100) for at in range(10)]
+    mended = [books.bring_in(halved_paper(f"Mended {at}", 100)) for at in range(10)]
 try_shape("removed imports and pending drafts", mended)
 
 service.sql("analyze " + ", ".join(TABLES))

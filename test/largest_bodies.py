@@ -6,9 +6,9 @@ import sys
 
 sys.dont_write_bytecode = True
 from support import service
+from support.books import LINE, LONGEST_NAME, LONGEST_SENTENCE, Books, changes_to, invoice_body, paper
 
-NAME, SENTENCE = "𝔵" * 200, "𝔵" * 500
-LINE = {"description": SENTENCE, "unit": NAME, "quantity": 10, "unit_price": 100, "tax": "vat_23"}
+LONGEST_LINES = [dict(LINE, description=LONGEST_SENTENCE, unit=LONGEST_NAME)] * 500
 
 
 def escaped(body):
@@ -24,11 +24,12 @@ def status_for_size(server, token, path, size):
 
 
 with service.running() as server:
-    accountant, manager = server.set_up_firm()
-    invoice = server.create(accountant, "/invoices", escaped(service.invoice(4.25, [LINE] * 500)))
+    books = Books(server)
+    accountant, manager = books.accountant, books.manager
+    invoice = server.create(accountant, "/invoices", escaped(invoice_body(LONGEST_LINES)))
     assert invoice["number"] == f"FV/{invoice['issued_on'][:4]}/1"
     assert invoice["total"]["net"] == 500_000
-    assert (invoice["lines"][-1]["description"], invoice["lines"][-1]["unit"]) == (SENTENCE, NAME)
+    assert (invoice["lines"][-1]["description"], invoice["lines"][-1]["unit"]) == (LONGEST_SENTENCE, LONGEST_NAME)
 
     # Every other route whose body has a list, with each field sent and at its longest.
     terms = {"quantity": 999_999.999, "unit_price": 9_999.99, "discount": 1_000_000_000.01, "tax": "reverse_charge"}
@@ -45,21 +46,20 @@ with service.running() as server:
         }
         for turn in range(100)
     ]
-    paper = service.old_invoice("𝔵" * 50, 100, [LINE] * 500, 615_000)
-    buyer = {"name": NAME, "address": SENTENCE, "tax_id": NAME}
-    server.create(accountant, "/invoices/import", escaped(dict(paper, buyer=buyer, corrections=corrections)))
+    longest = paper("𝔵" * 50, LONGEST_LINES, 100)
+    buyer = {"name": LONGEST_NAME, "address": LONGEST_SENTENCE, "tax_id": LONGEST_NAME}
+    books.bring_in(escaped(dict(longest, buyer=buyer, corrections=corrections)))
 
-    short = service.invoice(4.25, [dict(LINE, description="Work", unit="h")] * 500)
-    invoices = [invoice] + [server.create(accountant, "/invoices", short) for _ in range(9)]
-    changes = [dict(terms, line_id=line["line_id"], version=1) for each in invoices for line in each["lines"]]
-    server.create(manager, "/drafts", escaped({"reason": SENTENCE, "changes": changes}))
-    rebate = {"reason": SENTENCE, "amount": 500, "invoice_ids": [invoice["id"]] * 5000}
+    invoices = [invoice] + [books.invoice([LINE] * 500) for _ in range(9)]
+    changes = changes_to([line for each in invoices for line in each["lines"]], version=1, **terms)
+    server.create(manager, "/drafts", escaped({"reason": LONGEST_SENTENCE, "changes": changes}))
+    rebate = {"reason": LONGEST_SENTENCE, "amount": 500, "invoice_ids": [invoice["id"]] * 5000}
     server.create(manager, "/drafts/discount", escaped(rebate))
 
     # README.md gives these limits.
     for token, path, body, limit in [
-        (accountant, "/invoices", short, 8_000_000),
-        (accountant, "/invoices/import", dict(paper, number="Padded"), 8_000_000),
+        (accountant, "/invoices", invoice_body([LINE] * 500), 8_000_000),
+        (accountant, "/invoices/import", dict(longest, number="Padded"), 8_000_000),
         (manager, "/drafts/discount", rebate, 2_000_000),
     ]:
         assert status_for_size(server, token, path, limit + 1) == 413, path

@@ -1,10 +1,11 @@
 #!/usr/bin/env python3
 """The largest imports that the limits allow: 500 lines, and 5,000 earlier changes."""
 import sys
-import time
 
 sys.dont_write_bytecode = True
 from support import service
+from support.books import LARGEST_LINE, Books, changes_to, paper
+from support.service import outcome, timed
 
 
 def printed(quantity):
@@ -13,17 +14,7 @@ def printed(quantity):
     return {"vat": net * 23 // 100 + 0.1, "net_pln": net * 100 + 0.1, "vat_pln": net * 23 - 0.1}
 
 
-LINE = {
-    "description": "𝔵" * 500,
-    "unit": "𝔵" * 200,
-    "quantity": 1_000_000,
-    "unit_price": 10_000,
-    "tax": "vat_23",
-    "printed": printed(1_000_000),
-}
-
-
-def paper(name, sizes):
+def largest_paper(name, sizes):
     """An invoice that has a correction of each of these sizes."""
     corrections = []
     for turn, size in enumerate(sizes, 1):
@@ -32,34 +23,28 @@ def paper(name, sizes):
         changes = [dict(change, position=at + 1, printed=printed(quantity)) for at in range(size)]
         number = f"{name} {turn}".ljust(50, "𝔵")
         corrections.append({"number": number, "issued_on": "2020-03-02", "changes": changes})
-    return dict(service.old_invoice(name, 100, [LINE] * 500, 6_150_000_000_050), corrections=corrections)
+    line = dict(LARGEST_LINE, printed=printed(1_000_000))
+    return paper(name, [line] * 500, 100, corrections, gross=6_150_000_000_050)
 
 
 with service.running() as server:
-    accountant, manager = server.set_up_firm()
+    books = Books(server)
     for too_many in [[1] * 101, [500] * 10 + [1]]:
-        assert server.call(accountant, "POST", "/invoices/import", paper("Over", too_many))[0] == 400
+        assert outcome(books.bring_in, largest_paper("Over", too_many)) == "400"
 
     for name, sizes in [("Long", [50] * 100), ("Wide", [500] * 10)]:
-        billing = server.get(manager, "/reports/billing")
-        mistyped = server.create(accountant, "/invoices/import", paper(name, sizes))
-        started = time.monotonic()
-        assert server.call(accountant, "DELETE", f"/invoices/{mistyped['id']}")[0] == 204
-        print(f"{name}, removed: {time.monotonic() - started:.2f} s")
-        assert server.get(manager, "/reports/billing") == billing
+        billing = books.get("/reports/billing")
+        mistyped = books.bring_in(largest_paper(name, sizes))
+        timed(f"{name}, removed", books.remove, mistyped)
+        assert books.get("/reports/billing") == billing
 
-        started = time.monotonic()
-        invoice = server.create(accountant, "/invoices/import", paper(name, sizes))
-        print(f"{name}: {time.monotonic() - started:.2f} s")
-
-        changes = [{"line_id": line["line_id"], "quantity": 0} for line in invoice["lines"]]
-        draft = server.create(manager, "/drafts", {"reason": "Void", "changes": changes})
-        cancellation = server.create(accountant, f"/drafts/{draft['id']}/issue")
+        invoice = timed(name, books.bring_in, largest_paper(name, sizes))
+        cancellation = books.issue(books.request(changes_to(invoice["lines"], quantity=0)))
         before = cancellation["lines"][0]["before"]
         assert before["version"] == len(sizes) + 1
         for column, amount in printed(1_000_000 - len(sizes)).items():
             assert float(before["amounts"][column]) == amount, column
         assert set(cancellation["total"]["after"].values()) == {0}
 
-    report = server.get(manager, "/reports/billing")["items"][0]
+    report = books.billing()
     assert (report["invoiced_pln"], report["net"], report["net_pln"]) == (2 * 500_000_000_000_050, 0, 0)

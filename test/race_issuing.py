@@ -5,9 +5,8 @@ import sys
 from concurrent.futures import ThreadPoolExecutor
 
 sys.dont_write_bytecode = True
-from support import service
-
-LINE = {"description": "Work", "quantity": 1000, "unit_price": 95.55, "tax": "vat_23"}
+from support import races, service
+from support.books import LINE, changes_to
 
 
 def assert_gapless(documents):
@@ -19,24 +18,23 @@ def assert_gapless(documents):
         assert sorted(sequences) == list(range(1, len(sequences) + 1)), sequences
 
 
-with service.running(0) as first, service.running(1) as second, ThreadPoolExecutor(16) as pool:
-    servers = [first, second]
-    accountant, manager = first.set_up_firm()
+with races.two_copies() as copies, ThreadPoolExecutor(16) as pool:
 
     def bill(turn):
-        return servers[turn % 2].create(accountant, "/invoices", service.invoice(4.3215, [LINE]))
+        return copies[turn % 2].invoice([dict(LINE, quantity=1000, unit_price=95.55)], 4.3215)
 
     invoices = list(pool.map(bill, range(64)))
     assert_gapless(invoices)
     contested = [invoice["lines"][0] for invoice in invoices[:5]]
 
     def correct(turn):
-        server = servers[turn % 2]
-        change = {"line_id": contested[turn % 5]["line_id"], "quantity": turn + 1}
-        draft = server.create(manager, "/drafts", {"reason": "Hours", "changes": [change]})
-        status, reply = server.call(accountant, "POST", f"/drafts/{draft['id']}/issue")
-        assert status == 201 or (status, reply.get("code")) == (409, "stale"), (status, reply)
-        return reply if status == 201 else None
+        books = copies[turn % 2]
+        draft = books.request(changes_to([contested[turn % 5]], quantity=turn + 1))
+        try:
+            return books.issue(draft)
+        except service.Refused as refusal:
+            assert refusal.outcome == "409 stale"
+            return None
 
     corrections = [reply for reply in pool.map(correct, range(200)) if reply]
     assert_gapless(corrections)
@@ -50,5 +48,5 @@ with service.running(0) as first, service.running(1) as second, ThreadPoolExecut
 
     billed = sum(invoice["total"]["net_pln"] for invoice in invoices)
     corrected = sum(step["difference"]["net_pln"] for step in steps)
-    assert second.get(manager, "/reports/billing")["items"][0]["net_pln"] == billed + corrected
+    assert copies[1].billing()["net_pln"] == billed + corrected
     print(f"{len(corrections)} of 200 drafts were issued, and the rest were stale")

@@ -6,9 +6,9 @@ import sys
 from concurrent.futures import ThreadPoolExecutor
 
 sys.dont_write_bytecode = True
-from support import service
+from support import races, service
+from support.books import LINE, changes_to
 
-LINE = {"description": "Work", "quantity": 10, "unit_price": 100, "tax": "vat_23"}
 FIRST_DAY, LAST_DAY = "2027-09-01", "2028-03-20"
 
 
@@ -20,20 +20,16 @@ def start_clock():
 
 
 start_clock()
-plain_url = os.environ["DATABASE_URL"]
-os.environ["DATABASE_URL"] += ("&" if "?" in plain_url else "?") + "options=-c%20search_path%3Dpublic,pg_catalog"
+url = os.environ["DATABASE_URL"]
+url += ("&" if "?" in url else "?") + "options=-c%20search_path%3Dpublic,pg_catalog"
 
-with service.running(0) as first, service.running(1) as second, ThreadPoolExecutor(6) as pool:
-    os.environ["DATABASE_URL"] = plain_url
-    accountant, manager = first.set_up_firm("PLN")
+with races.two_copies("PLN", DATABASE_URL=url) as copies, ThreadPoolExecutor(6) as pool:
 
     def keep_issuing(caller):
-        server, documents = [first, second][caller % 2], []
+        books, documents = copies[caller % 2], []
         while not documents or documents[-1]["issued_on"] < LAST_DAY:
-            invoice = server.create(accountant, "/invoices", service.invoice(1, [LINE]))
-            change = {"line_id": invoice["lines"][0]["line_id"], "quantity": 5}
-            draft = server.create(manager, "/drafts", {"reason": "Hours", "changes": [change]})
-            documents += [invoice, server.create(accountant, f"/drafts/{draft['id']}/issue")]
+            invoice = books.invoice([LINE], rate=1)
+            documents += [invoice, books.issue(books.request(changes_to(invoice["lines"], quantity=5)))]
         return documents
 
     start_clock()

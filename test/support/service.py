@@ -2,6 +2,7 @@
 import contextlib
 import decimal
 import json
+import math
 import os
 import subprocess
 import time
@@ -11,12 +12,29 @@ import urllib.request
 ADMIN = "the-admin-token-for-scripts"
 
 
+class Refused(Exception):
+    """A call didn't get the status that it was sent for."""
+
+    def __init__(self, path, status, reply):
+        super().__init__(path, status, reply)
+        self.outcome = f"{status} {reply['code']}" if status in (409, 422) else str(status)
+
+
+def outcome(call, *arguments):
+    """For a write that may be refused. Returns "saved", or else as in "404" or "409 stale"."""
+    try:
+        call(*arguments)
+    except Refused as refusal:
+        return refusal.outcome
+    return "saved"
+
+
 class Server:
     def __init__(self, port):
         self.url = f"http://127.0.0.1:{port}"
 
-    def call(self, token, method, path, body=None):
-        """A body of bytes is sent as it is."""
+    def call(self, token, method, path, expected_status, body=None):
+        """Returns the reply's JSON. A body of bytes is sent as it is."""
         if isinstance(body, dict):
             body = json.dumps(body, ensure_ascii=False).encode()
         request = urllib.request.Request(
@@ -30,36 +48,24 @@ class Server:
         except urllib.error.HTTPError as refusal:
             reply = refusal
         with reply:
-            return reply.status, json.loads(reply.read() or "null", parse_float=decimal.Decimal)
-
-    def get(self, token, path):
-        status, reply = self.call(token, "GET", path)
-        assert status == 200, (path, status, reply)
-        return reply
+            answer = json.loads(reply.read() or "null", parse_float=decimal.Decimal)
+        if reply.status != expected_status:
+            raise Refused(path, reply.status, answer)
+        return answer
 
     def create(self, token, path, body=None):
-        status, reply = self.call(token, "POST", path, body)
-        assert status == 201, (path, status, reply)
-        return reply
+        return self.call(token, "POST", path, 201, body)
 
     def hire(self, role):
         account = self.create(ADMIN, "/accounts", {"name": role, "role": role})["id"]
         return account, self.create(ADMIN, f"/accounts/{account}/token")["token"]
 
-    def set_up_firm(self, currency="EUR"):
-        """Adds project 1, and returns its accountant's and its manager's tokens."""
-        _, accountant = self.hire("accountant")
-        manager_id, manager = self.hire("manager")
-        self.create(accountant, "/clients", {"name": "Acme", "address": "Berlin", "currency": currency})
-        self.create(accountant, "/projects", {"name": "Portal", "client_id": 1, "manager_id": manager_id})
-        return accountant, manager
-
 
 @contextlib.contextmanager
-def running(copy=0):
+def running(copy=0, **settings):
     port = int(os.environ["PORT"]) + copy
-    settings = dict(os.environ, PORT=str(port), ADMIN_TOKEN=ADMIN)
-    process = subprocess.Popen([os.environ["PROGRAM"]], env=settings)
+    environment = dict(os.environ, PORT=str(port), ADMIN_TOKEN=ADMIN, **settings)
+    process = subprocess.Popen([os.environ["PROGRAM"]], env=environment)
     try:
         server = Server(port)
         deadline = time.monotonic() + 60
@@ -82,15 +88,11 @@ def sql(statements):
     return subprocess.run(command, check=True, stdout=subprocess.PIPE, text=True).stdout.strip()
 
 
-def invoice(rate, lines):
-    return {
-        "project_id": 1,
-        "sold_on": "2020-01-31",
-        "exchange_rate": rate,
-        "rate_date": "2020-01-30",
-        "lines": lines,
-    }
-
-
-def old_invoice(number, rate, lines, gross):
-    return dict(invoice(rate, lines), number=number, issued_on="2020-02-03", gross=gross)
+def timed(what, call, *arguments, within=math.inf):
+    """Prints how long the call took, which has to be under `within` seconds, and returns its result."""
+    started = time.monotonic()
+    result = call(*arguments)
+    seconds = time.monotonic() - started
+    print(f"{what}: {seconds:.2f} s")
+    assert seconds < within, what
+    return result
