@@ -34,7 +34,8 @@ pub fn price_all(sent: [NewLine], currency: Currency, rate: Rate) -> List<Priced
   claim if succeeds { result.size == sent.size }
   claim if succeeds {
     every at in 0..result.size {
-      result[at].first_state.version == 1
+      result[at].position == at + 1
+        and result[at].first_state.version == 1
         and result[at].first_state.terms == sent[at].terms()
         and result[at].first_state.amounts
           == pricing.price(result[at].first_state.terms, currency, rate)

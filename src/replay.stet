@@ -72,6 +72,12 @@ pub fn correction(
   currency: Currency,
   rate: Rate,
 ) -> Map<Int, State> {
+  // What the invoice itself printed stays.
+  claim lines.size == old lines.size
+  claim every at in 0..lines.size {
+    lines[at].priced.first_state == (old lines)[at].priced.first_state
+  }
+
   // As for a manager, every change is checked before any is priced.
   checked = line_checks
     .sorted_by_line(changes, each => each.position)
