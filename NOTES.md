@@ -10,7 +10,7 @@
 7. What has been issued or imported never changes or grows, and an import shows exactly what was printed. Unless it's an import that has been removed, an invoice can be shown, corrected and cancelled, and its series carries on, whatever its number, dates and rate.
 8. A draft is issued whole, as it was requested, and never twice.
 9. Only a project's manager requests a change to it, and only an accountant issues one.
-10. An invoice, an import or a removal that's refused, or that fails partway, changes nothing and uses up no number.
+10. A refused invoice, import or removal changes nothing, and uses up no number. Nor does a removal that fails partway.
 11. Importing an invoice and removing it straight away leaves every list and report as it was, and the same numbers free.
 12. A draft that's within the limits, and isn't stale, can be issued however large the books have grown, with no upkeep of the database by hand.
 

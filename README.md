@@ -141,7 +141,7 @@ The calculations are proved for all inputs, taking each tax's percentage and eac
 
 **Corrections.** A draft is refused as stale if any of its lines has moved on from the version that it was worked out from. Otherwise its correction can be worked out, unless its terms are refused. That starts each line from its current state, gives it the next version, and prices it at its own rate, with its odd coins. Before plus the difference is after.
 
-**Cancelling.** Cancelling a line, without naming a discount, can always be worked out, and takes back exactly what stands billed in both currencies. Correcting it back to its earlier quantity, price and tax makes it bill exactly what it did.
+**Cancelling.** Cancelling a line, without naming a discount, can always be worked out, and takes back exactly what stands billed in both currencies. Correcting it back to its earlier quantity, price and tax, with the discount that it dropped, makes it bill exactly what it did.
 
 **Discounts.** A discount is shared in proportion to its lines' nets, to within a coin. The shares add up to it, and none is more than its line's net, or raises its net in złoty. If the nets follow from the lines' terms, any discount in whole coins up to their total can be spread, and lowers that total by exactly as much.
 
