@@ -1,6 +1,6 @@
 import keys
 import tasks
-import server/scenarios { Reply, day, kill, start, wait }
+import server/scenarios { day, kill, start, wait }
 import ./firm { Firm, Sale, fake_keys, firm_in_january, hire, hours, quoted, with_server }
 import ./replies { amounts_at, created, fields_at, number_or_refusal, outcome }
 

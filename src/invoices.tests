@@ -1,6 +1,6 @@
 import keys
 import tasks
-import server/scenarios { Reply, day, kill, start, wait }
+import server/scenarios { day, kill, start, wait }
 import ./firm {
   Firm, Sale, days_after, fake_keys, firm_in_january, hours, invoice_body, with_server,
 }

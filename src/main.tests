@@ -1,7 +1,7 @@
 // These tests run the real server beside an empty database, on a simulated network and clock.
 import server/access_test { Customer }
 import server/request_search
-import server/scenarios { Reply, anonymous }
+import server/scenarios { anonymous }
 import server/test_db
 import ./firm { Firm, OldInvoice, admin, fake_keys, hire, hours, with_server }
 import ./replies { created, refused_field }

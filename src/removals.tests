@@ -1,7 +1,7 @@
 // Removing a mistyped import.
 import keys
 import tasks
-import server/scenarios { Reply, anonymous }
+import server/scenarios { anonymous }
 import ./firm {
   Firm, OldInvoice, Sale, admin, earlier, fake_keys, firm_in_january, hours, with_server,
 }

@@ -17,10 +17,12 @@ with two_copies() as copies:
         ends = race(copies, [import_of(f"FS {turn}")] * 8)
         assert sorted(ends) == ["409 number_exists"] * 7 + ["saved"], ends
 
-        ends = race(copies, [import_of(f"A {turn} {at}", earlier(f"KA {turn}", 8, f"2020-03-1{at}")) for at in range(8)])
+        writes = [import_of(f"A {turn} {at}", earlier(f"KA {turn}", 8, f"2020-03-1{at}")) for at in range(8)]
+        ends = race(copies, writes)
         assert sorted(ends) == ["409 number_exists"] * 7 + ["saved"], ends
 
-        ends = race(copies, [import_of(f"B {turn} {at}", earlier(f"KB {turn}", 8, "2020-03-10")) for at in range(8)])
+        writes = [import_of(f"B {turn} {at}", earlier(f"KB {turn}", 8, "2020-03-10")) for at in range(8)]
+        ends = race(copies, writes)
         assert sorted(ends) == ["saved"] * 8, ends
 
         series = f"S{turn}"
